@@ -1,0 +1,41 @@
+// A wooden horse, and the order that it's made to.
+
+pub type Color = cherry | cornflower | buttercup | fern | plum | snow
+
+// An elaborate horse takes a plume, a jeweled cloth and a great deal of the saddlers' patience.
+pub type Tack = plain | elaborate
+
+// What a shop cares about in a horse, and so what its bank sorts by.
+pub type Kind = color(Color) | tack(Tack)
+
+// Horses are numbered as they're carved, and so are herds. A horse with no coat is bare wood.
+pub type Horse {
+  pub readonly serial: Int,
+  pub readonly herd: Int,
+  pub readonly ordered: Color,
+  pub readonly tack: Tack,
+  pub readonly coat: Color? = none,
+  pub readonly is_saddled: Bool = false,
+}
+  // No horse ever wears any color but the one that was ordered for it.
+  claim @coat is none or @coat == @ordered
+
+pub fn Horse.new(serial: Int, herd: Int, ordered: Color, tack: Tack) -> Horse {
+  Horse { serial, herd, ordered, tack }
+}
+
+// The horse gets whatever is in the gun, so the painter has to prove that it's the right color.
+pub fn Horse.spray(edit self, gun: Color) {
+  proved require gun == @ordered
+
+  @coat = gun
+}
+
+pub fn Horse.saddle(edit self) { @is_saddled = true }
+
+pub fn Horse.is_of(self, kind: Kind) -> Bool {
+  match kind {
+    :color(color) => @ordered == color
+    :tack(tack) => @tack == tack
+  }
+}

@@ -1,0 +1,62 @@
+// A holding lane. Horses join at the back and leave from the front, and nothing else moves them.
+import ./horse { Horse }
+
+pub const max_stalls = 8
+
+pub type Stalls = Int where 0 <= it <= max_stalls
+
+// How many times a front horse will let another go first.
+pub type Patience = Int where 1 <= it <= 40
+
+// A lane with no stalls hasn't been built. One that has been shortened keeps the horses that were
+// in it, and takes no more until they fit. `patience` is what the front horse has left.
+pub type Lane {
+  pub readonly stalls: Stalls,
+  pub readonly horses: List<Horse> = [],
+  pub readonly patience: Int = 1,
+}
+  claim @horses.size <= max_stalls
+
+pub fn Lane.new(stalls: Stalls) -> Lane { Lane { stalls } }
+
+pub fn Lane.has_room(self) -> Bool { @horses.size < @stalls }
+
+pub fn Lane.is_overdue(self) -> Bool { not @horses.is_empty() and @patience <= 0 }
+
+pub fn Lane.join(edit self, horse: Horse, patience: Patience) {
+  proved require @has_room()
+  claim @horses == old @horses + [horse]
+
+  if @horses.is_empty() { @patience = patience }
+  @horses.push(horse)
+}
+
+// The next horse steps up to the front with this much patience.
+pub fn Lane.leave(edit self, patience: Patience) -> Horse {
+  proved require not @horses.is_empty()
+  claim old @horses == [result] + @horses
+
+  @patience = patience
+  @horses.remove(0)
+}
+
+// Another lane's horse has gone first.
+pub fn Lane.pass_over(edit self) {
+  claim @horses == old @horses
+
+  if not @horses.is_empty() { @patience -= 1 }
+}
+
+// Makes the front horse overdue at once.
+pub fn Lane.hurry(edit self) {
+  claim @horses == old @horses
+  claim @horses.is_empty() or @is_overdue()
+
+  @patience = min(@patience, 0)
+}
+
+pub fn Lane.resize(edit self, stalls: Stalls) {
+  claim @horses == old @horses
+
+  @stalls = stalls
+}
