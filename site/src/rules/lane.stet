@@ -1,5 +1,5 @@
 // A holding lane. Horses join at the back and leave from the front, and nothing else moves them.
-import ./horse { Horse }
+import ./horse { Horse, Kind }
 
 pub const max_stalls = 8
 
@@ -16,12 +16,26 @@ pub type Lane {
   pub readonly patience: Int = 1,
 }
   claim @horses.size <= max_stalls
+  claim if @horses.is_empty() { @patience >= 0 }
 
 pub fn Lane.new(stalls: Stalls) -> Lane { Lane { stalls } }
 
 pub fn Lane.has_room(self) -> Bool { @horses.size < @stalls }
 
 pub fn Lane.is_overdue(self) -> Bool { not @horses.is_empty() and @patience <= 0 }
+
+pub fn Lane.starts_with(self, kind: Kind) -> Bool {
+  @horses.first() is some(horse) and horse.is_of(kind)
+}
+
+pub fn Lane.ends_with(self, kind: Kind) -> Bool {
+  @horses.last() is some(horse) and horse.is_of(kind)
+}
+
+// How many horses of this kind stand together at the front.
+pub fn Lane.leading(self, kind: Kind) -> Int {
+  @horses.find_where(horse => not horse.is_of(kind)) else @horses.size
+}
 
 pub fn Lane.join(edit self, horse: Horse, patience: Patience) {
   proved require @has_room()

@@ -1,0 +1,162 @@
+// A bank of parallel lanes. It decides which lane an arriving horse joins, and which front horse
+// leaves next.
+import ./horse { Horse, Kind }
+import ./lane { Lane, Patience, Stalls }
+
+pub const lane_count = 5
+
+pub type LaneId = Int where 0 <= it < lane_count
+
+const lane_ids: [LaneId; lane_count] = [0, 1, 2, 3, 4]
+
+pub type Shop = painter | saddlers
+
+// Why a horse was chosen: it had waited too long, it's what the shop wished for, or no front horse
+// was and the bank had to switch.
+pub type Reason = overdue | wished_for | switched
+
+pub data Release { horse: Horse, lane: LaneId, reason: Reason }
+
+pub type Bank {
+  pub readonly shop: Shop,
+  pub readonly lanes: [Lane; lane_count],
+  pub readonly patience: Patience = 12,
+}
+  // There's always a way through.
+  claim @stalls() >= 1
+  // Once a front horse is overdue, at most four others leave before it.
+  claim every lane in @lanes { lane.patience >= -4 }
+  // That's so because overdue horses take turns, and there are only five lanes.
+  claim every turns in 1..=4 { @overdue_by(turns) <= lane_count - turns }
+
+// How many front horses have been passed over this often since they fell due.
+spec fn Bank.overdue_by(self, turns: Int) -> Int { @lanes.count(lane => lane.patience <= -turns) }
+
+// A new bank is a single lane down the middle.
+pub fn Bank.new(shop: Shop) -> Bank {
+  Bank { shop, lanes: [Lane(0), Lane(0), Lane(1), Lane(0), Lane(0)] }
+}
+
+pub fn Bank.stalls(self) -> Int { @lanes.sum(lane => lane.stalls) }
+
+pub fn Bank.held(self) -> Int { @lanes.sum(lane => lane.horses.size) }
+
+pub fn Bank.lanes_built(self) -> Int { @lanes.count(lane => lane.stalls > 0) }
+
+// Returns false rather than take down the bank's last stall.
+pub fn Bank.resize(edit self, id: LaneId, stalls: Stalls) -> Bool {
+  claim result == (old @stalls() - old @lanes[id].stalls + stalls >= 1)
+  claim if result { @lanes[id].stalls == stalls } else { identical(self, old self) }
+  claim every k in 0..lane_count { @lanes[k].horses == old @lanes[k].horses }
+
+  if @stalls() - @lanes[id].stalls + stalls < 1 { return false }
+  @lanes[id].resize(stalls)
+  true
+}
+
+// This holds for each horse that comes to the front from now on.
+pub fn Bank.set_patience(edit self, patience: Patience) { @patience = patience }
+
+pub fn Bank.hurry(edit self, id: LaneId) {
+  claim every k in 0..lane_count { @lanes[k].horses == old @lanes[k].horses }
+
+  @lanes[id].hurry()
+}
+
+fn Bank.kind_of(self, horse: Horse) -> Kind {
+  match @shop {
+    :painter => :color(horse.ordered)
+    :saddlers => :tack(horse.tack)
+  }
+}
+
+// ## Joining
+
+// Returns false if no lane has room.
+pub fn Bank.admit(edit self, horse: Horse) -> Bool {
+  claim result == old @lanes.any(lane => lane.has_room())
+  claim if not result { identical(self, old self) }
+
+  // The horse is at the back of one lane that had room, and no other horse has moved.
+  claim if result {
+    any id in 0..lane_count {
+      old @lanes[id].has_room() and every k in 0..lane_count {
+        @lanes[k].horses
+          == if k == id { old @lanes[k].horses + [horse] } else { old @lanes[k].horses }
+      }
+    }
+  }
+
+  id = @best_lane(id => @lanes[id].has_room(), id => @welcome(@lanes[id], horse)) else return false
+  @lanes[id].join(horse, @patience)
+  true
+}
+
+// How good a place this lane is for the horse. Best is behind its own kind, and next an empty lane.
+// Failing that it has to cut a run short, so it prefers one that another lane can carry on, and
+// then the lane with the most room.
+fn Bank.welcome(self, lane: Lane, horse: Horse) -> Int {
+  last = lane.horses.last() else return 200
+  kind = @kind_of(last)
+  if horse.is_of(kind) { return 300 }
+
+  open_runs = @lanes.count(other => other.has_room() and other.ends_with(kind))
+  open_runs * 10 + lane.stalls - lane.horses.size
+}
+
+// ## Leaving
+
+// Lets one front horse go, unless the bank is empty.
+pub fn Bank.release(edit self, wish: Kind) -> Release? {
+  spec before = old @lanes
+  claim (result is none) == before.all(lane => lane.horses.is_empty())
+  claim if result is none { identical(self, old self) }
+
+  // The horse was at the front of its lane, and no other horse has moved.
+  claim if result is some(gone) {
+    before[gone.lane].horses == [gone.horse] + @lanes[gone.lane].horses
+      and every k in 0..lane_count { k == gone.lane or @lanes[k].horses == before[k].horses }
+  }
+
+  // An overdue horse goes first, and otherwise the shop gets its wish whenever a front horse suits.
+  claim if result is some(gone) {
+    if before.any(lane => lane.is_overdue()) {
+      before[gone.lane].is_overdue()
+    } else if before.any(lane => lane.horses.size > 0 and lane.horses[0].is_of(wish)) {
+      gone.horse.is_of(wish)
+    } else {
+      gone.reason == :switched
+    }
+  }
+
+  (id, reason) = try @choose(wish)
+  horse = @lanes[id].leave(@patience)
+  for other in 0..lane_count {
+    if other != id { @lanes[other].pass_over() }
+  }
+
+  Release { horse, lane: id, reason }
+}
+
+fn Bank.choose(self, wish: Kind) -> (LaneId, Reason)? {
+  if @least_patient(lane => lane.is_overdue()) is some(id) { return (id, :overdue) }
+  if @least_patient(lane => lane.starts_with(wish)) is some(id) { return (id, :wished_for) }
+
+  id = try @best_lane(id => not @lanes[id].horses.is_empty(), id => @run_from(@lanes[id]))
+  (id, :switched)
+}
+
+fn Bank.least_patient(self, is_fit: fn(Lane) -> Bool) -> LaneId? {
+  @best_lane(id => is_fit(@lanes[id]), id => -@lanes[id].patience)
+}
+
+// How long a run the bank could make at once, beginning with this lane's front horse.
+fn Bank.run_from(self, lane: Lane) -> Int {
+  front = lane.horses.first() else return 0
+  @lanes.sum(other => other.leading(@kind_of(front)))
+}
+
+// The fit lane with the highest score, or the first of those that tie.
+fn Bank.best_lane(self, is_fit: fn(LaneId) -> Bool, score: fn(LaneId) -> Int) -> LaneId? {
+  lane_ids.filter(is_fit).max_by(score)
+}
