@@ -43,6 +43,10 @@ pub fn Bank.held(self) -> Int { @lanes.sum(lane => lane.horses.size) }
 
 pub fn Bank.lanes_built(self) -> Int { @lanes.count(lane => lane.stalls > 0) }
 
+// How many horses it aims to hold. If it were packed full, an arriving horse would have no choice
+// of lane, so it leaves a stall free for each lane after the first.
+pub fn Bank.stock(self) -> Int { @stalls() - (@lanes_built() - 1) }
+
 // Returns false rather than take down the bank's last stall.
 pub fn Bank.resize(edit self, id: LaneId, stalls: Stalls) -> Bool {
   claim result == (old @stalls() - old @lanes[id].stalls + stalls >= 1)

@@ -1,0 +1,172 @@
+// The whole production line, which moves a beat at a time:
+//
+//     queue → painter's bank → painter → drying track → saddlers' bank → saddlers → parade
+import ./bank { Bank, LaneId, Reason, Shop }
+import ./horse { Color, Horse }
+import ./lane { Patience, Stalls }
+import ./painter { Painter }
+import ./saddlers { Saddlers }
+
+pub const queue_length = 4
+pub const drying_length = 12
+pub const parade_length = 40
+
+// What happened in a beat. A wash or a tea comes with the horse that caused it.
+pub type Event =
+  | released(shop: Shop, lane: LaneId, reason: Reason, horse: Horse)
+  | washed(rinsed: Color, horse: Horse)
+  | painted(Horse)
+  | stopped_for_tea(Horse)
+  | saddled(Horse)
+
+// Each list has its front horse first. Horses are shipped off the far end of the parade.
+pub type Line {
+  pub readonly queue: List<Horse> = [],
+  pub readonly painter_bank: Bank,
+  pub readonly painter: Painter,
+  pub readonly drying: List<Horse> = [],
+  pub readonly saddlers_bank: Bank,
+  pub readonly saddlers: Saddlers,
+  pub readonly parade: List<Horse> = [],
+  pub readonly received: Int = 0,
+  pub readonly shipped: Int = 0,
+}
+  // As many horses have come in as are on the line or have been shipped.
+  claim @received == @shipped + @on_the_line()
+  // Every horse that's past the painter wears its ordered color, and is saddled before it parades.
+  claim every horse in @drying { is_painted(horse) }
+  claim every lane in @saddlers_bank.lanes {
+    every horse in lane.horses { is_painted(horse) }
+  }
+  claim if @saddlers.horse is some(horse) { is_painted(horse) }
+  claim every horse in @parade { is_painted(horse) and horse.is_saddled }
+
+spec fn is_painted(horse: Horse) -> Bool { horse.coat == horse.ordered }
+
+spec fn Line.on_the_line(self) -> Int {
+  in_shops = Int(@painter.horse is not none) + Int(@saddlers.horse is not none)
+  @queue.size
+    + @painter_bank.held()
+    + @drying.size
+    + @saddlers_bank.held()
+    + @parade.size
+    + in_shops
+}
+
+pub fn Line.new() -> Line {
+  Line {
+    painter_bank: Bank(:painter),
+    painter: Painter(),
+    saddlers_bank: Bank(:saddlers),
+    saddlers: Saddlers(),
+  }
+}
+
+pub fn Line.bank(self, shop: Shop) -> read Bank {
+  match shop {
+    :painter => @painter_bank
+    :saddlers => @saddlers_bank
+  }
+}
+
+// ## What the player can do
+
+pub fn Line.resize(edit self, shop: Shop, lane: LaneId, stalls: Stalls) -> Bool {
+  match shop {
+    :painter => @painter_bank.resize(lane, stalls)
+    :saddlers => @saddlers_bank.resize(lane, stalls)
+  }
+}
+
+pub fn Line.hurry(edit self, shop: Shop, lane: LaneId) {
+  match shop {
+    :painter => @painter_bank.hurry(lane)
+    :saddlers => @saddlers_bank.hurry(lane)
+  }
+}
+
+pub fn Line.set_patience(edit self, patience: Patience) {
+  @painter_bank.set_patience(patience)
+  @saddlers_bank.set_patience(patience)
+}
+
+// ## Running
+
+pub fn Line.wants_horse(self) -> Bool { @queue.size < queue_length }
+
+pub fn Line.receive(edit self, horse: Horse) {
+  @queue.push(horse)
+  @received += 1
+}
+
+// The far end moves first, which makes room for the horses behind.
+pub fn Line.beat(edit self) -> List<Event> {
+  var events = List<Event>()
+  @run_saddlers(edit events)
+  @feed_saddlers(edit events)
+  @fill_saddlers_bank()
+  @run_painter(edit events)
+  @feed_painter(edit events)
+  @fill_painter_bank()
+  events
+}
+
+fn Line.fill_painter_bank(edit self) {
+  if @queue.is_empty() or @painter_bank.held() >= @painter_bank.stock() { return }
+  if @painter_bank.admit(@queue[0]) { _ = @queue.remove(0) }
+}
+
+// The painter's bank wishes for the color that's in the gun.
+fn Line.feed_painter(edit self, edit events: List<Event>) {
+  spec fronts = old @painter_bank.lanes.filter(lane => lane.horses.size > 0)
+  spec can_continue = fronts.any(lane => lane.horses[0].ordered == old @painter.gun)
+  claim if old @painter.horse is none and can_continue and fronts.all(lane => lane.patience > 0) {
+    @painter.horse is some(horse) and horse.ordered == @painter.gun
+  }
+
+  if @painter.horse is not none { return }
+  gone = @painter_bank.release(:color(@painter.gun)) else return
+  @painter.receive(gone.horse)
+  events.push(:released(:painter, gone.lane, gone.reason, gone.horse))
+}
+
+fn Line.run_painter(edit self, edit events: List<Event>) {
+  if @drying.size < drying_length and @painter.finish() is some(horse) { @drying.push(horse) }
+
+  (gun, stage) = (@painter.gun, @painter.stage)
+  @painter.work()
+  horse = @painter.horse else return
+  if @painter.gun != gun { events.push(:washed(gun, horse)) }
+  if @painter.stage is :spraying and stage is not :spraying { events.push(:painted(horse)) }
+}
+
+// A horse is dry once it has gone the whole length of the track.
+fn Line.fill_saddlers_bank(edit self) {
+  if @drying.size < drying_length or @saddlers_bank.held() >= @saddlers_bank.stock() { return }
+  if @saddlers_bank.admit(@drying[0]) { _ = @drying.remove(0) }
+}
+
+// This bank holds some horses back, or it would run empty behind a slow painter and have no choice.
+fn Line.feed_saddlers(edit self, edit events: List<Event>) {
+  if @saddlers.horse is not none or @saddlers_bank.held() * 5 < @saddlers_bank.stock() * 4 {
+    return
+  }
+
+  gone = @saddlers_bank.release(:tack(@saddlers.wish())) else return
+  @saddlers.receive(gone.horse)
+  events.push(:released(:saddlers, gone.lane, gone.reason, gone.horse))
+}
+
+fn Line.run_saddlers(edit self, edit events: List<Event>) {
+  if @saddlers.finish() is some(horse) { @parade.push(horse) }
+  if @parade.size > parade_length {
+    _ = @parade.remove(0)
+    @shipped += 1
+  }
+
+  teas = @saddlers.teas
+  @saddlers.work()
+  horse = @saddlers.horse else return
+  if @saddlers.teas != teas { events.push(:stopped_for_tea(horse)) }
+  if @saddlers.stage is :saddling { events.push(:saddled(horse)) }
+}
