@@ -1,5 +1,9 @@
 // A bank of parallel lanes. It decides which lane an arriving horse joins, and which front horse
 // leaves next.
+//
+// It sorts as a merge does. Each lane is kept as nearly as possible in the order of the color
+// wheel, and the colors are called out in that order too, so the lanes' short runs join into long
+// ones.
 import ./horse { Horse, Kind }
 import ./lane { Lane, Patience, Stalls }
 
@@ -43,9 +47,11 @@ pub fn Bank.held(self) -> Int { @lanes.sum(lane => lane.horses.size) }
 
 pub fn Bank.lanes_built(self) -> Int { @lanes.count(lane => lane.stalls > 0) }
 
-// How many horses it aims to hold. If it were packed full, an arriving horse would have no choice
-// of lane, so it leaves a stall free for each lane after the first.
-pub fn Bank.stock(self) -> Int { @stalls() - (@lanes_built() - 1) }
+// A bank does best when it's two thirds full. Any fuller and an arriving horse has little choice of
+// lane, and any emptier and the shop has little choice of horse.
+pub fn Bank.is_stocked(self) -> Bool { @held() * 3 >= @stalls() * 2 }
+
+pub fn Bank.has_overdue(self) -> Bool { @lanes.any(lane => lane.is_overdue()) }
 
 // Returns false rather than take down the bank's last stall.
 pub fn Bank.resize(edit self, id: LaneId, stalls: Stalls) -> Bool {
@@ -76,6 +82,11 @@ fn Bank.kind_of(self, horse: Horse) -> Kind {
 
 // ## Joining
 
+// Once it's stocked, a bank opens its gate only to a horse that lengthens a run.
+pub fn Bank.wants(self, horse: Horse) -> Bool {
+  not @is_stocked() or @lanes.any(lane => lane.has_room() and lane.ends_with(@kind_of(horse)))
+}
+
 // Returns false if no lane has room.
 pub fn Bank.admit(edit self, horse: Horse) -> Bool {
   claim result == old @lanes.any(lane => lane.has_room())
@@ -96,16 +107,12 @@ pub fn Bank.admit(edit self, horse: Horse) -> Bool {
   true
 }
 
-// How good a place this lane is for the horse. Best is behind its own kind, and next an empty lane.
-// Failing that it has to cut a run short, so it prefers one that another lane can carry on, and
-// then the lane with the most room.
+// How good a place this lane is for the horse. Best is behind its own kind, next an empty lane, and
+// then behind the kind that comes soonest before it on the wheel. More room breaks a tie.
 fn Bank.welcome(self, lane: Lane, horse: Horse) -> Int {
-  last = lane.horses.last() else return 200
-  kind = @kind_of(last)
-  if horse.is_of(kind) { return 300 }
-
-  open_runs = @lanes.count(other => other.has_room() and other.ends_with(kind))
-  open_runs * 10 + lane.stalls - lane.horses.size
+  room = lane.stalls - lane.horses.size
+  last = lane.horses.last() else return room - 10
+  room - 20 * horse.steps_after(@kind_of(last))
 }
 
 // ## Leaving
@@ -146,18 +153,15 @@ fn Bank.choose(self, wish: Kind) -> (LaneId, Reason)? {
   if @least_patient(lane => lane.is_overdue()) is some(id) { return (id, :overdue) }
   if @least_patient(lane => lane.starts_with(wish)) is some(id) { return (id, :wished_for) }
 
-  id = try @best_lane(id => not @lanes[id].horses.is_empty(), id => @run_from(@lanes[id]))
+  id = try @best_lane(
+    id => not @lanes[id].horses.is_empty(),
+    id => -@lanes[id].horses[0].steps_after(wish),
+  )
   (id, :switched)
 }
 
 fn Bank.least_patient(self, is_fit: fn(Lane) -> Bool) -> LaneId? {
   @best_lane(id => is_fit(@lanes[id]), id => -@lanes[id].patience)
-}
-
-// How long a run the bank could make at once, beginning with this lane's front horse.
-fn Bank.run_from(self, lane: Lane) -> Int {
-  front = lane.horses.first() else return 0
-  @lanes.sum(other => other.leading(@kind_of(front)))
 }
 
 // The fit lane with the highest score, or the first of those that tie.

@@ -24,11 +24,16 @@ test "a horse joins its own color, or else an empty lane" {
   expect serials(bank) == [[0, 2], [1, 4], [3], [], []]
 }
 
-test "a horse that has to cut a run short picks one that another lane can carry on" {
-  var bank = bank_of([8, 1, 3, 0, 0], [:fern, :cherry, :cherry])
-  _ = bank.resize(1, 2)
-  expect bank.admit(bare(3, :plum))
-  expect serials(bank) == [[0], [1], [2, 3], [], []]
+test "a horse that has to cut a run short goes behind the color soonest before its own" {
+  bank = bank_of([3, 3, 3, 0, 0], [:cherry, :fern, :snow, :plum, :buttercup])
+  expect serials(bank) == [[0, 4], [1, 3], [2], [], []]
+}
+
+test "a stocked bank wants only a horse that lengthens a run" {
+  var bank = bank_of([3, 0, 3, 0, 0], [:cherry, :cherry, :cherry])
+  expect bank.wants(bare(3, :plum))
+  expect bank.admit(bare(3, :fern))
+  expect Color.all.filter(color => bank.wants(bare(4, color))) == [:fern]
 }
 
 test "the saddlers' bank sorts by tack, and not by color" {
@@ -61,9 +66,10 @@ test "a matching horse that isn't at the front can't be fetched" {
   expect next(edit bank, :cherry) == (0, :switched)
 }
 
-test "a new color is the one with the longest run ready, over all the lanes" {
-  var bank = bank_of([2, 2, 1, 0, 0], [:fern, :fern, :plum, :plum, :plum])
-  expect next(edit bank, :cherry) == (2, :switched)
+test "a new color is the next one round the wheel that's at a front" {
+  var bank = bank_of([1, 1, 1, 0, 0], [:buttercup, :cherry, :snow])
+  expect next(edit bank, :fern) == (2, :switched)
+  expect next(edit bank, :snow) == (1, :switched)
 }
 
 test "five horses that are hurried at once take turns" {

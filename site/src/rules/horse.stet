@@ -1,6 +1,7 @@
 // A wooden horse, and the order that it's made to.
 
-pub type Color = cherry | cornflower | buttercup | fern | plum | snow
+// These are in their order round the painter's color wheel.
+pub type Color = cherry | buttercup | fern | cornflower | plum | snow
 
 // An elaborate horse takes a plume, a jeweled cloth and a great deal of the saddlers' patience.
 pub type Tack = plain | elaborate
@@ -37,5 +38,13 @@ pub fn Horse.is_of(self, kind: Kind) -> Bool {
   match kind {
     :color(color) => @ordered == color
     :tack(tack) => @tack == tack
+  }
+}
+
+// How far round the wheel this horse is from that kind, which is 0 if it's of that kind.
+pub fn Horse.steps_after(self, kind: Kind) -> Int {
+  match kind {
+    :color(color) => (Int(@ordered) - Int(color)).floor_mod(Color.all.size)
+    :tack(tack) => if @tack == tack { 0 } else { 1 }
   }
 }

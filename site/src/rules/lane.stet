@@ -32,11 +32,6 @@ pub fn Lane.ends_with(self, kind: Kind) -> Bool {
   @horses.last() is some(horse) and horse.is_of(kind)
 }
 
-// How many horses of this kind stand together at the front.
-pub fn Lane.leading(self, kind: Kind) -> Int {
-  @horses.find_where(horse => not horse.is_of(kind)) else @horses.size
-}
-
 pub fn Lane.join(edit self, horse: Horse, patience: Patience) {
   proved require @has_room()
   claim @horses == old @horses + [horse]

@@ -69,6 +69,8 @@ pub fn Line.bank(self, shop: Shop) -> read Bank {
   }
 }
 
+pub fn Line.stalls(self) -> Int { @painter_bank.stalls() + @saddlers_bank.stalls() }
+
 // ## What the player can do
 
 pub fn Line.resize(edit self, shop: Shop, lane: LaneId, stalls: Stalls) -> Bool {
@@ -112,7 +114,7 @@ pub fn Line.beat(edit self) -> List<Event> {
 }
 
 fn Line.fill_painter_bank(edit self) {
-  if @queue.is_empty() or @painter_bank.held() >= @painter_bank.stock() { return }
+  if @queue.is_empty() or not @painter_bank.wants(@queue[0]) { return }
   if @painter_bank.admit(@queue[0]) { _ = @queue.remove(0) }
 }
 
@@ -142,16 +144,14 @@ fn Line.run_painter(edit self, edit events: List<Event>) {
 
 // A horse is dry once it has gone the whole length of the track.
 fn Line.fill_saddlers_bank(edit self) {
-  if @drying.size < drying_length or @saddlers_bank.held() >= @saddlers_bank.stock() { return }
+  if @drying.size < drying_length or not @saddlers_bank.wants(@drying[0]) { return }
   if @saddlers_bank.admit(@drying[0]) { _ = @drying.remove(0) }
 }
 
 // This bank holds some horses back, or it would run empty behind a slow painter and have no choice.
 fn Line.feed_saddlers(edit self, edit events: List<Event>) {
-  if @saddlers.horse is not none or @saddlers_bank.held() * 5 < @saddlers_bank.stock() * 4 {
-    return
-  }
-
+  if @saddlers.horse is not none { return }
+  if not @saddlers_bank.is_stocked() and not @saddlers_bank.has_overdue() { return }
   gone = @saddlers_bank.release(:tack(@saddlers.wish())) else return
   @saddlers.receive(gone.horse)
   events.push(:released(:saddlers, gone.lane, gone.reason, gone.horse))
