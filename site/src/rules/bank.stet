@@ -5,7 +5,7 @@
 // wheel, and the colors are called out in that order too, so the lanes' short runs join into long
 // ones.
 import ./horse { Horse, Kind }
-import ./lane { Lane, Patience, Stalls }
+import ./lane { Lane, Stalls }
 
 pub const lane_count = 5
 
@@ -21,11 +21,7 @@ pub type Reason = overdue | wished_for | switched
 
 pub data Release { horse: Horse, lane: LaneId, reason: Reason }
 
-pub type Bank {
-  pub readonly shop: Shop,
-  pub readonly lanes: [Lane; lane_count],
-  pub readonly patience: Patience = 12,
-}
+pub type Bank { pub readonly shop: Shop, pub readonly lanes: [Lane; lane_count] }
   // There's always a way through.
   claim @stalls() >= 1
   // Once a front horse is overdue, at most four others leave before it.
@@ -45,8 +41,6 @@ pub fn Bank.stalls(self) -> Int { @lanes.sum(lane => lane.stalls) }
 
 pub fn Bank.held(self) -> Int { @lanes.sum(lane => lane.horses.size) }
 
-pub fn Bank.lanes_built(self) -> Int { @lanes.count(lane => lane.stalls > 0) }
-
 // A bank does best when it's two thirds full. Any fuller and an arriving horse has little choice of
 // lane, and any emptier and the shop has little choice of horse.
 pub fn Bank.is_stocked(self) -> Bool { @held() * 3 >= @stalls() * 2 }
@@ -63,9 +57,6 @@ pub fn Bank.resize(edit self, id: LaneId, stalls: Stalls) -> Bool {
   @lanes[id].resize(stalls)
   true
 }
-
-// This holds for each horse that comes to the front from now on.
-pub fn Bank.set_patience(edit self, patience: Patience) { @patience = patience }
 
 pub fn Bank.hurry(edit self, id: LaneId) {
   claim every k in 0..lane_count { @lanes[k].horses == old @lanes[k].horses }
@@ -103,7 +94,7 @@ pub fn Bank.admit(edit self, horse: Horse) -> Bool {
   }
 
   id = @best_lane(id => @lanes[id].has_room(), id => @welcome(@lanes[id], horse)) else return false
-  @lanes[id].join(horse, @patience)
+  @lanes[id].join(horse)
   true
 }
 
@@ -141,7 +132,7 @@ pub fn Bank.release(edit self, wish: Kind) -> Release? {
   }
 
   (id, reason) = try @choose(wish)
-  horse = @lanes[id].leave(@patience)
+  horse = @lanes[id].leave()
   for other in 0..lane_count {
     if other != id { @lanes[other].pass_over() }
   }

@@ -51,9 +51,8 @@ test "a full bank refuses a horse, and an empty one has none to give" {
 
 test "the current color goes on until another horse is overdue" {
   var bank = bank_of([4, 4, 0, 0, 0], [])
-  bank.set_patience(2)
   for serial, color in [Color.fern, :cherry, :cherry, :cherry] {
-    _ = bank.admit(bare(serial, color))
+    _ = bank.admit(bare(serial, color, patience: 2))
   }
 
   expect next(edit bank, :cherry) == (1, :wished_for)

@@ -1,5 +1,10 @@
-import ./horse { Color, Horse, Tack }
+import ./horse { Color, Horse, Patience, Tack }
 
-pub fn bare(serial: Int, color: Color = :cherry, tack: Tack = :plain) -> Horse {
-  Horse(serial, 0, color, tack)
+pub fn bare(
+  serial: Int,
+  color: Color = :cherry,
+  tack: Tack = :plain,
+  patience: Patience = 12,
+) -> Horse {
+  Horse(serial, 0, color, tack, patience)
 }

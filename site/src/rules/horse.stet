@@ -9,20 +9,24 @@ pub type Tack = plain | elaborate
 // What a shop cares about in a horse, and so what its bank sorts by.
 pub type Kind = color(Color) | tack(Tack)
 
+// How many times a horse at the front of its lane will let another go first.
+pub type Patience = Int where 1 <= it <= 40
+
 // Horses are numbered as they're carved, and so are herds. A horse with no coat is bare wood.
 pub type Horse {
   pub readonly serial: Int,
   pub readonly herd: Int,
   pub readonly ordered: Color,
   pub readonly tack: Tack,
+  pub readonly patience: Patience,
   pub readonly coat: Color? = none,
   pub readonly is_saddled: Bool = false,
 }
   // No horse ever wears any color but the one that was ordered for it.
   claim @coat is none or @coat == @ordered
 
-pub fn Horse.new(serial: Int, herd: Int, ordered: Color, tack: Tack) -> Horse {
-  Horse { serial, herd, ordered, tack }
+pub fn Horse.new(serial: Int, herd: Int, ordered: Color, tack: Tack, patience: Patience) -> Horse {
+  Horse { serial, herd, ordered, tack, patience }
 }
 
 // The horse gets whatever is in the gun, so the painter has to prove that it's the right color.

@@ -5,9 +5,6 @@ pub const max_stalls = 8
 
 pub type Stalls = Int where 0 <= it <= max_stalls
 
-// How many times a front horse will let another go first.
-pub type Patience = Int where 1 <= it <= 40
-
 // A lane with no stalls hasn't been built. One that has been shortened keeps the horses that were
 // in it, and takes no more until they fit. `patience` is what the front horse has left.
 pub type Lane {
@@ -32,20 +29,19 @@ pub fn Lane.ends_with(self, kind: Kind) -> Bool {
   @horses.last() is some(horse) and horse.is_of(kind)
 }
 
-pub fn Lane.join(edit self, horse: Horse, patience: Patience) {
+pub fn Lane.join(edit self, horse: Horse) {
   proved require @has_room()
   claim @horses == old @horses + [horse]
 
-  if @horses.is_empty() { @patience = patience }
+  if @horses.is_empty() { @patience = horse.patience }
   @horses.push(horse)
 }
 
-// The next horse steps up to the front with this much patience.
-pub fn Lane.leave(edit self, patience: Patience) -> Horse {
+pub fn Lane.leave(edit self) -> Horse {
   proved require not @horses.is_empty()
   claim old @horses == [result] + @horses
 
-  @patience = patience
+  @patience = @horses.get(1)?.patience else 1
   @horses.remove(0)
 }
 

@@ -9,11 +9,11 @@ test "horses leave a lane in the order they entered, whatever else is done to it
   for step in steps {
     match step {
       :join => if lane.has_room() {
-        lane.join(bare(entered), 5)
+        lane.join(bare(entered))
         entered += 1
       }
       :leave => if left < entered {
-        expect lane.leave(5).serial == left
+        expect lane.leave().serial == left
         left += 1
       }
       :pass_over => lane.pass_over()
@@ -27,14 +27,16 @@ test "horses leave a lane in the order they entered, whatever else is done to it
 
 test "a front horse is overdue once its patience is spent, and the next starts afresh" {
   var lane = Lane(2)
-  lane.join(bare(0), 2)
+  lane.join(bare(0, patience: 2))
   lane.pass_over()
-  lane.join(bare(1), 2)
+  lane.join(bare(1, patience: 1))
   expect not lane.is_overdue()
   lane.pass_over()
   expect lane.is_overdue()
-  _ = lane.leave(2)
+  _ = lane.leave()
   expect not lane.is_overdue()
+  lane.pass_over()
+  expect lane.is_overdue()
 }
 
 test "an empty lane is never overdue" {

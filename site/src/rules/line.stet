@@ -3,7 +3,7 @@
 //     queue → painter's bank → painter → drying track → saddlers' bank → saddlers → parade
 import ./bank { Bank, LaneId, Reason, Shop }
 import ./horse { Color, Horse }
-import ./lane { Patience, Stalls }
+import ./lane { Stalls }
 import ./painter { Painter }
 import ./saddlers { Saddlers }
 
@@ -85,11 +85,6 @@ pub fn Line.hurry(edit self, shop: Shop, lane: LaneId) {
     :painter => @painter_bank.hurry(lane)
     :saddlers => @saddlers_bank.hurry(lane)
   }
-}
-
-pub fn Line.set_patience(edit self, patience: Patience) {
-  @painter_bank.set_patience(patience)
-  @saddlers_bank.set_patience(patience)
 }
 
 // ## Running

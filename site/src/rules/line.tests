@@ -1,16 +1,12 @@
 import ./helpers { bare }
-import ./horse { Tack }
+import ./horse { Patience, Tack }
 
-type Step =
-  | carve(Color, Tack)
-  | resize(Shop, LaneId, Stalls)
-  | hurry(Shop, LaneId)
-  | set_patience(Patience)
+type Step = carve(Color, Tack, Patience) | resize(Shop, LaneId, Stalls) | hurry(Shop, LaneId)
 
 // A line, with a record of all that has happened on it.
 type Trial { line: Line = Line(), events: List<Event> = [] }
 
-fn Trial.carve(edit self, color: Color, tack: Tack) {
+fn Trial.carve(edit self, color: Color, tack: Tack, patience: Patience = 12) {
   var beats = 0
   while not @line.wants_horse() {
     @events.append(@line.beat())
@@ -18,7 +14,7 @@ fn Trial.carve(edit self, color: Color, tack: Tack) {
     expect beats < 500  // The line never jams.
   }
 
-  @line.receive(bare(@line.received, color, tack))
+  @line.receive(bare(@line.received, color, tack, patience))
 }
 
 // Takes the steps several times over, so that the line fills from end to end.
@@ -27,10 +23,9 @@ fn trial_of(steps: [Step]) -> Trial {
   for _ in 0..6 {
     for step in steps {
       match step {
-        :carve(color, tack) => for _ in 0..2 { trial.carve(color, tack) }
+        :carve(color, tack, patience) => for _ in 0..2 { trial.carve(color, tack, patience) }
         :resize(shop, lane, stalls) => _ = trial.line.resize(shop, lane, stalls)
         :hurry(shop, lane) => trial.line.hurry(shop, lane)
-        :set_patience(patience) => trial.line.set_patience(patience)
       }
     }
   }
@@ -47,7 +42,6 @@ test "every horse is finished exactly once, however the banks are rebuilt" (step
   carved = trial.line.received
 
   // A bank holds some stock, so other horses have to come and push the last ones through.
-  trial.line.set_patience(1)
   for k in 0..400 { trial.carve(Color.all[k % 6], Tack.all[k % 2]) }
 
   expect trial.saddled().filter(serial => serial < carved).sorted()
