@@ -1,0 +1,77 @@
+// The workshop's accounts: what each herd cost the two shops, and the rosettes that they earned.
+import ./bank { Shop }
+import ./herd { Breed, herd_size }
+import ./horse { Horse }
+import ./line { Event }
+
+// One shop's work on one herd. A stop is a wash for the painter, and a tea for the saddlers.
+pub data Tally { goal: Int, stops: Int = 0, finished: Int = 0 }
+
+pub fn Tally.is_done(self) -> Bool { @finished == herd_size }
+
+pub fn Tally.has_rosette(self) -> Bool { @is_done() and @stops <= @goal }
+
+// `unsorted_washes` is how often the color changes in the order that the herd was carved.
+pub data Entry { breed: Breed, unsorted_washes: Int, painter: Tally, saddlers: Tally }
+
+pub fn Entry.tally(self, shop: Shop) -> edit Tally {
+  match shop {
+    :painter => @painter
+    :saddlers => @saddlers
+  }
+}
+
+// A shop has finished a herd.
+pub data Verdict { shop: Shop, breed: Breed, tally: Tally }
+
+// A herd's number is the position of its entry.
+pub type Ledger { pub readonly entries: List<Entry> = [] }
+
+pub fn Ledger.new() -> Ledger { Ledger {} }
+
+pub fn Ledger.open(edit self, breed: Breed, horses: [Horse]) {
+  var changes = 0
+  for k in 1..horses.size {
+    if horses[k].ordered != horses[k - 1].ordered { changes += 1 }
+  }
+
+  // Each rosette makes the same breed's next goal harder by one.
+  earlier = @entries.filter(entry => entry.breed == breed)
+  wash_goal = max(breed.wash_goal - earlier.count(entry => entry.painter.has_rosette()), 0)
+  tea_goal = max(breed.tea_goal - earlier.count(entry => entry.saddlers.has_rosette()), 0)
+  @entries.push(Entry {
+    breed,
+    unsorted_washes: changes,
+    painter: Tally { goal: wash_goal },
+    saddlers: Tally { goal: tea_goal },
+  })
+}
+
+// Herds mingle in the banks, so a stop is charged to the herd of the horse that caused it.
+pub fn Ledger.record(edit self, event: Event) -> Verdict? {
+  match event {
+    :washed(_, horse) => @entries[horse.herd].painter.stops += 1
+    :stopped_for_tea(horse) => @entries[horse.herd].saddlers.stops += 1
+    :painted(horse) => return @finish(:painter, horse)
+    :saddled(horse) => return @finish(:saddlers, horse)
+    :released(_, _, _, _) => {}
+  }
+
+  none
+}
+
+fn Ledger.finish(edit self, shop: Shop, horse: Horse) -> Verdict? {
+  edit entry = @entries[horse.herd]
+  entry.tally(shop).finished += 1
+  if not entry.tally(shop).is_done() { return none }
+  Verdict { shop, breed: entry.breed, tally: entry.tally(shop) }
+}
+
+// The oldest herd that this shop hasn't finished.
+pub fn Ledger.current(self, shop: Shop) -> Entry? {
+  @entries.first_where(entry => not entry.tally(shop).is_done())
+}
+
+pub fn Ledger.rosettes(self, shop: Shop) -> Int {
+  @entries.count(entry => entry.tally(shop).has_rosette())
+}

@@ -1,0 +1,36 @@
+import ./horse { Color }
+
+fn of_herd(herd: Int, color: Color = :cherry) -> Horse { Horse(0, herd, color, :plain, 9) }
+
+// Paints a village fair with this many washes, and returns the verdicts.
+fn paint_herd(edit ledger: Ledger, washes: Int) -> List<Verdict> {
+  horse = of_herd(ledger.entries.size)
+  ledger.open(:fair, [])
+  events = List.filled(washes, Event.washed(:fern, horse)) + List.filled(48, Event.painted(horse))
+  events.filter_map(event => ledger.record(event))
+}
+
+test "a rosette is won at the goal but not over it, and makes the next goal harder" {
+  var ledger = Ledger()
+  expect paint_herd(edit ledger, 9).map(verdict => verdict.tally.has_rosette()) == [false]
+  expect paint_herd(edit ledger, 8).map(verdict => verdict.tally.has_rosette()) == [true]
+  expect paint_herd(edit ledger, 8).map(verdict => verdict.tally.has_rosette()) == [false]
+  expect ledger.entries.map(entry => entry.painter.goal) == [8, 8, 7]
+  expect (ledger.rosettes(:painter), ledger.rosettes(:saddlers)) == (1, 0)
+}
+
+test "a stop is charged to the right shop and herd" {
+  var ledger = Ledger()
+  ledger.open(:fair, [])
+  ledger.open(:royal, [])
+  _ = ledger.record(:washed(:fern, of_herd(1)))
+  _ = ledger.record(:stopped_for_tea(of_herd(0)))
+  expect ledger.entries.map(entry => (entry.painter.stops, entry.saddlers.stops))
+    == [(0, 1), (1, 0)]
+}
+
+test "the unsorted washes are the changes of color as the herd was carved" {
+  var ledger = Ledger()
+  ledger.open(:fair, [Color.fern, :fern, :plum, :fern, :fern].map(color => of_herd(0, color)))
+  expect ledger.entries[0].unsorted_washes == 2
+}

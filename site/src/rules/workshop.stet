@@ -1,0 +1,88 @@
+// The game: a line that's fed one herd after another, and the timber to build its banks with.
+import random
+import ./bank { LaneId, Shop }
+import ./herd { Breed }
+import ./horse { Horse }
+import ./lane { Stalls }
+import ./ledger { Ledger, Verdict }
+import ./line { Event, Line }
+
+// Timber is measured in stalls. There's never enough to fill both banks.
+const starting_timber = 30
+const most_timber = 60
+
+pub type Refusal = no_timber | last_stall
+
+pub data News { events: List<Event>, verdicts: List<Verdict> }
+
+pub type Workshop {
+  pub readonly line: Line,
+  pub readonly ledger: Ledger,
+  pub readonly timber: Int = starting_timber,
+  pub readonly next_breed: Breed = :fair,
+  uncarved: List<Horse> = [],
+  dice: random.Rng,
+}
+  // The player can never build more stalls than there's timber for.
+  claim @line.stalls() <= @timber <= most_timber
+
+// Each bank begins as two short lanes, which is enough to show the idea and to be bettered.
+pub fn Workshop.new(seed: Int) -> Workshop {
+  var workshop = Workshop { line: Line(), ledger: Ledger(), dice: random.new(seed) }
+  for shop in Shop.all {
+    _ = workshop.resize(shop, 1, 5)
+    _ = workshop.resize(shop, 2, 5)
+  }
+
+  workshop
+}
+
+pub fn Workshop.spare_timber(self) -> Int { @timber - @line.stalls() }
+
+// ## What the player can do
+
+// Stalls that are taken down go back on the timber pile.
+pub fn Workshop.resize(edit self, shop: Shop, lane: LaneId, stalls: Stalls) -> Refusal? {
+  spec added = stalls - old @line.bank(shop).lanes[lane].stalls
+  claim (result is none)
+    == (added <= old @spare_timber() and old @line.bank(shop).stalls() + added >= 1)
+  claim @spare_timber() == old @spare_timber() - (if result is none { added } else { 0 })
+
+  if stalls - @line.bank(shop).lanes[lane].stalls > @spare_timber() { return :no_timber }
+  if @line.resize(shop, lane, stalls) { none } else { :last_stall }
+}
+
+pub fn Workshop.hurry(edit self, shop: Shop, lane: LaneId) { @line.hurry(shop, lane) }
+
+pub fn Workshop.order_next(edit self, breed: Breed) { @next_breed = breed }
+
+// ## Running
+
+pub fn Workshop.beat(edit self) -> News {
+  events = @line.beat()
+  if @line.wants_horse() {
+    if @uncarved.is_empty() { @begin_herd() }
+    @line.receive(@uncarved.remove(0))
+  }
+
+  var verdicts = List<Verdict>()
+  for event in events {
+    if @ledger.record(event) is some(verdict) {
+      @timber = min(@timber + pay_for(verdict), most_timber)
+      verdicts.push(verdict)
+    }
+  }
+
+  News { events, verdicts }
+}
+
+// Even a poor herd pays something, so that nobody is stuck for good with banks that are too small.
+fn pay_for(verdict: Verdict) -> Int {
+  if verdict.tally.has_rosette() { 3 } else { 1 }
+}
+
+fn Workshop.begin_herd(edit self) {
+  @uncarved = @next_breed.carve(@ledger.entries.size, edit @dice)
+  @ledger.open(@next_breed, @uncarved)
+  @next_breed = @next_breed.next()
+}
