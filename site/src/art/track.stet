@@ -1,0 +1,86 @@
+// The track that the horses follow, and the banks' stalls.
+import shading { Rgb, Vec2, srgb, vec2 }
+import ../rules/bank { Bank, LaneId, Shop, lane_count }
+import ../rules/lane { max_stalls }
+import ../rules/line { Line }
+import ../world/layout
+import ./palette { brass, cream, ink, oak, pine }
+import ./shapes { Shape, box, disc, stroke }
+
+const runner: Rgb = srgb(0x4a3229)
+const gravel: Rgb = srgb(0xb9a27c)
+const felt: Rgb = srgb(0x33403f)
+
+// A stretch of the route, between two distances along it.
+data Stretch { from: F32, to: F32, lane: LaneId = 2 }
+
+pub fn track(line: Line) -> List<Shape> {
+  var stretches: List<Stretch> = [
+    Stretch { from: 1.5, to: layout.gate(:painter) },
+    Stretch { from: layout.bench(:painter) - 1.5, to: layout.gate(:saddlers) },
+    Stretch { from: layout.bench(:saddlers) - 1.5, to: layout.garden_start - 4.2 },
+  ]
+  for shop in Shop.all {
+    for lane, built in line.bank(shop).lanes {
+      if built.stalls == 0 and built.horses.is_empty() { continue }
+      stretches.push(Stretch { from: layout.gate(shop), to: layout.bench(shop) - 1.5, lane })
+    }
+  }
+
+  // Each layer is laid on every stretch before the next, so that the junctions merge.
+  Stretch { from: layout.garden_start - 4, to: layout.garden_start + 60 }.laid(0.9, gravel)
+    + stretches.flat_map(stretch => stretch.laid(0.46, runner))
+    + stretches.flat_map(stretch => stretch.studs())
+    + Shop.all.flat_map(shop => stalls(line.bank(shop)))
+}
+
+// Straight parts take one stroke each, and curves take many short ones.
+fn Stretch.laid(self, width: F32, color: Rgb) -> List<Shape> {
+  points = @points(0.3)
+  var strokes = List<Shape>(), start = points[0]
+  for k in 1..points.size {
+    if points.get(k + 1)?.y == start.y and points[k].y == start.y { continue }
+    strokes.push(stroke(start, points[k], width, color).flat())
+    start = points[k]
+  }
+
+  strokes
+}
+
+fn Stretch.studs(self) -> List<Shape> { @points(0.6).map(at => disc(at, 0.04, brass).flat()) }
+
+fn Stretch.points(self, gap: F32) -> List<Vec2> {
+  steps = ((@to - @from) / gap).to_int_clamped(1, 999)
+  List.filled_by(steps + 1, k => layout.place(@from + (@to - @from) * F32(k) / F32(steps), @lane))
+}
+
+// A stall that hasn't been built is chalked on the floor.
+fn stalls(bank: Bank) -> List<Shape> {
+  var drawn = List<Shape>()
+  for lane in 0..lane_count {
+    for position in 0..max_stalls {
+      at = layout.place(layout.stall(bank.shop, position), lane)
+      is_built = position < bank.lanes[lane].stalls
+      drawn.append(shapes.placed(if is_built { stall() } else { chalk_marks() }, at))
+    }
+  }
+
+  drawn
+}
+
+pub fn stall() -> List<Shape> {
+  [
+    box(vec2(0, 0.1), layout.spacing, 1.05, ink).faded(0.3).blurred(0.08),
+    box(vec2(0, 0.05), layout.spacing + 0.03, 1.04, oak, 0.07),
+    box(vec2(0, -0.04), layout.spacing + 0.03, 0.94, pine, 0.07),
+    box(vec2(0, -0.04), layout.spacing - 0.2, 0.7, felt, 0.1),
+  ]
+}
+
+fn chalk_marks() -> List<Shape> {
+  [
+    box(vec2(0, 0), layout.spacing - 0.16, 0.9, cream, 0.12).flat().faded(0.06),
+    stroke(vec2(-0.12, 0), vec2(0.12, 0), 0.045, cream).flat().faded(0.3),
+    stroke(vec2(0, -0.12), vec2(0, 0.12), 0.045, cream).flat().faded(0.3),
+  ]
+}

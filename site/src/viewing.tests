@@ -1,0 +1,43 @@
+// Helpers for the tests that open the page and look at its picture.
+import shading { Vec2 }
+import test_tabs { BrowserTab, TestColor, css, open_blank_tab, wait }
+
+// The software GPU is slow, so nothing is drawn until a test asks to look.
+pub fn open_workshop() -> BrowserTab {
+  tab = open_blank_tab()
+  tab.add_gpu()
+  tab.resize(1140, 780)
+  tab.set_frame_rate(10)
+  tab.set_gpu_drawing(false)
+  tab.visit("/")
+  wait(200ms)
+  tab
+}
+
+pub fn look(tab: BrowserTab) {
+  tab.set_gpu_drawing(true)
+  wait(200ms)
+  tab.set_gpu_drawing(false)
+}
+
+// Where a point of the world is on the canvas, which shows all 38 by 22.2 units of it.
+pub fn on_canvas(tab: BrowserTab, at: Vec2) -> (F64, F64) {
+  canvas = tab.bounding_box(css("canvas"))
+  scale = min(canvas.width / 38.0, canvas.height / 22.2)
+  (
+    canvas.width / 2.0 + (F64(at.x) - 19.0) * scale,
+    canvas.height / 2.0 + (F64(at.y) - 11.1) * scale,
+  )
+}
+
+pub fn color_at(tab: BrowserTab, at: Vec2) -> TestColor {
+  (x, y) = on_canvas(tab, at)
+  tab.color_at(css("canvas"), x, y)
+}
+
+// Whether the picture has about this color there. The light changes it a little.
+pub fn shows(tab: BrowserTab, at: Vec2, hex: Int) -> Bool {
+  seen = color_at(tab, at)
+  gaps = [Int(seen.r) - (hex >> 16), Int(seen.g) - ((hex >> 8) & 255), Int(seen.b) - (hex & 255)]
+  gaps.all(gap => gap.abs() <= 32)
+}
