@@ -4,12 +4,11 @@ import gpu
 import graphics
 import shading { vec2 }
 import ./art/picture
-import ./camera { Camera }
-import ./rules/workshop { Workshop }
+import ./bar { Bar }
+import ./session
 
 var screen: HTMLCanvasElement? = none
 var has_gpu: Bool? = none
-var lens = Camera()
 
 // A browser may take its GPU away, as after a long sleep, and then have none for a while.
 task find_gpu {
@@ -27,22 +26,29 @@ task find_gpu {
 task play {
   run while @has_gpu == true and @screen is some(canvas)
 
-  shop = Workshop(1)
+  var last_frame = await Window.next_frame()
   loop {
-    _ = await Window.next_frame()
+    now = await Window.next_frame()
+
+    // A hidden tab gets no frames, so the gap is limited.
+    session.advance(F32(min(now - last_frame, 100.0) / 1000.0))
+    last_frame = now
     graphics.resize_to_display(canvas)
-    @lens.resize(vec2(F32(canvas.client_width), F32(canvas.client_height)))
-    picture.draw(shop, canvas, @lens.shown())
+    session.resize(vec2(F32(canvas.client_width), F32(canvas.client_height)))
+    picture.draw(session.scene, canvas, session.lens.shown())
   }
 }
 
 view Page() {
-  <main>
-    <canvas
-      role="img"
-      aria-label="A workshop where rocking horses pass through holding lanes to a painter and two saddlers."
-      on.mount={@screen = element}
-    ></canvas>
-    if @has_gpu == false { <p>"This page needs WebGPU."</p> }
+  <main class="dark">
+    <div class="stage">
+      <canvas
+        role="img"
+        aria-label="A workshop where rocking horses pass through holding lanes to a painter and two saddlers."
+        on.mount={@screen = element}
+      ></canvas>
+      if @has_gpu == false { <p class="alert">"This page needs WebGPU."</p> }
+    </div>
+    <Bar/>
   </main>
 }

@@ -1,15 +1,73 @@
-import test_tabs { open_tab }
-import ./viewing { look, open_workshop, shows }
+import shading { Vec2, direction }
+import test_tabs { BrowserTab, open_tab }
+import ./art/horses
+import ./rules/horse { Color }
+import ./viewing { look, open_workshop, play, shows }
+import ./world/world { World }
 
 with test_tabs
 
 test "the room has a wall, a floor, a track and a garden" {
+  set_time_limit(120s)
   tab = open_workshop()
   look(tab)
   expect shows(tab, vec2(0.4, 2.6), 0x27585c)
-  expect shows(tab, vec2(37, 17), 0x956c4d)
-  expect shows(tab, vec2(7.3, 8.14), 0x4a3229)
+  expect shows(tab, vec2(37, 17), 0x775a4a)
+  expect shows(tab, vec2(7.3, 8.14), 0x3d2a26)
   expect shows(tab, vec2(0.5, 21), 0x4f7f45)
+}
+
+fn hex(color: Color) -> Int {
+  [0xe5333f, 0xffc629, 0x35b15a, 0x3585ee, 0x9d4fd0, 0xf7f8ff][Int(color)]
+}
+
+// Returns how many horses it looked at, which are those that are standing still and in view.
+fn expect_horses(tab: BrowserTab, twin: World) -> Int {
+  look(tab)
+  still = twin.troop.puppets.filter(
+    it => it.goal - it.along < 0.02 and it.place().x < 37 and it.facing.abs() > 0.99
+  )
+  for puppet in still {
+    (horse, figure) = (puppet.horse, horses.figure(puppet, twin.time()))
+    if puppet.coated == 0 {
+      expect shows(tab, spot_on(figure, -0.05, 0.68), hex(horse.ordered))
+      expect shows(tab, spot_on(figure, 0.34, 1.02), 0xe9c48d)
+    } else if puppet.coated == 1 {
+      expect shows(tab, spot_on(figure, 0.35, 1.04), hex(horse.ordered))
+    }
+
+    if puppet.saddled == 1 {
+      expect shows(
+        tab,
+        spot_on(figure, -0.04, 0.81),
+        if horse.tack == :plain { 0x8a4a25 } else { 0xffc93c },
+      )
+    }
+
+    if puppet.place().y > 21 {
+      feather = vec2(0.4, 1.17) + vec2(0, 0.31).rotate(direction(-0.35 - figure.tilt))
+      expect shows(tab, spot_on(figure, feather.x, feather.y), 0xffc93c)
+        == (horse.tack == :elaborate)
+    }
+  }
+
+  still.size
+}
+
+// Where a point of a horse is in the world, once the horse is tipped on its rockers.
+fn spot_on(figure: horses.Figure, forward: F32, up: F32) -> Vec2 {
+  tipped = vec2(forward, up - 1.15).rotate(direction(figure.tilt)) + vec2(-figure.tilt * 0.5, 1.15)
+  figure.at + tipped * figure.scale
+}
+
+test "each horse is drawn in its place, with its ticket or its coat, and its tack" {
+  set_time_limit(120s)
+  tab = open_workshop()
+  var twin = World(1)
+  play(tab, edit twin, 1)
+  expect expect_horses(tab, twin) > 20
+  play(tab, edit twin, 120)
+  expect expect_horses(tab, twin) > 20
 }
 
 test "a browser with no GPU is told so" {

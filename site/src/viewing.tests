@@ -1,17 +1,28 @@
 // Helpers for the tests that open the page and look at its picture.
 import shading { Vec2 }
 import test_tabs { BrowserTab, TestColor, css, open_blank_tab, wait }
+import ./world/world { World }
 
-// The software GPU is slow, so nothing is drawn until a test asks to look.
+// The page opens paused. The software GPU is slow, so nothing is drawn until a test asks to look.
 pub fn open_workshop() -> BrowserTab {
   tab = open_blank_tab()
   tab.add_gpu()
-  tab.resize(1140, 780)
+  tab.resize(1520, 1000)
   tab.set_frame_rate(10)
   tab.set_gpu_drawing(false)
+  tab.set_reduced_motion(true)
   tab.visit("/")
   wait(200ms)
   tab
+}
+
+// Runs the page for some tenths of a second, and keeps a twin of its world in step with it, so that
+// a test can know what should be in the picture.
+pub fn play(tab: BrowserTab, edit twin: World, frames: Int) {
+  tab.click("Walk")
+  wait(100ms * frames)
+  tab.click("Pause")
+  for _ in 0..frames { twin.step(0.1) }
 }
 
 pub fn look(tab: BrowserTab) {

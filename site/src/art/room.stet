@@ -5,8 +5,8 @@ import ../world/layout { floor_bottom, wall_bottom }
 import ./palette { cream, walnut }
 
 const paper: Rgb = srgb(0x27585c)
-const dark_plank: Rgb = srgb(0x8a6246)
-const light_plank: Rgb = srgb(0x9f7553)
+const dark_plank: Rgb = srgb(0x6e5244)
+const light_plank: Rgb = srgb(0x80624f)
 const stone: Rgb = srgb(0xa39a8f)
 const dark_grass: Rgb = srgb(0x3c6b3f)
 const light_grass: Rgb = srgb(0x5c8c47)

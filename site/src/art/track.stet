@@ -7,7 +7,7 @@ import ../world/layout
 import ./palette { brass, cream, ink, oak, pine }
 import ./shapes { Shape, box, disc, stroke }
 
-const runner: Rgb = srgb(0x4a3229)
+const runner: Rgb = srgb(0x3d2a26)
 const gravel: Rgb = srgb(0xb9a27c)
 const felt: Rgb = srgb(0x33403f)
 

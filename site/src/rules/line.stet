@@ -69,6 +69,15 @@ pub fn Line.bank(self, shop: Shop) -> read Bank {
   }
 }
 
+// The horses that are in line for the gate of this shop's bank.
+pub fn Line.waiting_for(self, shop: Shop) -> [Horse] {
+  if shop == :painter { @queue } else { @drying }
+}
+
+pub fn Line.at_bench(self, shop: Shop) -> Horse? {
+  if shop == :painter { @painter.horse } else { @saddlers.horse }
+}
+
 pub fn Line.stalls(self) -> Int { @painter_bank.stalls() + @saddlers_bank.stalls() }
 
 // ## What the player can do

@@ -1,0 +1,37 @@
+// The workshop's rules, and all that moves to show them.
+import ../rules/workshop { Workshop }
+import ./troop { Troop }
+
+const beat_seconds: F32 = 0.55
+
+pub type World {
+  pub workshop: Workshop,
+  pub readonly troop: Troop = Troop(),
+  seconds: F64 = 0.0,
+  since_beat: F32 = 0,
+}
+
+// The day's work has already begun, so that the first picture has horses from end to end.
+pub fn World.new(seed: Int) -> World {
+  var world = World { workshop: Workshop(seed) }
+  while world.workshop.line.parade.size < 34 { world.step(0.2) }
+  world
+}
+
+// The time for animations. It starts again each hour, since an F32 would grow too coarse.
+pub fn World.time(self) -> F32 { F32(@seconds % 3600.0) }
+
+pub fn World.step(edit self, seconds: F32) {
+  @seconds += F64(seconds)
+  @since_beat += seconds
+
+  // A beat waits for a horse that has a long way to come, so that no shop works on thin air.
+  if @since_beat >= beat_seconds and @troop.is_ready() { @beat() }
+  @troop.step(seconds)
+}
+
+fn World.beat(edit self) {
+  @since_beat = 0
+  _ = @workshop.beat()
+  @troop.follow(@workshop.line)
+}

@@ -1,0 +1,45 @@
+import random
+import ../rules/bank { Shop }
+import ./layout
+
+// Rebuilds and hurries the banks at random, and looks at the world twenty times a second.
+fn watch(seed: Int, check: fn(World)) {
+  var world = World(seed), dice = random.new(seed)
+  for frame in 0..1500 {
+    if frame % 30 == 0 {
+      (shop, lane) = (Shop.all[dice.below(2)], dice.below(5))
+      _ = world.workshop.resize(shop, lane, dice.below(9))
+      world.workshop.hurry(shop, dice.below(5))
+    }
+
+    world.step(0.05)
+    check(world)
+  }
+}
+
+test "each horse on the line has one puppet" {
+  watch(1, world => {
+    line = world.workshop.line
+    expect world.troop.puppets.size == line.received - line.shipped
+    expect Set.of(world.troop.puppets.map(puppet => puppet.horse.serial)).size
+      == line.received - line.shipped
+  })
+}
+
+test "no horse is seen to pass through another" {
+  watch(each(1, 2), world => {
+    places = world.troop.puppets.filter(puppet => puppet.grown > 0.9).map(puppet => puppet.place())
+    for k, place in places {
+      expect places[..k].all(other => (other - place).length() > 0.7)
+    }
+  })
+}
+
+test "a horse is at the bench while it's sprayed or saddled" {
+  watch(3, world => {
+    for puppet in world.troop.puppets {
+      if 0 < puppet.coated < 1 { expect (puppet.along - layout.bench(:painter)).abs() < 0.3 }
+      if 0 < puppet.saddled < 1 { expect (puppet.along - layout.bench(:saddlers)).abs() < 0.3 }
+    }
+  })
+}
