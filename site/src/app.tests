@@ -2,7 +2,7 @@ import shading { Vec2, direction }
 import test_tabs { BrowserTab, open_tab }
 import ./art/horses
 import ./rules/horse { Color }
-import ./viewing { look, open_workshop, play, shows }
+import ./viewing { look, open_workshop, play, play_until, shows }
 import ./world/world { World }
 
 with test_tabs
@@ -68,6 +68,24 @@ test "each horse is drawn in its place, with its ticket or its coat, and its tac
   expect expect_horses(tab, twin) > 20
   play(tab, edit twin, 120)
   expect expect_horses(tab, twin) > 20
+}
+
+test "a wash sends paint through the air, and leaves it on the floor" {
+  set_time_limit(120s)
+  tab = open_workshop()
+  var twin = World(1)
+  play_until(
+    tab,
+    edit twin,
+    world => world.spills.splashes.any(it => it.radius >= 0.6 and 0.2 < it.age < 0.4),
+  )
+  splash = twin.spills.splashes.last_where(it => it.radius >= 0.6) else panic("nothing was flung")
+  look(tab)
+  expect shows(tab, splash.in_air(0.015), hex(splash.color))
+  expect not shows(tab, splash.at + vec2(0.3, 0.1), hex(splash.color))
+  play(tab, edit twin, 9)
+  look(tab)
+  expect shows(tab, splash.at + vec2(0.3, 0.1), hex(splash.color))
 }
 
 test "a browser with no GPU is told so" {

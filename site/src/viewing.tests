@@ -25,6 +25,17 @@ pub fn play(tab: BrowserTab, edit twin: World, frames: Int) {
   for _ in 0..frames { twin.step(0.1) }
 }
 
+pub fn play_until(tab: BrowserTab, edit twin: World, is_ready: fn(World) -> Bool) {
+  var ahead = copy twin, frames = 0
+  while not is_ready(ahead) {
+    ahead.step(0.1)
+    frames += 1
+    expect frames < 3000
+  }
+
+  play(tab, edit twin, frames)
+}
+
 pub fn look(tab: BrowserTab) {
   tab.set_gpu_drawing(true)
   wait(200ms)

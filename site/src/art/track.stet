@@ -31,8 +31,9 @@ pub fn track(line: Line) -> List<Shape> {
   Stretch { from: layout.garden_start - 4, to: layout.garden_start + 60 }.laid(0.9, gravel)
     + stretches.flat_map(stretch => stretch.laid(0.46, runner))
     + stretches.flat_map(stretch => stretch.studs())
-    + Shop.all.flat_map(shop => stalls(line.bank(shop)))
 }
+
+pub fn banks(line: Line) -> List<Shape> { Shop.all.flat_map(shop => stalls(line.bank(shop))) }
 
 // Straight parts take one stroke each, and curves take many short ones.
 fn Stretch.laid(self, width: F32, color: Rgb) -> List<Shape> {

@@ -9,6 +9,11 @@ pub const size: Vec2 = vec2(38, 22.2)
 pub const wall_bottom: F32 = 4
 pub const floor_bottom: F32 = 18.8
 
+// The painter washes the gun in the tub, and the paint lands in an oval inside the bend.
+pub const tub: Vec2 = vec2(29.4, 6.3)
+pub const splash_center: Vec2 = vec2(29.8, 10.7)
+pub const splash_reach: Vec2 = vec2(4.8, 2)
+
 // The distance from one horse to the next, which is also the length of a stall.
 pub const spacing: F32 = 1.45
 pub const lane_pitch: F32 = 1.25

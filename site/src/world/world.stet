@@ -1,5 +1,6 @@
 // The workshop's rules, and all that moves to show them.
 import ../rules/workshop { Workshop }
+import ./spills { Spills }
 import ./troop { Troop }
 
 const beat_seconds: F32 = 0.55
@@ -7,6 +8,7 @@ const beat_seconds: F32 = 0.55
 pub type World {
   pub workshop: Workshop,
   pub readonly troop: Troop = Troop(),
+  pub readonly spills: Spills = Spills(),
   seconds: F64 = 0.0,
   since_beat: F32 = 0,
 }
@@ -28,10 +30,15 @@ pub fn World.step(edit self, seconds: F32) {
   // A beat waits for a horse that has a long way to come, so that no shop works on thin air.
   if @since_beat >= beat_seconds and @troop.is_ready() { @beat() }
   @troop.step(seconds)
+  @spills.step(seconds)
 }
 
 fn World.beat(edit self) {
   @since_beat = 0
-  _ = @workshop.beat()
+  news = @workshop.beat()
+  for event in news.events {
+    if event is :washed(rinsed, _) { @spills.fling(rinsed) }
+  }
+
   @troop.follow(@workshop.line)
 }

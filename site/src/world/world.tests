@@ -43,3 +43,14 @@ test "a horse is at the bench while it's sprayed or saddled" {
     }
   })
 }
+
+test "the floor is splashed at every change of color, and only then" {
+  var world = World(1)
+  for _ in 0..600 {
+    painter = copy world.workshop.line.painter
+    world.step(0.1)
+    just_flung = world.spills.splashes.filter(splash => splash.radius >= 0.6 and splash.age < -0.19)
+    has_changed = world.workshop.line.painter.gun != painter.gun
+    expect just_flung.map(splash => splash.color) == (if has_changed { [painter.gun] } else { [] })
+  }
+}
