@@ -1,5 +1,5 @@
 import shading { Vec2, direction }
-import test_tabs { BrowserTab, open_tab }
+import test_tabs { BrowserTab, open_tab, wait }
 import ./art/horses
 import ./rules/horse { Color }
 import ./viewing { look, open_workshop, play, play_until, shows }
@@ -12,7 +12,7 @@ test "the room has a wall, a floor, a track and a garden" {
   tab = open_workshop()
   look(tab)
   expect shows(tab, vec2(0.4, 2.6), 0x27585c)
-  expect shows(tab, vec2(37, 17), 0x775a4a)
+  expect shows(tab, vec2(15, 11.4), 0x775a4a)
   expect shows(tab, vec2(7.3, 8.14), 0x3d2a26)
   expect shows(tab, vec2(0.5, 21), 0x4f7f45)
 }
@@ -86,6 +86,35 @@ test "a wash sends paint through the air, and leaves it on the floor" {
   play(tab, edit twin, 9)
   look(tab)
   expect shows(tab, splash.at + vec2(0.3, 0.1), hex(splash.color))
+}
+
+test "the bunting has a flag for each painted horse, and the pile a plank for each spare stall" {
+  set_time_limit(120s)
+  tab = open_workshop()
+  var twin = World(1)
+  play_until(tab, edit twin, world => world.bunting.slack < 0.02)
+  look(tab)
+  for k in 8..58 {
+    x: F32 = 37.5 - F32(k) * 0.56
+    expect shows(tab, vec2(x, 0.35 + 0.36 * (x * 0.4134).sin().abs()), hex(twin.bunting.flags[k]))
+  }
+
+  for k in twin.workshop.spare_timber() - 2..twin.workshop.spare_timber() + 2 {
+    plank = vec2(1.37 + F32(k % 4) * 0.62, 11.9 - F32(k / 4) * 0.17)
+    expect shows(tab, plank, 0xdfbc87) == (k < twin.workshop.spare_timber())
+  }
+}
+
+test "night falls, and the lanterns are lit" {
+  set_time_limit(120s)
+  tab = open_workshop()
+  (window, lantern) = (vec2(5.2, 2.5), vec2(17, 18.76))
+  look(tab)
+  expect shows(tab, window, 0xaee0f5) and not shows(tab, lantern, 0xffe050)
+  tab.click("Gallop")
+  wait(30s)
+  look(tab)
+  expect shows(tab, window, 0x161c48) and shows(tab, lantern, 0xffe050)
 }
 
 test "a browser with no GPU is told so" {

@@ -3,18 +3,26 @@ import browser
 import graphics
 import shading { Camera2d, black }
 import ../world/world { World }
+import ./daylight { Daylight }
+import ./furniture
 import ./horses
 import ./room
-import ./shapes
+import ./shapes { Shape }
 import ./splashes
 import ./track
+import ./wall
 
 pub fn draw(world: World, canvas: HTMLCanvasElement, camera: Camera2d) {
   frame = graphics.Frame.new(canvas)
   pixel_size = camera.size.y / F32(frame.height)
   (line, puppets, spilled) = (world.workshop.line, world.troop.puppets, world.spills.splashes)
-  under_paint = track.track(line)
-  under_horses = track.banks(line) + puppets.flat_map(horses.underfoot)
+  light = Daylight.at(world.time())
+  under_paint = furniture.rugs() + track.track(line)
+  under_horses = hangings(world, light)
+    + track.banks(line)
+    + furniture.standing(world.workshop.spare_timber())
+    + furniture.lanterns(light)
+    + puppets.flat_map(horses.underfoot)
   over_horses = splashes.drops(spilled)
 
   frame.render_to_screen(black, (edit pass) => {
@@ -25,5 +33,14 @@ pub fn draw(world: World, canvas: HTMLCanvasElement, camera: Camera2d) {
     shapes.draw(edit pass, under_horses, pixel_size)
     horses.draw(edit pass, puppets.map(puppet => horses.figure(puppet, world.time())), pixel_size)
     shapes.draw(edit pass, over_horses, pixel_size)
+    pass.fill_with_alpha(:multiply, pixel => light.shade(pixel.position_2d()).opaque())
+    pass.fill_with_alpha(:add, pixel => light.beams(pixel.position_2d()).opaque())
   })
+}
+
+fn hangings(world: World, light: Daylight) -> List<Shape> {
+  wall.windows(light)
+    + wall.paint_shelf()
+    + wall.flags(world.bunting, world.time())
+    + wall.rosettes(world.workshop.ledger)
 }

@@ -14,6 +14,9 @@ pub const tub: Vec2 = vec2(29.4, 6.3)
 pub const splash_center: Vec2 = vec2(29.8, 10.7)
 pub const splash_reach: Vec2 = vec2(4.8, 2)
 
+pub const tea_table: Vec2 = vec2(7.1, 12.6)
+pub const timber_pile: Vec2 = vec2(2.3, 12.2)
+
 // The distance from one horse to the next, which is also the length of a stall.
 pub const spacing: F32 = 1.45
 pub const lane_pitch: F32 = 1.25

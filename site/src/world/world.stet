@@ -1,5 +1,6 @@
 // The workshop's rules, and all that moves to show them.
 import ../rules/workshop { Workshop }
+import ./bunting { Bunting }
 import ./spills { Spills }
 import ./troop { Troop }
 
@@ -9,6 +10,7 @@ pub type World {
   pub workshop: Workshop,
   pub readonly troop: Troop = Troop(),
   pub readonly spills: Spills = Spills(),
+  pub readonly bunting: Bunting = Bunting(),
   seconds: F64 = 0.0,
   since_beat: F32 = 0,
 }
@@ -16,7 +18,8 @@ pub type World {
 // The day's work has already begun, so that the first picture has horses from end to end.
 pub fn World.new(seed: Int) -> World {
   var world = World { workshop: Workshop(seed) }
-  while world.workshop.line.parade.size < 34 { world.step(0.2) }
+  while world.workshop.line.shipped < 16 { world.step(0.2) }
+  world.seconds = 0.0
   world
 }
 
@@ -31,6 +34,7 @@ pub fn World.step(edit self, seconds: F32) {
   if @since_beat >= beat_seconds and @troop.is_ready() { @beat() }
   @troop.step(seconds)
   @spills.step(seconds)
+  @bunting.step(seconds)
 }
 
 fn World.beat(edit self) {
@@ -38,6 +42,7 @@ fn World.beat(edit self) {
   news = @workshop.beat()
   for event in news.events {
     if event is :washed(rinsed, _) { @spills.fling(rinsed) }
+    if event is :painted(horse) and horse.coat is some(color) { @bunting.hoist(color) }
   }
 
   @troop.follow(@workshop.line)
