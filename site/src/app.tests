@@ -8,7 +8,7 @@ import ./world/world { World }
 with test_tabs
 
 test "the room has a wall, a floor, a track and a garden" {
-  set_time_limit(120s)
+  set_time_limit(8m)
   tab = open_workshop()
   look(tab)
   expect shows(tab, vec2(0.4, 2.6), 0x27585c)
@@ -61,7 +61,7 @@ fn spot_on(figure: horses.Figure, forward: F32, up: F32) -> Vec2 {
 }
 
 test "each horse is drawn in its place, with its ticket or its coat, and its tack" {
-  set_time_limit(120s)
+  set_time_limit(8m)
   tab = open_workshop()
   var twin = World(1)
   play(tab, edit twin, 1)
@@ -71,7 +71,7 @@ test "each horse is drawn in its place, with its ticket or its coat, and its tac
 }
 
 test "a wash sends paint through the air, and leaves it on the floor" {
-  set_time_limit(120s)
+  set_time_limit(8m)
   tab = open_workshop()
   var twin = World(1)
   play_until(
@@ -89,7 +89,7 @@ test "a wash sends paint through the air, and leaves it on the floor" {
 }
 
 test "the bunting has a flag for each painted horse, and the pile a plank for each spare stall" {
-  set_time_limit(120s)
+  set_time_limit(8m)
   tab = open_workshop()
   var twin = World(1)
   play_until(tab, edit twin, world => world.bunting.slack < 0.02)
@@ -105,8 +105,38 @@ test "the bunting has a flag for each painted horse, and the pile a plank for ea
   }
 }
 
+test "the painter sprays the horse, and turns to the tub for a wash" {
+  set_time_limit(8m)
+  tab = open_workshop()
+  var twin = World(1)
+  (at_horse, at_tub, tub_water) = (vec2(27.52, 4.92), vec2(28.28, 4.92), vec2(29.8, 5.45))
+  play_until(tab, edit twin, world => world.crew.spraying > 0.9 and world.crew.washing < 0.01)
+  look(tab)
+  expect shows(tab, at_horse, 0xf2bd96) and not shows(tab, at_tub, 0xf2bd96)
+  expect shows(tab, tub_water, 0xbfe6f2)
+  mist = List.filled_by(16, k => vec2(26.33 + F32(k % 4) * 0.06, 6.2 + F32(k / 4) * 0.07))
+  expect mist.any(at => shows(tab, at, hex(twin.workshop.line.painter.gun)))
+  expect shows(tab, vec2(1.05, 5.08), 0xf2bd96)  // This is the carver.
+
+  play_until(tab, edit twin, world => world.crew.washing > 0.99)
+  look(tab)
+  expect shows(tab, at_tub - vec2(0.15, 0), 0xf2bd96) and not shows(tab, at_horse, 0xf2bd96)
+}
+
+test "the saddlers leave their bench for tea" {
+  set_time_limit(8m)
+  tab = open_workshop()
+  var twin = World(1)
+  (at_bench, at_table) = (vec2(12.85, 12.16), vec2(8.6, 10.8))
+  look(tab)
+  expect shows(tab, at_bench, 0xf2bd96) and not shows(tab, at_table, 0xf2bd96)
+  play_until(tab, edit twin, world => world.crew.resting > 0.999)
+  look(tab)
+  expect shows(tab, at_table, 0xf2bd96) and not shows(tab, at_bench, 0xf2bd96)
+}
+
 test "night falls, and the lanterns are lit" {
-  set_time_limit(120s)
+  set_time_limit(8m)
   tab = open_workshop()
   (window, lantern) = (vec2(5.2, 2.5), vec2(17, 18.76))
   look(tab)

@@ -11,6 +11,7 @@ import ./shapes { Shape }
 import ./splashes
 import ./track
 import ./wall
+import ./workers
 
 pub fn draw(world: World, canvas: HTMLCanvasElement, camera: Camera2d) {
   frame = graphics.Frame.new(canvas)
@@ -22,8 +23,11 @@ pub fn draw(world: World, canvas: HTMLCanvasElement, camera: Camera2d) {
     + track.banks(line)
     + furniture.standing(world.workshop.spare_timber())
     + furniture.lanterns(light)
+    + people(world)
     + puppets.flat_map(horses.underfoot)
   over_horses = splashes.drops(spilled)
+    + workers.spray(line.painter, world.crew, world.time())
+    + workers.chips(world.crew, world.time())
 
   frame.render_to_screen(black, (edit pass) => {
     pass.camera = camera
@@ -43,4 +47,11 @@ fn hangings(world: World, light: Daylight) -> List<Shape> {
     + wall.paint_shelf()
     + wall.flags(world.bunting, world.time())
     + wall.rosettes(world.workshop.ledger)
+}
+
+fn people(world: World) -> List<Shape> {
+  (line, crew, time) = (world.workshop.line, world.crew, world.time())
+  workers.carver(crew, time)
+    + workers.painter(line.painter, crew, time)
+    + workers.saddlers(line.saddlers, crew, time)
 }

@@ -26,14 +26,11 @@ pub type Workshop {
   // The player can never build more stalls than there's timber for.
   claim @line.stalls() <= @timber <= most_timber
 
-// Each bank begins as two short lanes, which is enough to show the idea and to be bettered.
+// Each bank begins with a few short lanes, which is enough to show the idea and to be bettered.
 pub fn Workshop.new(seed: Int) -> Workshop {
   var workshop = Workshop { line: Line(), ledger: Ledger(), dice: random.new(seed) }
-  for shop in Shop.all {
-    _ = workshop.resize(shop, 1, 5)
-    _ = workshop.resize(shop, 2, 5)
-  }
-
+  for lane in 1..=3 { _ = workshop.resize(:painter, lane, 4) }
+  for lane in 1..=2 { _ = workshop.resize(:saddlers, lane, 3) }
   workshop
 }
 

@@ -7,11 +7,11 @@ fn finish_herds(edit workshop: Workshop, herds: Int) {
 
 fn washes_with(lanes: Int, stalls: Stalls) -> Int {
   var workshop = Workshop(1)
-  for lane in 0..5 {
-    expect workshop.resize(:saddlers, lane, Int(lane == 2)) is none
+  expect workshop.resize(:saddlers, 1, 0) is none
+  for lane in reverse 0..5 {
+    expect workshop.resize(:painter, lane, if lane < lanes { stalls } else { 0 }) is none
   }
 
-  for lane in [1, 2, 3, 0, 4][..lanes] { expect workshop.resize(:painter, lane, stalls) is none }
   finish_herds(edit workshop, 12)
   workshop.ledger.entries[..12].sum(entry => entry.painter.stops)
 }
@@ -23,9 +23,9 @@ test "more lanes save washes, and so do longer ones" {
 
 test "building takes timber, and taking down gives it back" {
   var workshop = Workshop(1)
-  expect workshop.spare_timber() == 10
+  expect workshop.spare_timber() == 12
   expect workshop.resize(:painter, 0, 8) is none
-  expect workshop.resize(:saddlers, 0, 3) == :no_timber
+  expect workshop.resize(:saddlers, 0, 5) == :no_timber
   expect workshop.resize(:saddlers, 1, 0) is none
   expect workshop.resize(:saddlers, 2, 0) == :last_stall
   expect workshop.spare_timber() == 7

@@ -1,6 +1,7 @@
 // The workshop's rules, and all that moves to show them.
 import ../rules/workshop { Workshop }
 import ./bunting { Bunting }
+import ./crew { Crew }
 import ./spills { Spills }
 import ./troop { Troop }
 
@@ -11,6 +12,7 @@ pub type World {
   pub readonly troop: Troop = Troop(),
   pub readonly spills: Spills = Spills(),
   pub readonly bunting: Bunting = Bunting(),
+  pub readonly crew: Crew = Crew(),
   seconds: F64 = 0.0,
   since_beat: F32 = 0,
 }
@@ -33,6 +35,7 @@ pub fn World.step(edit self, seconds: F32) {
   // A beat waits for a horse that has a long way to come, so that no shop works on thin air.
   if @since_beat >= beat_seconds and @troop.is_ready() { @beat() }
   @troop.step(seconds)
+  @crew.step(@workshop.line, @troop, seconds)
   @spills.step(seconds)
   @bunting.step(seconds)
 }
