@@ -3,8 +3,10 @@ import browser
 import gpu
 import graphics
 import shading { vec2 }
+import widgets/toasts
 import ./art/picture
 import ./bar { Bar }
+import ./hand
 import ./session
 
 var screen: HTMLCanvasElement? = none
@@ -35,7 +37,7 @@ task play {
     last_frame = now
     graphics.resize_to_display(canvas)
     session.resize(vec2(F32(canvas.client_width), F32(canvas.client_height)))
-    picture.draw(session.scene, canvas, session.lens.shown())
+    picture.draw(session.scene, hand.pointed, canvas, session.lens.shown())
   }
 }
 
@@ -45,10 +47,17 @@ view Page() {
       <canvas
         role="img"
         aria-label="A workshop where rocking horses pass through holding lanes to a painter and two saddlers."
+        class.pointing={hand.pointed != :nothing}
         on.mount={@screen = element}
+        on.pointerdown={hand.press(event)}
+        on.pointermove={hand.move(event)}
+        on.pointerup={hand.lift(event)}
+        on.pointercancel={hand.cancel(event)}
+        on.pointerleave={hand.leave()}
       ></canvas>
       if @has_gpu == false { <p class="alert">"This page needs WebGPU."</p> }
     </div>
     <Bar/>
+    <toasts.ToastList/>
   </main>
 }

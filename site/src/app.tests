@@ -1,8 +1,8 @@
 import shading { Vec2, direction }
-import test_tabs { BrowserTab, open_tab, wait }
+import test_tabs { BrowserTab, css, open_tab, wait }
 import ./art/horses
 import ./rules/horse { Color }
-import ./viewing { look, open_workshop, play, play_until, shows }
+import ./viewing { look, open_workshop, play, play_until, point, shows, tap }
 import ./world/world { World }
 
 with test_tabs
@@ -133,6 +133,49 @@ test "the saddlers leave their bench for tea" {
   play_until(tab, edit twin, world => world.crew.resting > 0.999)
   look(tab)
   expect shows(tab, at_table, 0xf2bd96) and not shows(tab, at_bench, 0xf2bd96)
+}
+
+// Which stalls of the painter's top lane are drawn, from the front.
+fn top_lane(tab: BrowserTab) -> Text {
+  look(tab)
+  List
+    .filled_by(8, k => if shows(tab, vec2(20.97 - F32(k) * 1.45, 5.3), 0x33403f) {
+      "#"
+    } else {
+      "."
+    })
+    .join("")
+}
+
+test "a tap builds a lane, its knob takes a stall down, and a drag sets its length" {
+  set_time_limit(8m)
+  tab = open_workshop()
+  point(tab, vec2(14.5, 5.5))
+  expect top_lane(tab) == "........"
+  expect shows(tab, vec2(16.3, 5.4), 0xc9a050) and not shows(tab, vec2(13.4, 5.4), 0xc9a050)
+  tap(tab, vec2(14.5, 5.5))
+  expect top_lane(tab) == "#####..."
+  expect shows(tab, vec2(14.3, 5.58), 0xfff3d9)
+  tap(tab, vec2(14.3, 5.7))
+  expect top_lane(tab) == "####...."
+
+  point(tab, vec2(15.75, 5.7))
+  tab.pointer_down()
+  point(tab, vec2(11.5, 7))
+  tab.pointer_up()
+  expect top_lane(tab) == "#######."
+}
+
+test "a lane is built as far as the timber goes, and the page says why it stopped" {
+  set_time_limit(8m)
+  tab = open_workshop()
+  expect World(1).workshop.spare_timber() == 15
+  tap(tab, vec2(27.5, 17.5))
+  tap(tab, vec2(16.5, 10.7))
+  expect not tab.has_text(css("body"), "out of timber")
+  tap(tab, vec2(10.5, 5.5))
+  expect tab.has_text(css("body"), "out of timber")
+  expect top_lane(tab) == "###....."
 }
 
 test "night falls, and the lanterns are lit" {

@@ -17,4 +17,6 @@ pub fn Camera.shown(self) -> Camera2d {
   Camera2d { top_left: @center - size / 2, size }
 }
 
+pub fn Camera.to_world(self, point: Vec2) -> Vec2 { (point - @window / 2) / @scale() + @center }
+
 pub fn Camera.to_window(self, point: Vec2) -> Vec2 { (point - @center) * @scale() + @window / 2 }

@@ -1,6 +1,10 @@
 // What the page knows: the world, how fast it's going, and which part of it is in view.
 import shading { Vec2 }
+import widgets/toasts
 import ./camera { Camera }
+import ./rules/bank { LaneId, Shop }
+import ./rules/lane { Stalls }
+import ./rules/workshop { Refusal }
 import ./world/world { World }
 
 pub table Speed | label: Str | steps: Int {
@@ -27,3 +31,30 @@ pub fn advance(seconds: F32) {
 }
 
 pub fn resize(window: Vec2) { @lens.resize(window) }
+
+// ## What the player can do
+
+pub fn stalls(shop: Shop, lane: LaneId) -> Stalls {
+  @scene.workshop.line.bank(shop).lanes[lane].stalls
+}
+
+// Brings a lane as near to this length as it can, and says why if it falls short.
+pub fn build(shop: Shop, lane: LaneId, wanted: Stalls) -> Refusal? {
+  while stalls(shop, lane) != wanted {
+    next = stalls(shop, lane) + (if stalls(shop, lane) < wanted { 1 } else { -1 })
+    if @scene.workshop.resize(shop, lane, next) is some(refusal) { return refusal }
+  }
+
+  none
+}
+
+pub fn build_or_explain(shop: Shop, lane: LaneId, wanted: Stalls) {
+  refusal = build(shop, lane, wanted) else return
+  match refusal {
+    :no_timber =>
+      toasts.show("You're out of timber. Shorten another lane, or finish a herd to earn more.")
+    :last_stall => toasts.show("A bank needs at least one stall, or no horse could get through.")
+  }
+}
+
+pub fn nudge(serial: Int) { @scene.nudge(serial) }

@@ -52,6 +52,17 @@ pub fn on_canvas(tab: BrowserTab, at: Vec2) -> (F64, F64) {
   )
 }
 
+pub fn point(tab: BrowserTab, at: Vec2) {
+  (x, y) = on_canvas(tab, at)
+  tab.point_at(css("canvas"), x, y)
+}
+
+pub fn tap(tab: BrowserTab, at: Vec2) {
+  point(tab, at)
+  tab.pointer_down()
+  tab.pointer_up()
+}
+
 pub fn color_at(tab: BrowserTab, at: Vec2) -> TestColor {
   (x, y) = on_canvas(tab, at)
   tab.color_at(css("canvas"), x, y)

@@ -2,7 +2,9 @@
 import browser
 import graphics
 import shading { Camera2d, black }
+import ../world/target { Target }
 import ../world/world { World }
+import ./banks
 import ./daylight { Daylight }
 import ./furniture
 import ./horses
@@ -13,19 +15,20 @@ import ./track
 import ./wall
 import ./workers
 
-pub fn draw(world: World, canvas: HTMLCanvasElement, camera: Camera2d) {
+pub fn draw(world: World, pointed: Target, canvas: HTMLCanvasElement, camera: Camera2d) {
   frame = graphics.Frame.new(canvas)
   pixel_size = camera.size.y / F32(frame.height)
   (line, puppets, spilled) = (world.workshop.line, world.troop.puppets, world.spills.splashes)
   light = Daylight.at(world.time())
   under_paint = furniture.rugs() + track.track(line)
   under_horses = hangings(world, light)
-    + track.banks(line)
+    + banks.floors(world.workshop, pointed)
     + furniture.standing(world.workshop.spare_timber())
     + furniture.lanterns(light)
     + people(world)
     + puppets.flat_map(horses.underfoot)
-  over_horses = splashes.drops(spilled)
+  over_horses = banks.knobs(world.workshop, pointed)
+    + splashes.drops(spilled)
     + workers.spray(line.painter, world.crew, world.time())
     + workers.chips(world.crew, world.time())
 

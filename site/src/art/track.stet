@@ -1,15 +1,13 @@
-// The track that the horses follow, and the banks' stalls.
-import shading { Rgb, Vec2, srgb, vec2 }
-import ../rules/bank { Bank, LaneId, Shop, lane_count }
-import ../rules/lane { max_stalls }
+// The track that the horses follow.
+import shading { Rgb, Vec2, srgb }
+import ../rules/bank { LaneId, Shop }
 import ../rules/line { Line }
 import ../world/layout
-import ./palette { brass, cream, ink, oak, pine }
-import ./shapes { Shape, box, disc, stroke }
+import ./palette { brass }
+import ./shapes { Shape, disc, stroke }
 
 const runner: Rgb = srgb(0x3d2a26)
 const gravel: Rgb = srgb(0xb9a27c)
-const felt: Rgb = srgb(0x33403f)
 
 // A stretch of the route, between two distances along it.
 data Stretch { from: F32, to: F32, lane: LaneId = 2 }
@@ -33,8 +31,6 @@ pub fn track(line: Line) -> List<Shape> {
     + stretches.flat_map(stretch => stretch.studs())
 }
 
-pub fn banks(line: Line) -> List<Shape> { Shop.all.flat_map(shop => stalls(line.bank(shop))) }
-
 // Straight parts take one stroke each, and curves take many short ones.
 fn Stretch.laid(self, width: F32, color: Rgb) -> List<Shape> {
   points = @points(0.3)
@@ -53,35 +49,4 @@ fn Stretch.studs(self) -> List<Shape> { @points(0.6).map(at => disc(at, 0.04, br
 fn Stretch.points(self, gap: F32) -> List<Vec2> {
   steps = ((@to - @from) / gap).to_int_clamped(1, 999)
   List.filled_by(steps + 1, k => layout.place(@from + (@to - @from) * F32(k) / F32(steps), @lane))
-}
-
-// A stall that hasn't been built is chalked on the floor.
-fn stalls(bank: Bank) -> List<Shape> {
-  var drawn = List<Shape>()
-  for lane in 0..lane_count {
-    for position in 0..max_stalls {
-      at = layout.place(layout.stall(bank.shop, position), lane)
-      is_built = position < bank.lanes[lane].stalls
-      drawn.append(shapes.placed(if is_built { stall() } else { chalk_marks() }, at))
-    }
-  }
-
-  drawn
-}
-
-pub fn stall() -> List<Shape> {
-  [
-    box(vec2(0, 0.1), layout.spacing, 1.05, ink).faded(0.3).blurred(0.08),
-    box(vec2(0, 0.05), layout.spacing + 0.03, 1.04, oak, 0.07),
-    box(vec2(0, -0.04), layout.spacing + 0.03, 0.94, pine, 0.07),
-    box(vec2(0, -0.04), layout.spacing - 0.2, 0.7, felt, 0.1),
-  ]
-}
-
-fn chalk_marks() -> List<Shape> {
-  [
-    box(vec2(0, 0), layout.spacing - 0.16, 0.9, cream, 0.12).flat().faded(0.06),
-    stroke(vec2(-0.12, 0), vec2(0.12, 0), 0.045, cream).flat().faded(0.3),
-    stroke(vec2(0, -0.12), vec2(0, 0.12), 0.045, cream).flat().faded(0.3),
-  ]
 }

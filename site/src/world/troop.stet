@@ -71,6 +71,12 @@ pub fn Troop.is_ready(self) -> Bool {
   })
 }
 
+pub fn Troop.rock(edit self, serial: Int) {
+  for edit puppet in @puppets {
+    if puppet.horse.serial == serial { puppet.swing = 0.45 }
+  }
+}
+
 pub fn Troop.step(edit self, seconds: F32) {
   for edit puppet in @puppets { puppet.step(seconds) }
 }
@@ -95,6 +101,8 @@ pub fn ease(from: F32, to: F32, amount: F32) -> F32 { mix(to, from, exp(-amount)
 
 // The point on the floor under its rockers.
 pub fn Puppet.place(self) -> Vec2 { layout.place(@along, @lane) }
+
+pub fn Puppet.middle(self) -> Vec2 { @place() - vec2(0, 0.55) }
 
 // How far it's tipped, in radians. Neighbors are a little out of step, so waves run down the line.
 pub fn Puppet.tilt(self, time: F32) -> F32 { @swing * sin(time * 7 + F32(@horse.serial % 9) * 0.7) }

@@ -1,4 +1,5 @@
 // The workshop's rules, and all that moves to show them.
+import ../rules/bank { Shop }
 import ../rules/workshop { Workshop }
 import ./bunting { Bunting }
 import ./crew { Crew }
@@ -27,6 +28,18 @@ pub fn World.new(seed: Int) -> World {
 
 // The time for animations. It starts again each hour, since an F32 would grow too coarse.
 pub fn World.time(self) -> F32 { F32(@seconds % 3600.0) }
+
+// Sets a horse rocking. If it's in a lane, the nudge passes up to the front horse and hurries it.
+pub fn World.nudge(edit self, serial: Int) {
+  @troop.rock(serial)
+  for shop in Shop.all {
+    lanes = @workshop.line.bank(shop).lanes
+    lane = lanes.find_where(lane => lane.horses.any(horse => horse.serial == serial)) else continue
+    @workshop.hurry(shop, lane)
+  }
+
+  @troop.follow(@workshop.line)
+}
 
 pub fn World.step(edit self, seconds: F32) {
   @seconds += F64(seconds)

@@ -1,5 +1,4 @@
 import random
-import ../rules/bank { Shop }
 import ./layout
 
 // Rebuilds and hurries the banks at random, and looks at the world twenty times a second.
@@ -53,4 +52,16 @@ test "the floor is splashed at every change of color, and only then" {
     has_changed = world.workshop.line.painter.gun != painter.gun
     expect just_flung.map(splash => splash.color) == (if has_changed { [painter.gun] } else { [] })
   }
+}
+
+test "a nudge makes the front horse of that lane the next to go" (shop: Shop) {
+  var world = World(1)
+  lane = world.workshop.line.bank(shop).lanes.last_where(lane => lane.horses.size > 1)
+    else panic("no lane")
+  (front, second) = (lane.horses[0].serial, lane.horses[1].serial)
+  at_bench = world.workshop.line.at_bench(shop)?.serial
+  world.nudge(second)
+  expect world.troop.puppets.filter(it => it.is_overdue).map(it => it.horse.serial) == [front]
+  while world.workshop.line.at_bench(shop)?.serial == at_bench { world.step(0.1) }
+  expect world.workshop.line.at_bench(shop)?.serial == front
 }
