@@ -17,6 +17,4 @@ main { display: grid; grid-template: minmax(0, 1fr) auto / minmax(0, 1fr); heigh
 .stage canvas.pointing { cursor: pointer; }
 .stage .alert { position: absolute; inset: 2rem 2rem auto; }
 
-.bar { padding: 0.6rem 1rem; color: var(--cream); background: #24171a; border-top: 3px solid #5f3b27; }
-
 .toasts { --toasts-inset: auto 1rem 7rem auto; }

@@ -4,6 +4,7 @@ import gpu
 import graphics
 import shading { vec2 }
 import widgets/toasts
+import widgets/tooltips
 import ./art/picture
 import ./bar { Bar }
 import ./hand
@@ -59,5 +60,6 @@ view Page() {
     </div>
     <Bar/>
     <toasts.ToastList/>
+    <tooltips.Tooltips/>
   </main>
 }

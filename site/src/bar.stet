@@ -1,10 +1,60 @@
 // The bar of figures and controls under the picture.
+import icons { Icon }
+import ./rules/bank { Shop }
+import ./rules/herd { Breed, herd_size }
 import ./session { Speed }
+import ./words
 
 pub view Bar() {
   <footer class="bar">
-    <Speeds/>
+    for shop in Shop.all { <Score shop={shop}/> }
+    <Timber/>
+    <div class="controls">
+      <NextHerd/>
+      <Speeds/>
+    </div>
   </footer>
+}
+
+// How a shop is doing with the herd that it's on.
+view Score(shop: Shop) {
+  live current = session.scene.workshop.ledger.current(shop)
+  live rosettes = session.scene.workshop.ledger.rosettes(shop)
+
+  entry = @current else return
+  tally = entry.tally(shop)
+
+  <section class="score {shop.name}" aria-label={words.worker(shop)}>
+    <h2>{words.worker(shop)} <small>{entry.breed.title}</small></h2>
+    <span class="rosettes" data-tip="Rosettes won"><Icon name={icons.award}/>"{@rosettes}"</span>
+    <p class.over={tally.stops > tally.goal}>
+      <strong>{words.stops(shop, tally.stops)}</strong>
+      <small>"rosette for {if tally.goal == 0 { "none" } else { "{tally.goal} or fewer" }}"</small>
+    </p>
+    <progress aria-label="Horses finished" max={herd_size} value={tally.finished}></progress>
+  </section>
+}
+
+view Timber() {
+  live spare = session.scene.workshop.spare_timber()
+
+  <p class="timber">
+    <strong>"{@spare}"</strong>
+    <small>
+      if @spare == 1 { "stall to build" } else { "stalls to build" }
+    </small>
+  </p>
+}
+
+view NextHerd() {
+  live next = session.scene.workshop.next_breed
+
+  <label class="next">
+    "Next herd"
+    <select value={@next} on.change={session.order_next(value)}>
+      for breed in Breed.all { <option value={breed.name}>{breed.title}</option> }
+    </select>
+  </label>
 }
 
 view Speeds() {

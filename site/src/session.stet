@@ -3,8 +3,10 @@ import shading { Vec2 }
 import widgets/toasts
 import ./camera { Camera }
 import ./rules/bank { LaneId, Shop }
+import ./rules/herd { Breed }
 import ./rules/lane { Stalls }
 import ./rules/workshop { Refusal }
+import ./words
 import ./world/world { World }
 
 pub table Speed | label: Str | steps: Int {
@@ -27,7 +29,11 @@ pub var speed: Speed = if Window.matches_media("(prefers-reduced-motion: reduce)
 pub fn set_speed(chosen: Speed) { @speed = chosen }
 
 pub fn advance(seconds: F32) {
-  for _ in 0..@speed.steps { @scene.step(seconds) }
+  for _ in 0..@speed.steps {
+    for verdict in @scene.step(seconds) {
+      toasts.show(words.verdict(verdict), kind: if verdict.tally.has_rosette() { :success } else { :info })
+    }
+  }
 }
 
 pub fn resize(window: Vec2) { @lens.resize(window) }
@@ -58,3 +64,5 @@ pub fn build_or_explain(shop: Shop, lane: LaneId, wanted: Stalls) {
 }
 
 pub fn nudge(serial: Int) { @scene.nudge(serial) }
+
+pub fn order_next(breed: Breed) { @scene.workshop.order_next(breed) }

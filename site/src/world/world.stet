@@ -1,5 +1,6 @@
 // The workshop's rules, and all that moves to show them.
 import ../rules/bank { Shop }
+import ../rules/ledger { Verdict }
 import ../rules/workshop { Workshop }
 import ./bunting { Bunting }
 import ./crew { Crew }
@@ -41,19 +42,21 @@ pub fn World.nudge(edit self, serial: Int) {
   @troop.follow(@workshop.line)
 }
 
-pub fn World.step(edit self, seconds: F32) {
+// Returns a verdict for each herd that a shop has just finished.
+pub fn World.step(edit self, seconds: F32) -> ignorable List<Verdict> {
   @seconds += F64(seconds)
   @since_beat += seconds
 
   // A beat waits for a horse that has a long way to come, so that no shop works on thin air.
-  if @since_beat >= beat_seconds and @troop.is_ready() { @beat() }
+  verdicts = if @since_beat >= beat_seconds and @troop.is_ready() { @beat() } else { [] }
   @troop.step(seconds)
   @crew.step(@workshop.line, @troop, seconds)
   @spills.step(seconds)
   @bunting.step(seconds)
+  verdicts
 }
 
-fn World.beat(edit self) {
+fn World.beat(edit self) -> List<Verdict> {
   @since_beat = 0
   news = @workshop.beat()
   for event in news.events {
@@ -62,4 +65,5 @@ fn World.beat(edit self) {
   }
 
   @troop.follow(@workshop.line)
+  news.verdicts
 }

@@ -1,0 +1,44 @@
+import shading
+import test_tabs { becomes_true, css }
+import ./viewing { open_workshop, play_until, tap }
+import ./world/world { World }
+
+with test_tabs
+
+test "the bar has each shop's herd, its count and its goal" {
+  set_time_limit(8m)
+  tab = open_workshop()
+  var twin = World(1)
+  play_until(tab, edit twin, world => world.workshop.ledger.entries[1].painter.finished == 47)
+  nursery = twin.workshop.ledger.entries[1]
+  expect tab.texts(css(".score h2 small")) == ["Nursery", "Nursery"]
+  expect tab.texts(css(".score strong"))
+    == ["{nursery.painter.stops} washes", words.stops(:saddlers, nursery.saddlers.stops)]
+  expect tab.texts(css(".score p small")) == ["rosette for 12 or fewer", "rosette for 1 or fewer"]
+  expect tab.attribute(css(".painter progress"), "value") == "47"
+
+  play_until(tab, edit twin, world => world.workshop.ledger.entries[1].painter.is_done())
+  stops = twin.workshop.ledger.entries[1].painter.stops
+  expect tab.has_text(css(".toast"), "Nursery painted, with {stops} washes.")
+  expect tab.has_text(css(".toast"), "A rosette") == (stops <= 12)
+  expect tab.texts(css(".painter h2 small")) == ["Restless circus"]
+  expect tab.texts(css(".rosettes"))
+    == Shop.all.map(shop => "{twin.workshop.ledger.rosettes(shop)}")
+}
+
+test "building uses up the spare timber" {
+  set_time_limit(8m)
+  tab = open_workshop()
+  expect tab.texts(css(".timber strong")) == ["15"]
+  tap(tab, shading.vec2(14.5, 5.5))
+  expect tab.texts(css(".timber strong")) == ["10"]
+}
+
+test "the herd that's chosen is the next to be carved" {
+  set_time_limit(8m)
+  tab = open_workshop()
+  tab.type("Next herd", "Rainbow")
+  tab.click("Gallop")
+  expect becomes_true(40s, () => tab.texts(css(".painter h2 small")) == ["Rainbow"])
+  expect tab.value("Next herd") != "rainbow"
+}
