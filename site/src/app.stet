@@ -9,6 +9,7 @@ import ./art/picture
 import ./bar { Bar }
 import ./hand
 import ./session
+import ./signs { Signs }
 
 var screen: HTMLCanvasElement? = none
 var has_gpu: Bool? = none
@@ -56,6 +57,7 @@ view Page() {
         on.pointercancel={hand.cancel(event)}
         on.pointerleave={hand.leave()}
       ></canvas>
+      if @has_gpu == true { <Signs/> }
       if @has_gpu == false { <p class="alert">"This page needs WebGPU."</p> }
     </div>
     <Bar/>

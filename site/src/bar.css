@@ -20,7 +20,7 @@ p, h2 { margin: 0; white-space: nowrap; }
 .score strong { font: 600 1.2rem var(--font-heading); }
 .score .over strong { color: #ff9a7a; }
 .score .over small { text-decoration: line-through; }
-.score progress { width: 100%; height: 0.35rem; accent-color: var(--accent-color); --primary: var(--accent-color); }
+.score progress { width: 100%; height: 0.35rem; }
 .painter { --accent-color: #6fd0cf; }
 .saddlers { --accent-color: #ff8fa5; }
 .rosettes { display: flex; align-items: center; gap: 0.15rem; color: var(--gold); }

@@ -1,6 +1,9 @@
 // The page's words for things.
-import ./rules/bank { Shop }
+import ./rules/bank { Reason, Shop }
+import ./rules/horse { Horse }
 import ./rules/ledger { Verdict }
+import ./rules/line { Line }
+import ./rules/painter { Painter }
 
 pub table worker(shop: Shop) -> Str {
   :painter => "Painter"
@@ -25,3 +28,35 @@ pub fn verdict(given: Verdict) -> Text {
   "{given.breed.title} {job}, with {stops(given.shop, given.tally.stops)}. {outcome}"
 }
 
+// Why a bank let its latest horse go.
+pub fn choice(shop: Shop, reason: Reason, horse: Horse) -> Text {
+  match (shop, reason) {
+    (:painter, :wished_for) => "keeping to {horse.ordered.name}"
+    (:painter, :switched) => "no match, so on to {horse.ordered.name}"
+    (:painter, :overdue) => "a {horse.ordered.name} horse was overdue"
+    (:saddlers, :overdue) => "a horse was overdue"
+    (:saddlers, :wished_for) if horse.tack == :plain => "a plain one, for a rest"
+    (:saddlers, :wished_for) => "elaborate, while they’re fresh"
+    (:saddlers, :switched) => "only {horse.tack.name} ones in front"
+  }
+}
+
+const grumbles: [Str; 5] = ["Not again!", "Oh, my poor gun.", "Scrub, scrub…", "Must I?", "Bother!"]
+
+// The painter grumbles at a wash, and is pleased by a long run.
+pub fn painter_says(painter: Painter, run: Int) -> Text? {
+  if painter.stage is :washing(_, _) { return grumbles[painter.washes % grumbles.size] }
+  if run < 4 { return none }
+  "{run} in a row{if run >= 10 { "! Bliss!" } else { "" }}"
+}
+
+pub fn saddlers_say(line: Line) -> Text? {
+  if line.saddlers.stage is :at_tea(_) { return "A third fancy one? Tea first!" }
+
+  // They're often a horse short for a moment, which isn't worth a remark.
+  bank = line.saddlers_bank
+  is_well_short = (bank.held() + 2) * 3 < bank.stalls() * 2
+  if line.saddlers.horse is none and is_well_short { "We’ll let the bank fill a bit." } else { none }
+}
+
+pub fn ticket(horse: Horse) -> Text { "No. {horse.serial + 1}: {horse.ordered.name}, {horse.tack.name}" }

@@ -6,7 +6,7 @@ import shading {
   Quad, Rgb, Rgba, Vec2, abs, direction, floor, fract, noise, sin, smoothstep, transparent, vec2,
 }
 import ../world/troop { Puppet }
-import ./palette { cream, gold, ink, leather, oak, pine, velvet, walnut }
+import ./palette { alarm, cream, gold, ink, leather, oak, pine, velvet, walnut }
 import ./room { luck }
 import ./shapes { Shape, from_limb, from_oval }
 
@@ -181,4 +181,15 @@ pub fn underfoot(puppet: Puppet) -> List<Shape> {
   } else {
     [shadow]
   }
+}
+
+// An overdue horse has an exclamation mark over its nose.
+pub fn protest(puppet: Puppet) -> List<Shape> {
+  if not puppet.is_overdue { return [] }
+  mark = [
+    shapes.disc(vec2(0, 0), 0.32, alarm),
+    shapes.taper(vec2(0, -0.07), 0.13, 0.07, 0.28, cream).flat(),
+    shapes.disc(vec2(0, 0.16), 0.055, cream).flat(),
+  ]
+  shapes.placed(mark, puppet.place() + vec2(puppet.facing * 0.95, -1.3))
 }

@@ -28,6 +28,7 @@ pub fn draw(world: World, pointed: Target, canvas: HTMLCanvasElement, camera: Ca
     + people(world)
     + puppets.flat_map(horses.underfoot)
   over_horses = banks.knobs(world.workshop, pointed)
+    + puppets.flat_map(horses.protest)
     + splashes.drops(spilled)
     + workers.spray(line.painter, world.crew, world.time())
     + workers.chips(world.crew, world.time())

@@ -1,5 +1,6 @@
 // The workshop's rules, and all that moves to show them.
-import ../rules/bank { Shop }
+import ../rules/bank { Reason, Shop }
+import ../rules/horse { Horse }
 import ../rules/ledger { Verdict }
 import ../rules/workshop { Workshop }
 import ./bunting { Bunting }
@@ -9,12 +10,14 @@ import ./troop { Troop }
 
 const beat_seconds: F32 = 0.55
 
+// `choices` has the latest horse that each bank let go, and why.
 pub type World {
   pub workshop: Workshop,
   pub readonly troop: Troop = Troop(),
   pub readonly spills: Spills = Spills(),
   pub readonly bunting: Bunting = Bunting(),
   pub readonly crew: Crew = Crew(),
+  pub readonly choices: Map<Shop, (Reason, Horse)> = Map(),
   seconds: F64 = 0.0,
   since_beat: F32 = 0,
 }
@@ -60,8 +63,12 @@ fn World.beat(edit self) -> List<Verdict> {
   @since_beat = 0
   news = @workshop.beat()
   for event in news.events {
-    if event is :washed(rinsed, _) { @spills.fling(rinsed) }
-    if event is :painted(horse) and horse.coat is some(color) { @bunting.hoist(color) }
+    match event {
+      :released(shop, _, reason, horse) => @choices[shop] = (reason, horse)
+      :washed(rinsed, _) => @spills.fling(rinsed)
+      :painted(horse) => if horse.coat is some(color) { @bunting.hoist(color) }
+      :stopped_for_tea(_) | :saddled(_) => {}
+    }
   }
 
   @troop.follow(@workshop.line)
