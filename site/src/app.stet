@@ -56,6 +56,9 @@ view Page() {
         on.pointerup={hand.lift(event)}
         on.pointercancel={hand.cancel(event)}
         on.pointerleave={hand.leave()}
+        on.wheel.prevent={hand.turn_wheel(event)}
+        tabindex="0"
+        on.keydown={hand.press_key(event)}
       ></canvas>
       if @has_gpu == true { <Signs/> }
       if @has_gpu == false { <p class="alert">"This page needs WebGPU."</p> }

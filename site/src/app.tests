@@ -178,6 +178,33 @@ test "a lane is built as far as the timber goes, and the page says why it stoppe
   expect top_lane(tab) == "###....."
 }
 
+test "the wheel zooms in, and a drag on bare floor pans" {
+  set_time_limit(8m)
+  tab = open_workshop()
+  before = tab.bounding_box(css(".washes"))
+  tab.scroll_by(css("canvas"), 0.0, -300.0)
+  zoomed = tab.bounding_box(css(".washes"))
+  expect zoomed.width > before.width * 1.2
+
+  tab.point_at(css("canvas"), 760.0, 490.0)
+  tab.pointer_down()
+  tab.point_at(css("canvas"), 720.0, 490.0)
+  tab.pointer_up()
+  expect (tab.bounding_box(css(".washes")).x - zoomed.x + 40.0).abs() < 1.0
+}
+
+test "the picture comes back after the GPU is lost" {
+  set_time_limit(8m)
+  tab = open_workshop()
+  tap(tab, vec2(14.5, 5.5))
+  tab.lose_gpu()
+  wait(3s)
+  expect tab.is_visible("This page needs WebGPU.")
+  wait(5s)
+  wait(3s)
+  expect top_lane(tab) == "#####..."
+}
+
 test "night falls, and the lanterns are lit" {
   set_time_limit(8m)
   tab = open_workshop()

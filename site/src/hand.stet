@@ -41,9 +41,11 @@ pub fn press(event: PointerEvent) {
 
 pub fn move(event: PointerEvent) {
   @position = position_of(event)
-  if @pointers.move(event) is none { return }
+  motion = @pointers.move(event) else return
   if @held is some((shop, lane)) {
     _ = session.build(shop, lane, target.length_at(shop, session.lens.to_world(position_of(event))))
+  } else {
+    session.pan(motion)
   }
 }
 
@@ -64,3 +66,11 @@ pub fn cancel(event: PointerEvent) {
 }
 
 pub fn leave() { @position = none }
+
+pub fn turn_wheel(event: PointerEvent) { session.pan(gestures.wheel(event, always_zooms: true)) }
+
+// The arrow keys pan, and + and - zoom.
+pub fn press_key(event: KeyEvent) {
+  window = session.lens.window
+  if gestures.key(event, F64(window.x), F64(window.y)) is some(motion) { session.pan(motion) }
+}

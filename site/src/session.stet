@@ -1,4 +1,5 @@
 // What the page knows: the world, how fast it's going, and which part of it is in view.
+import extra/gestures { Motion }
 import shading { Vec2 }
 import widgets/toasts
 import ./camera { Camera }
@@ -37,6 +38,8 @@ pub fn advance(seconds: F32) {
 }
 
 pub fn resize(window: Vec2) { @lens.resize(window) }
+
+pub fn pan(motion: Motion) { @lens.follow(motion) }
 
 // ## What the player can do
 
