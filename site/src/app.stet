@@ -7,6 +7,7 @@ import widgets/toasts
 import widgets/tooltips
 import ./art/picture
 import ./bar { Bar }
+import ./desk
 import ./hand
 import ./session
 import ./signs { Signs }
@@ -44,7 +45,7 @@ task play {
 }
 
 view Page() {
-  <main class="dark">
+  <main class="dark" on.keydown={desk.press_key(event)}>
     <div class="stage">
       <canvas
         role="img"
@@ -64,6 +65,7 @@ view Page() {
       if @has_gpu == false { <p class="alert">"This page needs WebGPU."</p> }
     </div>
     <Bar/>
+    <desk.Desk/>
     <toasts.ToastList/>
     <tooltips.Tooltips/>
   </main>

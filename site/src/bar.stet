@@ -1,5 +1,6 @@
 // The bar of figures and controls under the picture.
 import icons { Icon }
+import ./desk
 import ./rules/bank { Shop }
 import ./rules/herd { Breed, herd_size }
 import ./session { Speed }
@@ -12,6 +13,11 @@ pub view Bar() {
     <div class="controls">
       <NextHerd/>
       <Speeds/>
+      <div>
+        for paper in desk.Paper.all {
+          <button class="small ghost" on.click={desk.open(paper)}>{paper.title}</button>
+        }
+      </div>
     </div>
   </footer>
 }

@@ -10,11 +10,12 @@ import ./rules/workshop { Refusal }
 import ./words
 import ./world/world { World }
 
-pub table Speed | label: Str | steps: Int {
-  paused        | "Pause"    | 0
-  walk          | "Walk"     | 1
-  trot          | "Trot"     | 2
-  gallop        | "Gallop"   | 6
+// At each frame, the world is stepped this many times.
+pub table Speed | label: Str | steps: Int | keys: Str {
+  paused | "Pause" | 0 | "p"
+  walk | "Walk" | 1 | "1"
+  trot | "Trot" | 2 | "2"
+  gallop | "Gallop" | 6 | "3"
 }
 
 pub var scene = World(1)

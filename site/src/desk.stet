@@ -1,0 +1,142 @@
+// The papers on the foreman's desk, each of which opens in a dialog.
+import fields
+import extra/data_table
+import widgets/dialog
+import widgets/shortcuts
+import ./rules/bank { Shop, lane_count }
+import ./rules/lane { max_stalls }
+import ./rules/ledger { Entry }
+import ./session
+import ./words
+
+pub table Paper | title: Str | keys: Str {
+  plans         | "Plans"    | "b"
+  ledger        | "Ledger"   | "l"
+  help          | "Help"     | "?"
+}
+
+type Command = open(Paper) | go(session.Speed)
+
+pub var opened: Paper? = none
+var listener = shortcuts.Listener()
+
+live commands = session.Speed.all.map(speed => shortcuts.Command {
+  id: Command.go(speed),
+  label: speed.label,
+  keys: speed.keys,
+})
+  + Paper.all.map(paper => shortcuts.Command {
+    id: Command.open(paper),
+    label: paper.title,
+    keys: paper.keys,
+  })
+
+pub fn open(paper: Paper) { @opened = paper }
+
+pub fn press_key(event: KeyEvent) {
+  command = @listener.press(event, @commands) else return
+  match command {
+    :open(paper) => open(paper)
+    :go(speed) => session.set_speed(speed)
+  }
+}
+
+pub view Desk() {
+  paper = @opened else return
+
+  <dialog.Dialog class="paper" aria-label={paper.title} on.close={@opened = none}>
+    <header>
+      <h2>{paper.title}</h2><button class="small" on.click={@opened = none}>"Close"</button>
+    </header>
+    match paper {
+      :plans => <Plans/>
+      :ledger => <Accounts/>
+      :help => <Help/>
+    }
+  </dialog.Dialog>
+}
+
+// Another way to build, for a keyboard or a small screen.
+view Plans() {
+  <p>
+    "Set each lane’s length. There’s timber for {session.scene.workshop.spare_timber().with_noun("more stall", "more stalls")}."
+  </p>
+  <div class="banks">
+    for shop in Shop.all {
+      <fieldset>
+        <legend>{words.bank_name(shop)}</legend>
+        for lane in 0..lane_count {
+          stalls: Int = session.stalls(shop, lane)
+          <div class="lane">
+            <input
+              type="range"
+              min="0"
+              max={max_stalls}
+              aria-label="{words.bank_name(shop)}, lane {lane + 1}"
+              value={stalls}
+              on.input={_ = session.build(shop, lane, value)}
+            />
+            <output>"{stalls}"</output>
+          </div>
+        }
+      </fieldset>
+    }
+  </div>
+}
+
+data Account { number: Int, herd: Text, unsorted: Int, washes: Int, teas: Int, rosettes: Text }
+Account is fields.Fields
+
+const columns = [
+  data_table.column("number", "No.", numeric: true),
+  data_table.column("herd", "Herd"),
+  data_table.column("unsorted", "Washes if unsorted", numeric: true),
+  data_table.column("washes", "Washes", numeric: true),
+  data_table.column("teas", "Tea breaks", numeric: true),
+  data_table.column("rosettes", "Rosettes"),
+]
+
+// The herds that both shops have finished, with the latest first.
+fn accounts(entries: [Entry]) -> List<Account> {
+  var found = List<Account>()
+  for k, entry in reverse entries {
+    if not entry.saddlers.is_done() { continue }
+    winners = Shop.all.filter(shop => entry.tally(shop).has_rosette())
+    found.push(Account {
+      number: k + 1,
+      herd: entry.breed.title,
+      unsorted: entry.unsorted_washes,
+      washes: entry.painter.stops,
+      teas: entry.saddlers.stops,
+      rosettes: winners.map(shop => words.worker(shop)).join(", "),
+    })
+  }
+
+  found
+}
+
+view Accounts() {
+  live rows = accounts(session.scene.workshop.ledger.entries)
+  live table = data_table.table(@rows, account => "{account.number}", columns, is_paged: false)
+
+  <data_table.Table table={@table} label="Finished herds" empty="No herd has been finished yet."/>
+}
+
+view Help() {
+  <p>
+    "The painter has to wash his gun at every change of color. The saddlers have to stop for tea before a third elaborate horse in a row, and those are the ones with plumes. You build the lanes that put the horses in a kinder order."
+  </p>
+  <ul>
+    <li>
+      "Tap a chalk + to build a lane out to there. Drag its brass knob to change its length, or tap the knob to take a stall down."
+    </li>
+    <li>
+      "Each bank does its own sorting. A horse that’s passed over too often is overdue, and goes next whatever it costs. Tap a lane’s horse to hurry that lane."
+    </li>
+    <li>
+      "Every herd earns timber, and a rosette earns more. It also makes that herd’s next goal harder."
+    </li>
+    <li>"Scroll or pinch to zoom, and drag the floor to look around."</li>
+  </ul>
+  <shortcuts.Sheet commands={@commands}/>
+}

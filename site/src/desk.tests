@@ -1,0 +1,49 @@
+import test_tabs { css, open_tab, role }
+import ./viewing { open_workshop, play_until }
+import ./world/world { World }
+
+with test_tabs
+
+test "the plans build lanes, as far as the timber goes, and leave a way through" {
+  tab = open_tab("/")
+  tab.click("Plans")
+  tab.type("Painter’s bank, lane 1", "8")
+  tab.type("Saddlers’ bank, lane 2", "0")
+  tab.type("Saddlers’ bank, lane 3", "0")
+  tab.type("Painter’s bank, lane 5", "8")
+  tab.type("Painter’s bank, lane 2", "8")
+  expect tab.texts(css("output")) == ["8", "8", "4", "4", "8", "0", "0", "1", "0", "0"]
+  tab.type("Painter’s bank, lane 3", "8")
+  expect tab.texts(css("output"))[2] == "4" and tab.value("Painter’s bank, lane 3") == "4"
+  expect tab.has_text(role(:dialog), "timber for 0 more stalls")
+}
+
+test "the ledger lists a herd once it's finished" {
+  set_time_limit(8m)
+  tab = open_workshop()
+  var twin = World(1)
+  tab.click("Ledger")
+  expect tab.has_text(role(:dialog), "No herd has been finished yet.")
+  tab.click("Close")
+  play_until(tab, edit twin, world => world.workshop.ledger.entries[0].saddlers.is_done())
+  tab.click("Ledger")
+  fair = twin.workshop.ledger.entries[0]
+  expect tab.texts(css("tbody td")) == [
+    "1",
+    "Village fair",
+    "{fair.unsorted_washes}",
+    "{fair.painter.stops}",
+    "{fair.saddlers.stops}",
+    "Painter, Saddlers",
+  ]
+}
+
+test "keys set the speed and open the help" {
+  tab = open_tab("/")
+  tab.press("3")
+  expect tab.attribute("Gallop", "aria-pressed") == "true"
+  tab.press("?")
+  expect tab.has_text(role(:dialog), "wash his gun at every change of color")
+}
+
+test "nothing that a person does breaks the page" { open_tab("/").run_random_steps(40) }
