@@ -205,6 +205,26 @@ test "the picture comes back after the GPU is lost" {
   expect top_lane(tab) == "#####..."
 }
 
+test "the apprentice, the cat and her prints are where they should be" {
+  set_time_limit(8m)
+  tab = open_workshop()
+  var twin = World(1)
+  play_until(
+    tab,
+    edit twin,
+    world => world.cat.body.at.x < 21 and world.cat.prints.any(print => print.strength > 0.8),
+  )
+  look(tab)
+  expect shows(tab, twin.cat.body.at - vec2(0.2, 0.42), 0xe08a35)
+  expect shows(
+    tab,
+    twin.apprentice.body.at + vec2(twin.apprentice.body.facing * 0.05, -0.45),
+    0x7a5aa8,
+  )
+  print = twin.cat.prints.last_where(print => print.at.x > 22) else panic("she left no prints")
+  expect shows(tab, print.at, hex(print.color))
+}
+
 test "night falls, and the lanterns are lit" {
   set_time_limit(8m)
   tab = open_workshop()

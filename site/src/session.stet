@@ -1,6 +1,6 @@
 // What the page knows: the world, how fast it's going, and which part of it is in view.
-import extra/gestures { Motion }
 import shading { Vec2 }
+import extra/gestures { Motion }
 import widgets/toasts
 import ./camera { Camera }
 import ./rules/bank { LaneId, Shop }
@@ -12,10 +12,10 @@ import ./world/world { World }
 
 // At each frame, the world is stepped this many times.
 pub table Speed | label: Str | steps: Int | keys: Str {
-  paused | "Pause" | 0 | "p"
-  walk | "Walk" | 1 | "1"
-  trot | "Trot" | 2 | "2"
-  gallop | "Gallop" | 6 | "3"
+  paused        | "Pause"    | 0          | "p"
+  walk          | "Walk"     | 1          | "1"
+  trot          | "Trot"     | 2          | "2"
+  gallop        | "Gallop"   | 6          | "3"
 }
 
 pub var scene = World(1)
@@ -33,7 +33,10 @@ pub fn set_speed(chosen: Speed) { @speed = chosen }
 pub fn advance(seconds: F32) {
   for _ in 0..@speed.steps {
     for verdict in @scene.step(seconds) {
-      toasts.show(words.verdict(verdict), kind: if verdict.tally.has_rosette() { :success } else { :info })
+      toasts.show(
+        words.verdict(verdict),
+        kind: if verdict.tally.has_rosette() { :success } else { :info },
+      )
     }
   }
 }

@@ -6,12 +6,12 @@ import ./rules/line { Line }
 import ./rules/painter { Painter }
 
 pub table worker(shop: Shop) -> Str {
-  :painter => "Painter"
+  :painter  => "Painter"
   :saddlers => "Saddlers"
 }
 
 pub table bank_name(shop: Shop) -> Str {
-  :painter => "Painter’s bank"
+  :painter  => "Painter’s bank"
   :saddlers => "Saddlers’ bank"
 }
 
@@ -23,7 +23,12 @@ pub fn stops(shop: Shop, count: Int) -> Text {
 }
 
 pub fn verdict(given: Verdict) -> Text {
-  outcome = if given.tally.has_rosette() { "A rosette, and three stalls’ timber!" } else { "That earns one stall’s timber." }
+  outcome = if given.tally.has_rosette() {
+    "A rosette, and three stalls’ timber!"
+  } else {
+    "That earns one stall’s timber."
+  }
+
   job = if given.shop == :painter { "painted" } else { "saddled" }
   "{given.breed.title} {job}, with {stops(given.shop, given.tally.stops)}. {outcome}"
 }
@@ -56,7 +61,13 @@ pub fn saddlers_say(line: Line) -> Text? {
   // They're often a horse short for a moment, which isn't worth a remark.
   bank = line.saddlers_bank
   is_well_short = (bank.held() + 2) * 3 < bank.stalls() * 2
-  if line.saddlers.horse is none and is_well_short { "We’ll let the bank fill a bit." } else { none }
+  if line.saddlers.horse is none and is_well_short {
+    "We’ll let the bank fill a bit."
+  } else {
+    none
+  }
 }
 
-pub fn ticket(horse: Horse) -> Text { "No. {horse.serial + 1}: {horse.ordered.name}, {horse.tack.name}" }
+pub fn ticket(horse: Horse) -> Text {
+  "No. {horse.serial + 1}: {horse.ordered.name}, {horse.tack.name}"
+}

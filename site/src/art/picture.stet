@@ -5,6 +5,7 @@ import shading { Camera2d, black }
 import ../world/target { Target }
 import ../world/world { World }
 import ./banks
+import ./bystanders
 import ./daylight { Daylight }
 import ./furniture
 import ./horses
@@ -22,6 +23,7 @@ pub fn draw(world: World, pointed: Target, canvas: HTMLCanvasElement, camera: Ca
   light = Daylight.at(world.time())
   under_paint = furniture.rugs() + track.track(line)
   under_horses = hangings(world, light)
+    + bystanders.paw_prints(world.cat.prints)
     + banks.floors(world.workshop, pointed)
     + furniture.standing(world.workshop.spare_timber())
     + furniture.lanterns(light)
@@ -57,5 +59,7 @@ fn people(world: World) -> List<Shape> {
   (line, crew, time) = (world.workshop.line, world.crew, world.time())
   workers.carver(crew, time)
     + workers.painter(line.painter, crew, time)
+    + bystanders.tabby(world.cat, time)
+    + bystanders.apprentice(world.apprentice, time)
     + workers.saddlers(line.saddlers, crew, time)
 }

@@ -55,6 +55,22 @@ pub fn Spills.step(edit self, seconds: F32) {
   @splashes.retain(splash => splash.strength > 0)
 }
 
+// Rubs out some of the paint that's near this place.
+pub fn Spills.mop(edit self, at: Vec2, amount: F32) {
+  for edit splash in @splashes {
+    if splash.seconds_on_floor() > 5 and (splash.at - at).length() < 0.9 {
+      splash.strength -= amount
+    }
+  }
+}
+
+// The color of the topmost paint at this place.
+pub fn Spills.color_at(self, at: Vec2) -> Color? {
+  @splashes.last_where(
+    splash => splash.has_landed() and (splash.at - at).length() < splash.radius
+  )?.color
+}
+
 fn Spills.roll(edit self) -> F32 { F32(@dice.float()) }
 
 // A point within 1 of the origin.

@@ -3,7 +3,9 @@ import ../rules/bank { Reason, Shop }
 import ../rules/horse { Horse }
 import ../rules/ledger { Verdict }
 import ../rules/workshop { Workshop }
+import ./apprentice { Apprentice }
 import ./bunting { Bunting }
+import ./cat { Cat }
 import ./crew { Crew }
 import ./spills { Spills }
 import ./troop { Troop }
@@ -17,6 +19,8 @@ pub type World {
   pub readonly spills: Spills = Spills(),
   pub readonly bunting: Bunting = Bunting(),
   pub readonly crew: Crew = Crew(),
+  pub readonly apprentice: Apprentice = Apprentice(),
+  pub readonly cat: Cat = Cat(),
   pub readonly choices: Map<Shop, (Reason, Horse)> = Map(),
   seconds: F64 = 0.0,
   since_beat: F32 = 0,
@@ -54,7 +58,9 @@ pub fn World.step(edit self, seconds: F32) -> ignorable List<Verdict> {
   verdicts = if @since_beat >= beat_seconds and @troop.is_ready() { @beat() } else { [] }
   @troop.step(seconds)
   @crew.step(@workshop.line, @troop, seconds)
+  @apprentice.step(edit @spills, seconds)
   @spills.step(seconds)
+  @cat.step(@spills, seconds)
   @bunting.step(seconds)
   verdicts
 }
