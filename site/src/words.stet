@@ -23,14 +23,10 @@ pub fn stops(shop: Shop, count: Int) -> Text {
 }
 
 pub fn verdict(given: Verdict) -> Text {
-  outcome = if given.tally.has_rosette() {
-    "A rosette, and three stalls’ timber!"
-  } else {
-    "That earns one stall’s timber."
-  }
-
+  rosette = if given.tally.has_rosette() { " A rosette!" } else { "" }
+  pay = if given.pay > 0 { " That earns {given.pay.with_noun("stall", "stalls")}." } else { "" }
   job = if given.shop == :painter { "painted" } else { "saddled" }
-  "{given.breed.title} {job}, with {stops(given.shop, given.tally.stops)}. {outcome}"
+  "{given.breed.title} {job}, with {stops(given.shop, given.tally.stops)}.{rosette}{pay}"
 }
 
 // Why a bank let its latest horse go.

@@ -21,8 +21,8 @@ pub fn Entry.tally(self, shop: Shop) -> edit Tally {
   }
 }
 
-// A shop has finished a herd.
-pub data Verdict { shop: Shop, breed: Breed, tally: Tally }
+// A shop has finished a herd. `pay` is the timber that the workshop gave for it.
+pub data Verdict { shop: Shop, breed: Breed, tally: Tally, pay: Int = 0 }
 
 // A herd's number is the position of its entry.
 pub type Ledger { pub readonly entries: List<Entry> = [] }

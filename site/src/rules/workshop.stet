@@ -65,8 +65,9 @@ pub fn Workshop.beat(edit self) -> News {
   var verdicts = List<Verdict>()
   for event in events {
     if @ledger.record(event) is some(verdict) {
-      @timber = min(@timber + pay_for(verdict), most_timber)
-      verdicts.push(verdict)
+      pay = min(pay_for(verdict), most_timber - @timber)
+      @timber += pay
+      verdicts.push(Verdict { ..verdict, pay })
     }
   }
 

@@ -53,3 +53,9 @@ test "herds come in turn, from whichever was ordered" {
   finish_herds(edit workshop, 3)
   expect workshop.ledger.entries[..3].map(entry => entry.breed) == [:royal, :rainbow, :fair]
 }
+
+test "the pay stops at sixty stalls, and each verdict says what was really paid" {
+  var workshop = Workshop(1), paid = 0
+  while workshop.ledger.entries.size < 20 { paid += workshop.beat().verdicts.sum(it => it.pay) }
+  expect (paid, workshop.timber) == (30, 60)
+}
