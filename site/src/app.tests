@@ -225,6 +225,21 @@ test "the apprentice, the cat and her prints are where they should be" {
   expect shows(tab, print.at, hex(print.color))
 }
 
+test "a rosette brings confetti, and is pinned to the wall" {
+  set_time_limit(8m)
+  tab = open_workshop()
+  var twin = World(1)
+  second_rosette = vec2(8.26, 3.48)
+  over_bench = List.filled_by(30, k => vec2(10.9 + F32(k) * 0.06, 11.5))
+  look(tab)
+  expect not shows(tab, second_rosette, 0xffc93c)
+  expect not over_bench.any(at => Color.all.any(color => shows(tab, at, hex(color))))
+  play_until(tab, edit twin, world => world.cheers.get(:saddlers) is some(age) and age > 0.15)
+  look(tab)
+  expect shows(tab, second_rosette, 0xffc93c)
+  expect over_bench.any(at => Color.all.any(color => shows(tab, at, hex(color))))
+}
+
 test "night falls, and the lanterns are lit" {
   set_time_limit(8m)
   tab = open_workshop()

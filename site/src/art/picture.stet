@@ -11,6 +11,7 @@ import ./furniture
 import ./horses
 import ./room
 import ./shapes { Shape }
+import ./sparkle
 import ./splashes
 import ./track
 import ./wall
@@ -19,33 +20,41 @@ import ./workers
 pub fn draw(world: World, pointed: Target, canvas: HTMLCanvasElement, camera: Camera2d) {
   frame = graphics.Frame.new(canvas)
   pixel_size = camera.size.y / F32(frame.height)
-  (line, puppets, spilled) = (world.workshop.line, world.troop.puppets, world.spills.splashes)
   light = Daylight.at(world.time())
-  under_paint = furniture.rugs() + track.track(line)
-  under_horses = hangings(world, light)
+  figures = world.troop.puppets.map(puppet => horses.figure(puppet, world.time()))
+
+  frame.render_to_screen(black, (edit pass) => {
+    pass.camera = camera
+    pass.fill(pixel => room.backdrop(pixel.position_2d()))
+    shapes.draw(edit pass, furniture.rugs() + track.track(world.workshop.line), pixel_size)
+    splashes.draw(edit pass, world.spills.splashes, pixel_size)
+    shapes.draw(edit pass, behind_horses(world, pointed, light), pixel_size)
+    horses.draw(edit pass, figures, pixel_size)
+    shapes.draw(edit pass, before_horses(world, pointed, light), pixel_size)
+    pass.fill_with_alpha(:multiply, pixel => light.shade(pixel.position_2d()).opaque())
+    pass.fill_with_alpha(:add, pixel => light.beams(pixel.position_2d()).opaque())
+  })
+}
+
+fn behind_horses(world: World, pointed: Target, light: Daylight) -> List<Shape> {
+  hangings(world, light)
     + bystanders.paw_prints(world.cat.prints)
     + banks.floors(world.workshop, pointed)
     + furniture.standing(world.workshop.spare_timber())
     + furniture.lanterns(light)
     + people(world)
-    + puppets.flat_map(horses.underfoot)
-  over_horses = banks.knobs(world.workshop, pointed)
-    + puppets.flat_map(horses.protest)
-    + splashes.drops(spilled)
-    + workers.spray(line.painter, world.crew, world.time())
-    + workers.chips(world.crew, world.time())
+    + world.troop.puppets.flat_map(horses.underfoot)
+}
 
-  frame.render_to_screen(black, (edit pass) => {
-    pass.camera = camera
-    pass.fill(pixel => room.backdrop(pixel.position_2d()))
-    shapes.draw(edit pass, under_paint, pixel_size)
-    splashes.draw(edit pass, spilled, pixel_size)
-    shapes.draw(edit pass, under_horses, pixel_size)
-    horses.draw(edit pass, puppets.map(puppet => horses.figure(puppet, world.time())), pixel_size)
-    shapes.draw(edit pass, over_horses, pixel_size)
-    pass.fill_with_alpha(:multiply, pixel => light.shade(pixel.position_2d()).opaque())
-    pass.fill_with_alpha(:add, pixel => light.beams(pixel.position_2d()).opaque())
-  })
+fn before_horses(world: World, pointed: Target, light: Daylight) -> List<Shape> {
+  var drawn = banks.knobs(world.workshop, pointed)
+    + world.troop.puppets.flat_map(horses.protest)
+    + splashes.drops(world.spills.splashes)
+    + workers.spray(world.workshop.line.painter, world.crew, world.time())
+    + workers.chips(world.crew, world.time())
+    + sparkle.fireflies(light, world.time())
+  for shop, age in world.cheers { drawn.append(sparkle.confetti(shop, age)) }
+  drawn
 }
 
 fn hangings(world: World, light: Daylight) -> List<Shape> {

@@ -12,7 +12,8 @@ import ./troop { Troop }
 
 const beat_seconds: F32 = 0.55
 
-// `choices` has the latest horse that each bank let go, and why.
+// `choices` has the latest horse that each bank let go, and why. `cheers` has the seconds since
+// each shop last won a rosette.
 pub type World {
   pub workshop: Workshop,
   pub readonly troop: Troop = Troop(),
@@ -22,6 +23,7 @@ pub type World {
   pub readonly apprentice: Apprentice = Apprentice(),
   pub readonly cat: Cat = Cat(),
   pub readonly choices: Map<Shop, (Reason, Horse)> = Map(),
+  pub readonly cheers: Map<Shop, F32> = Map(),
   seconds: F64 = 0.0,
   since_beat: F32 = 0,
 }
@@ -62,6 +64,7 @@ pub fn World.step(edit self, seconds: F32) -> ignorable List<Verdict> {
   @spills.step(seconds)
   @cat.step(@spills, seconds)
   @bunting.step(seconds)
+  for _, edit age in @cheers { age += seconds }
   verdicts
 }
 
@@ -75,6 +78,10 @@ fn World.beat(edit self) -> List<Verdict> {
       :painted(horse) => if horse.coat is some(color) { @bunting.hoist(color) }
       :stopped_for_tea(_) | :saddled(_) => {}
     }
+  }
+
+  for verdict in news.verdicts {
+    if verdict.tally.has_rosette() { @cheers[verdict.shop] = 0 }
   }
 
   @troop.follow(@workshop.line)
