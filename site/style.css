@@ -18,3 +18,7 @@ main { display: grid; grid-template: minmax(0, 1fr) auto / minmax(0, 1fr); heigh
 .stage .alert { position: absolute; inset: 2rem 2rem auto; }
 
 .toasts { --toasts-inset: auto 1rem 7rem auto; }
+
+@media (max-width: 640px) {
+  .toasts { --toasts-inset: 0.5rem 1rem auto auto; }
+}

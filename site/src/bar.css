@@ -32,7 +32,8 @@ p, h2 { margin: 0; white-space: nowrap; }
 .next { display: flex; align-items: center; gap: 0.5rem; white-space: nowrap; }
 
 @media (max-width: 640px) {
-  .bar { gap: 0.5rem 1rem; }
+  .bar { gap: 0.4rem 0.75rem; padding-inline: 0.6rem; }
+  .controls { display: contents; }
   .score { flex-basis: 40%; min-width: 0; }
   .score h2 small, .score p small { display: block; margin: 0; }
 }

@@ -42,3 +42,10 @@ test "the herd that's chosen is the next to be carved" {
   expect becomes_true(40s, () => tab.texts(css(".painter h2 small")) == ["Rainbow"])
   expect tab.value("Next herd") != "rainbow"
 }
+
+test "the bar fits a phone, and leaves most of it to the picture" {
+  tab = test_tabs.open_tab("/")
+  tab.resize(390, 800)
+  expect not tab.overflows_horizontally(css(".bar"))
+  expect tab.bounding_box(css("canvas")).height > 560.0
+}

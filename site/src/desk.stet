@@ -88,12 +88,12 @@ data Account { number: Int, herd: Text, unsorted: Int, washes: Int, teas: Int, r
 Account is fields.Fields
 
 const columns = [
-  data_table.column("number", "No.", numeric: true),
-  data_table.column("herd", "Herd"),
-  data_table.column("unsorted", "Washes if unsorted", numeric: true),
-  data_table.column("washes", "Washes", numeric: true),
-  data_table.column("teas", "Tea breaks", numeric: true),
-  data_table.column("rosettes", "Rosettes"),
+  data_table.column("number", "No.", width: 76, numeric: true),
+  data_table.column("herd", "Herd", width: 184),
+  data_table.column("unsorted", "Washes if unsorted", width: 184, numeric: true),
+  data_table.column("washes", "Washes", width: 110, numeric: true),
+  data_table.column("teas", "Tea breaks", width: 130, numeric: true),
+  data_table.column("rosettes", "Rosettes", width: 156),
 ]
 
 // The herds that both shops have finished, with the latest first.

@@ -26,8 +26,8 @@ pub view Signs() {
     </Sign>
     <Sign at={vec2(31.1, 2.2)}><p class="slate washes">{words.stops(:painter, @washes)}</p></Sign>
     <Sign at={vec2(6.6, 17)}><p class="slate teas">{words.stops(:saddlers, @teas)}</p></Sign>
-    <Sign at={vec2(6.7, 9.9)}><BankSign shop={:painter}/></Sign>
-    <Sign at={vec2(31.4, 16.9)}><BankSign shop={:saddlers}/></Sign>
+    <Sign at={vec2(4.7, 9.35)}><BankSign shop={:painter}/></Sign>
+    <Sign at={vec2(31, 16.9)}><BankSign shop={:saddlers}/></Sign>
     if @painter_says is some(speech) {
       <Sign at={vec2(28.5, 4.1)}><p class="speech painter">{speech}</p></Sign>
     }

@@ -41,6 +41,9 @@ pub fn Daylight.shade(self, point: Vec2) -> Rgb {
     lamplight += 0.9 * exp(-((point - lantern - vec2(0, 1)) / vec2(3.4, 2)).length_squared())
   }
 
+  // The bunting is lit too, since it's there to be read.
+  lamplight += 0.55 * exp(-point.y * point.y / 3)
+
   evening = rgb(0.17, 0.2, 0.42).mix(rgb(1, 0.88, 0.7), min(lamplight, 1))
   corners = smoothstep(0.8, 1.9, ((point - layout.size / 2) / (layout.size / 2)).length())
   rgb(1, 1, 1).mix(evening, @night) * (1 - 0.4 * corners)

@@ -8,7 +8,7 @@ import shading {
 import ../world/troop { Puppet }
 import ./palette { alarm, cream, gold, ink, leather, oak, pine, velvet, walnut }
 import ./room { luck }
-import ./shapes { Shape, from_limb, from_oval }
+import ./shapes { Shape, blend, from_limb, from_oval }
 
 // The rockers are part of a circle round this point, and the horse rolls on that circle.
 const pivot: Vec2 = vec2(0, 1.15)
@@ -110,12 +110,6 @@ fn hair(point: Vec2, tilt: F32) -> F32 {
 fn rocker(point: Vec2) -> F32 {
   arc = max(abs((point - pivot).length() - 1.09) - 0.042, max(abs(point.x) - 0.62, point.y - 0.5))
   min(arc, (vec2(abs(point.x), point.y) - vec2(0.62, 0.26)).length() - 0.055)
-}
-
-// Joins two parts with a rounded seam.
-fn blend(first: F32, second: F32) -> F32 {
-  overlap = max(0.06 - abs(first - second), 0)
-  min(first, second) - overlap * overlap / 0.24
 }
 
 fn Figure.wood(self, point: Vec2) -> Rgb {

@@ -143,3 +143,9 @@ pub fn from_limb(point: Vec2, from: Vec2, from_radius: F32, to: Vec2, to_radius:
   along = saturate((point - from).dot(to - from) / (to - from).length_squared())
   (point - from.mix(to, along)).length() - from_radius - (to_radius - from_radius) * along
 }
+
+// Joins two parts, given the distances from them, with a seam that's rounded over this width.
+pub fn blend(first: F32, second: F32, width: F32 = 0.06) -> F32 {
+  overlap = max(width - abs(first - second), 0)
+  min(first, second) - overlap * overlap / (4 * width)
+}

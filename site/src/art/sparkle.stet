@@ -30,6 +30,8 @@ pub fn fireflies(light: Daylight, time: F32) -> List<Shape> {
   List.filled_by(40, k => {
     drift = vec2(noise(vec2(F32(k) * 3, time * 0.2)), noise(vec2(time * 0.25, F32(k) * 3)))
     at = vec2(F32(k) - 2.5, layout.floor_bottom) + drift * vec2(4, 3.4)
-    disc(at, 0.06, gold * 3).blurred(0.1).faded(light.night * smoothstep(-0.2, 1, sin(time * 1.4 + F32(k) * 2.3)))
+    disc(at, 0.06, gold * 3)
+      .blurred(0.1)
+      .faded(light.night * smoothstep(-0.2, 1, sin(time * 1.4 + F32(k) * 2.3)))
   })
 }

@@ -5,7 +5,7 @@ import shading { Quad, Rgb, Rgba, Vec2, direction, exp, noise, smoothstep, vec2,
 import ../world/spills { Splash }
 import ./palette
 import ./room { luck }
-import ./shapes { Shape, from_limb, stroke }
+import ./shapes { Shape, blend, from_limb, stroke }
 
 // The floor is seen at a slant, so what lies on it is squashed.
 const slant: Vec2 = vec2(1, 0.62)
@@ -60,8 +60,9 @@ fn Splat.distance(self, point: Vec2) -> F32 {
   for k in 0..7 {
     chance = luck(@pattern * 9, F32(k))
     tip = direction(F32(k) * 0.9 + chance * 0.7 + @pattern) * (1 + chance * chance)
-    finger = from_limb(point, tip * 0.4, 0.26, tip * 0.82, 0.05)
-    distance = min(distance, min(finger, (point - tip).length() - 0.17 + chance * 0.06))
+    finger = from_limb(point, tip * 0.4, 0.12, tip * 0.8, 0.04)
+    bead = (point - tip).length() - 0.18 + chance * 0.06
+    distance = blend(distance, blend(finger, bead, width: 0.16), width: 0.3)
   }
 
   distance

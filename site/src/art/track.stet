@@ -44,7 +44,11 @@ fn Stretch.laid(self, width: F32, color: Rgb) -> List<Shape> {
   strokes
 }
 
-fn Stretch.studs(self) -> List<Shape> { @points(0.6).map(at => disc(at, 0.04, brass).flat()) }
+// The ends have no studs, since they would crowd together where the lanes meet.
+fn Stretch.studs(self) -> List<Shape> {
+  Stretch { ..self, from: @from + 1, to: @to - 1 }.points(0.6)
+    .map(at => disc(at, 0.035, brass * 0.6).flat())
+}
 
 fn Stretch.points(self, gap: F32) -> List<Vec2> {
   steps = ((@to - @from) / gap).to_int_clamped(1, 999)

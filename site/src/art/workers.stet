@@ -98,7 +98,7 @@ pub fn painter(state: Painter, crew: Crew, time: F32) -> List<Shape> {
 fn hose(from: Vec2, to: Vec2, color: Rgb) -> List<Shape> {
   points = List.filled_by(17, k => {
     along = F32(k) / 16
-    from.mix(to, along) + vec2(-3.5, 9 * along) * (along * (1 - along))
+    from.mix(to, along) + vec2(-4.5, 13 * along) * (along * (1 - along))
   })
 
   [(0.17, ink), (0.1, color)].flat_map(((width, shade)) => {
