@@ -120,6 +120,13 @@ pub fn Bank.release(edit self, wish: Kind) -> Release? {
       and every k in 0..lane_count { k == gone.lane or @lanes[k].horses == before[k].horses }
   }
 
+  // Every other front horse loses a little patience, so none can be left waiting for ever.
+  claim if result is some(gone) {
+    every k in 0..lane_count {
+      k == gone.lane or before[k].horses.is_empty() or @lanes[k].patience == before[k].patience - 1
+    }
+  }
+
   // An overdue horse goes first, and otherwise the shop gets its wish whenever a front horse suits.
   claim if result is some(gone) {
     if before.any(lane => lane.is_overdue()) {

@@ -32,11 +32,16 @@ pub fn Horse.new(serial: Int, herd: Int, ordered: Color, tack: Tack, patience: P
 // The horse gets whatever is in the gun, so the painter has to prove that it's the right color.
 pub fn Horse.spray(edit self, gun: Color) {
   proved require gun == @ordered
+  claim self == Horse { ..old self, coat: gun }
 
   @coat = gun
 }
 
-pub fn Horse.saddle(edit self) { @is_saddled = true }
+pub fn Horse.saddle(edit self) {
+  claim self == Horse { ..old self, is_saddled: true }
+
+  @is_saddled = true
+}
 
 pub fn Horse.is_of(self, kind: Kind) -> Bool {
   match kind {

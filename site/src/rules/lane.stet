@@ -19,7 +19,11 @@ pub fn Lane.new(stalls: Stalls) -> Lane { Lane { stalls } }
 
 pub fn Lane.has_room(self) -> Bool { @horses.size < @stalls }
 
-pub fn Lane.is_overdue(self) -> Bool { not @horses.is_empty() and @patience <= 0 }
+pub fn Lane.is_overdue(self) -> Bool {
+  claim result == (@horses.size > 0 and @patience < 1)
+
+  not @horses.is_empty() and @patience <= 0
+}
 
 pub fn Lane.starts_with(self, kind: Kind) -> Bool {
   @horses.first() is some(horse) and horse.is_of(kind)
@@ -32,6 +36,7 @@ pub fn Lane.ends_with(self, kind: Kind) -> Bool {
 pub fn Lane.join(edit self, horse: Horse) {
   proved require @has_room()
   claim @horses == old @horses + [horse]
+  claim @patience == (if @horses.size == 1 { horse.patience } else { old @patience })
 
   if @horses.is_empty() { @patience = horse.patience }
   @horses.push(horse)
@@ -40,6 +45,7 @@ pub fn Lane.join(edit self, horse: Horse) {
 pub fn Lane.leave(edit self) -> Horse {
   proved require not @horses.is_empty()
   claim old @horses == [result] + @horses
+  claim @horses.is_empty() or @patience == @horses[0].patience
 
   @patience = @horses.get(1)?.patience else 1
   @horses.remove(0)
@@ -55,13 +61,13 @@ pub fn Lane.pass_over(edit self) {
 // Makes the front horse overdue at once.
 pub fn Lane.hurry(edit self) {
   claim @horses == old @horses
-  claim @horses.is_empty() or @is_overdue()
+  claim @patience <= 0 and @patience <= old @patience
 
   @patience = min(@patience, 0)
 }
 
 pub fn Lane.resize(edit self, stalls: Stalls) {
-  claim @horses == old @horses
+  claim @horses == old @horses and @patience == old @patience
 
   @stalls = stalls
 }

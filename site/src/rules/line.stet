@@ -107,6 +107,8 @@ pub fn Line.receive(edit self, horse: Horse) {
 
 // The far end moves first, which makes room for the horses behind.
 pub fn Line.beat(edit self) -> List<Event> {
+  claim @painter.washes == old @painter.washes + Int(@painter.gun != old @painter.gun)
+
   var events = List<Event>()
   @run_saddlers(edit events)
   @feed_saddlers(edit events)

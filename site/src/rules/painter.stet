@@ -19,6 +19,7 @@ pub fn Painter.new() -> Painter { Painter {} }
 
 pub fn Painter.receive(edit self, horse: Horse) {
   proved require @horse is none
+  claim self == Painter { ..old self, horse }
 
   @horse = horse
 }
@@ -50,6 +51,7 @@ pub fn Painter.work(edit self) {
 // Gives up the horse, if it has had its coat.
 pub fn Painter.finish(edit self) -> Horse? {
   claim if result is some(horse) { horse.coat == horse.ordered }
+  claim @gun == old @gun and @washes == old @washes
 
   if @stage is not :spraying { return none }
   @stage = :waiting

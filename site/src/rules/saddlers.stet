@@ -26,6 +26,7 @@ pub fn Saddlers.wish(self) -> Tack {
 
 pub fn Saddlers.receive(edit self, horse: Horse) {
   proved require @horse is none
+  claim self == Saddlers { ..old self, horse }
 
   @horse = horse
 }
@@ -65,6 +66,7 @@ pub fn Saddlers.work(edit self) {
 // Gives up the horse, if it has had its saddle.
 pub fn Saddlers.finish(edit self) -> Horse? {
   claim if result is some(horse) { horse.is_saddled }
+  claim @in_a_row == old @in_a_row and @teas == old @teas
 
   if @stage is not :saddling { return none }
   @stage = :waiting
