@@ -12,7 +12,7 @@ test "the room has a wall, a floor, a track and a garden" {
   tab = open_workshop()
   look(tab)
   expect shows(tab, vec2(0.4, 2.6), 0x27585c)
-  expect shows(tab, vec2(15, 11.4), 0x775a4a)
+  expect shows(tab, vec2(4.3, 11), 0x775a4a)
   expect shows(tab, vec2(7.3, 8.14), 0x3d2a26)
   expect shows(tab, vec2(0.5, 21), 0x4f7f45)
 }
@@ -29,6 +29,7 @@ fn expect_horses(tab: BrowserTab, twin: World) -> Int {
   )
   for puppet in still {
     (horse, figure) = (puppet.horse, horses.figure(puppet, twin.time()))
+    if 6 < figure.at.x < 32 { expect (figure.scale.x < 0) == (12 < figure.at.y < 18) }
     if puppet.coated == 0 {
       expect shows(tab, spot_on(figure, -0.05, 0.68), hex(horse.ordered))
       expect shows(tab, spot_on(figure, 0.34, 1.02), 0xe9c48d)
@@ -164,6 +165,18 @@ test "a tap builds a lane, its knob takes a stall down, and a drag sets its leng
   point(tab, vec2(11.5, 7))
   tab.pointer_up()
   expect top_lane(tab) == "#######."
+}
+
+test "a new lane of the saddlers' has its stalls, and a track that leads to them" {
+  set_time_limit(8m)
+  tab = open_workshop()
+  (second_stall, third_stall, track) = (vec2(18.47, 17.3), vec2(19.92, 17.3), vec2(28.2, 17.55))
+  look(tab)
+  expect not shows(tab, second_stall, 0x33403f) and not shows(tab, track, 0x3d2a26)
+  tap(tab, second_stall)
+  look(tab)
+  expect shows(tab, second_stall, 0x33403f) and shows(tab, track, 0x3d2a26)
+  expect not shows(tab, third_stall, 0x33403f)
 }
 
 test "a lane is built as far as the timber goes, and the page says why it stopped" {

@@ -17,12 +17,15 @@ pub fn rugs() -> List<Shape> {
     box(vec2(11.8, 14.6), 3.6, 2.3, gold * 0.45).flat(),
     box(vec2(11.8, 14.6), 3.45, 2.15, velvet * 0.8).flat(),
   ][..]
-    + List.filled_by(4, ring => {
-      size = 1 - F32(ring) * 0.17
-      oval(layout.tea_table, 4.8 * size, 1.9 * size, if ring % 2 == 0 { teal } else { canvas })
-        .flat()
-    })
+    + braided_rug()
     + shavings()
+}
+
+fn braided_rug() -> List<Shape> {
+  List.filled_by(4, ring => {
+    (size, color) = (1 - F32(ring) * 0.17, if ring % 2 == 0 { teal } else { canvas })
+    oval(layout.tea_table, 4.8 * size, 1.9 * size, color).flat()
+  })
 }
 
 fn shavings() -> List<Shape> {
@@ -89,11 +92,10 @@ fn saddle_rack() -> List<Shape> {
   ]
   for k in 0..4 {
     x = F32(k) * 0.86 - 1.29
-    drawn.push(box(vec2(x, -0.62), 0.66, 0.66, if k % 2 == 0 { gold } else { walnut }, 0.24))
-    drawn.push(
-      box(vec2(x, -0.66), 0.46, 0.48, if k % 2 == 0 { velvet } else { leather }, 0.16).flat()
-    )
-    drawn.push(oval(vec2(x, -0.95), 0.62, 0.26, if k % 2 == 0 { gold } else { leather }))
+    (trim, cloth, seat) = if k % 2 == 0 { (gold, velvet, gold) } else { (walnut, leather, leather) }
+    drawn.push(box(vec2(x, -0.62), 0.66, 0.66, trim, 0.24))
+    drawn.push(box(vec2(x, -0.66), 0.46, 0.48, cloth, 0.16).flat())
+    drawn.push(oval(vec2(x, -0.95), 0.62, 0.26, seat))
   }
 
   drawn
