@@ -49,6 +49,7 @@ fn behind_horses(world: World, pointed: Target, light: Daylight) -> List<Shape> 
 fn before_horses(world: World, pointed: Target, light: Daylight) -> List<Shape> {
   var drawn = banks.knobs(world.workshop, pointed)
     + world.troop.puppets.flat_map(horses.protest)
+    + bystanders.apprentice(world.apprentice, world.time())
     + splashes.drops(world.spills.splashes)
     + workers.spray(world.workshop.line.painter, world.crew, world.time())
     + workers.chips(world.crew, world.time())
@@ -69,6 +70,5 @@ fn people(world: World) -> List<Shape> {
   workers.carver(crew, time)
     + workers.painter(line.painter, crew, time)
     + bystanders.tabby(world.cat, time)
-    + bystanders.apprentice(world.apprentice, time)
     + workers.saddlers(line.saddlers, crew, time)
 }

@@ -16,13 +16,16 @@ pub type Apprentice {
 
 pub fn Apprentice.new() -> Apprentice { Apprentice {} }
 
-// He goes for the oldest splash, and stands to the right of it.
+// He goes for the oldest splash.
 pub fn Apprentice.step(edit self, edit spills: Spills, seconds: F32) {
   chore = if spills.splashes.size > bearable { some(spills.splashes[0].at) } else { none }
-  has_arrived = @body.walk_to(chore.map(at => at + vec2(1, 0)) else corner, 1.5, seconds)
+  has_arrived = @body.walk_to(chore.map(beside) else corner, 1.5, seconds)
   @mopping = ease(@mopping, if has_arrived and chore is not none { 1 } else { 0 }, 8 * seconds)
   if not has_arrived { return }
 
   @body.facing = -1
   if chore is some(at) { spills.mop(at, seconds * 0.6) }
 }
+
+// He stands to the right of a splash, but keeps off the track.
+fn beside(splash: Vec2) -> Vec2 { (splash + vec2(1, 0)).max(vec2(25, 9.4)).min(vec2(34, 13.2)) }

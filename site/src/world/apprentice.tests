@@ -5,6 +5,7 @@ fn splashes_left(seconds_between_washes: Int) -> Int {
     if tenth % (seconds_between_washes * 10) == 0 { spills.fling(:fern) }
     spills.step(0.1)
     apprentice.step(edit spills, 0.1)
+    expect 9.3 < apprentice.body.at.y < 13.3 and apprentice.body.at.x < 34.1
   }
 
   spills.splashes.size
