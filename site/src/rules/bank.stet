@@ -28,6 +28,11 @@ pub type Bank { pub readonly shop: Shop, pub readonly lanes: [Lane; lane_count] 
   claim every lane in @lanes { lane.patience >= -4 }
   // That's so because overdue horses take turns, and there are only five lanes.
   claim every turns in 1..=4 { @overdue_by(turns) <= lane_count - turns }
+  claim every method { @shop == old @shop }
+  // Only the player builds.
+  claim every method except [resize] {
+    every k in 0..lane_count { @lanes[k].stalls == old @lanes[k].stalls }
+  }
 
 // How many front horses have been passed over this often since they fell due.
 spec fn Bank.overdue_by(self, turns: Int) -> Int { @lanes.count(lane => lane.patience <= -turns) }
@@ -52,6 +57,8 @@ pub fn Bank.resize(edit self, id: LaneId, stalls: Stalls) -> Bool {
   claim result == (old @stalls() - old @lanes[id].stalls + stalls >= 1)
   claim if result { @lanes[id].stalls == stalls } else { identical(self, old self) }
   claim every k in 0..lane_count { @lanes[k].horses == old @lanes[k].horses }
+  claim every k in 0..lane_count { @lanes[k].patience == old @lanes[k].patience }
+  claim every k in 0..lane_count { k == id or @lanes[k].stalls == old @lanes[k].stalls }
 
   if @stalls() - @lanes[id].stalls + stalls < 1 { return false }
   @lanes[id].resize(stalls)
@@ -60,6 +67,10 @@ pub fn Bank.resize(edit self, id: LaneId, stalls: Stalls) -> Bool {
 
 pub fn Bank.hurry(edit self, id: LaneId) {
   claim every k in 0..lane_count { @lanes[k].horses == old @lanes[k].horses }
+
+  // That lane's front horse is overdue, and keeps its turn if it already was. No other is affected.
+  claim @lanes[id].patience == min(old @lanes[id].patience, 0)
+  claim every k in 0..lane_count { k == id or @lanes[k].patience == old @lanes[k].patience }
 
   @lanes[id].hurry()
 }
@@ -90,6 +101,15 @@ pub fn Bank.admit(edit self, horse: Horse) -> Bool {
         @lanes[k].horses
           == if k == id { old @lanes[k].horses + [horse] } else { old @lanes[k].horses }
       }
+    }
+  }
+
+  // An arrival never makes a front horse wait longer, and has all its patience if it's in front.
+  claim every k in 0..lane_count {
+    if old @lanes[k].horses.size > 0 {
+      @lanes[k].patience == old @lanes[k].patience
+    } else if @lanes[k].horses.size > 0 {
+      @lanes[k].patience == horse.patience
     }
   }
 
@@ -127,6 +147,11 @@ pub fn Bank.release(edit self, wish: Kind) -> Release? {
     }
   }
 
+  // The horse that steps up to the front has all its patience.
+  claim if result is some(gone) and @lanes[gone.lane].horses.size > 0 {
+    @lanes[gone.lane].patience == @lanes[gone.lane].horses[0].patience
+  }
+
   // An overdue horse goes first, and otherwise the shop gets its wish whenever a front horse suits.
   claim if result is some(gone) {
     if before.any(lane => lane.is_overdue()) {
@@ -138,6 +163,9 @@ pub fn Bank.release(edit self, wish: Kind) -> Release? {
     }
   }
 
+  // The reason, which the signs show, is the true one.
+  claim if result is some(gone) { (old self).is_reason(gone.reason, gone.lane, wish) }
+
   (id, reason) = try @choose(wish)
   horse = @lanes[id].leave()
   for other in 0..lane_count {
@@ -145,6 +173,20 @@ pub fn Bank.release(edit self, wish: Kind) -> Release? {
   }
 
   Release { horse, lane: id, reason }
+}
+
+// Whether this is a true reason for letting that lane's front horse go.
+pub spec fn Bank.is_reason(self, reason: Reason, id: LaneId, wish: Kind) -> Bool {
+  horse = @lanes[id].horses.first() else return false
+  match reason {
+    :overdue => @lanes[id].patience <= 0 and every lane in @lanes {
+      lane.horses.is_empty() or @lanes[id].patience <= lane.patience
+    }
+    :wished_for => horse.is_of(wish) and every lane in @lanes { not lane.is_overdue() }
+    :switched => every lane in @lanes {
+      lane.horses.is_empty() or (lane.patience > 0 and not lane.horses[0].is_of(wish))
+    }
+  }
 }
 
 fn Bank.choose(self, wish: Kind) -> (LaneId, Reason)? {

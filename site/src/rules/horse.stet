@@ -44,6 +44,8 @@ pub fn Horse.saddle(edit self) {
 }
 
 pub fn Horse.is_of(self, kind: Kind) -> Bool {
+  claim result == (kind == :color(@ordered) or kind == :tack(@tack))
+
   match kind {
     :color(color) => @ordered == color
     :tack(tack) => @tack == tack
