@@ -46,6 +46,10 @@ pub fn Bank.stalls(self) -> Int { @lanes.sum(lane => lane.stalls) }
 
 pub fn Bank.held(self) -> Int { @lanes.sum(lane => lane.horses.size) }
 
+pub spec fn Bank.copies_of(self, horse: Horse) -> Int {
+  @lanes.sum(lane => horse.times_in(lane.horses))
+}
+
 // A bank does best when it's two thirds full. Any fuller and an arriving horse has little choice of
 // lane, and any emptier and the shop has little choice of horse.
 pub fn Bank.is_stocked(self) -> Bool { @held() * 3 >= @stalls() * 2 }
@@ -104,6 +108,10 @@ pub fn Bank.admit(edit self, horse: Horse) -> Bool {
     }
   }
 
+  claim every other: Horse {
+    @copies_of(other) == (old self).copies_of(other) + Int(result and other.is_same(horse))
+  }
+
   // An arrival never makes a front horse wait longer, and has all its patience if it's in front.
   claim every k in 0..lane_count {
     if old @lanes[k].horses.size > 0 {
@@ -140,6 +148,12 @@ pub fn Bank.release(edit self, wish: Kind) -> Release? {
       and every k in 0..lane_count { k == gone.lane or @lanes[k].horses == before[k].horses }
   }
 
+  claim if result is some(gone) {
+    every other: Horse {
+      @copies_of(other) == (old self).copies_of(other) - Int(other.is_same(gone.horse))
+    }
+  }
+
   // Every other front horse loses a little patience, so none can be left waiting for ever.
   claim if result is some(gone) {
     every k in 0..lane_count {
@@ -167,6 +181,9 @@ pub fn Bank.release(edit self, wish: Kind) -> Release? {
   claim if result is some(gone) { (old self).is_reason(gone.reason, gone.lane, wish) }
 
   (id, reason) = try @choose(wish)
+  // Only one horse can have been passed over four times, and that's the one that goes.
+  prove @overdue_by(4) <= 1
+  prove every k in 0..lane_count { k == id or @lanes[k].patience > -4 }
   horse = @lanes[id].leave()
   for other in 0..lane_count {
     if other != id { @lanes[other].pass_over() }

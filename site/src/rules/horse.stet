@@ -43,6 +43,18 @@ pub fn Horse.saddle(edit self) {
   @is_saddled = true
 }
 
+// Whether these are one horse, whatever has been done to it in between.
+pub spec fn Horse.is_same(self, other: Horse) -> Bool {
+  (@serial, @herd, @ordered, @tack, @patience)
+    == (other.serial, other.herd, other.ordered, other.tack, other.patience)
+}
+
+pub spec fn Horse.times_in(self, horses: [Horse]) -> Int { horses.count(other => @is_same(other)) }
+
+pub spec fn Horse.times_at(self, bench: Horse?) -> Int {
+  Int(bench is some(other) and @is_same(other))
+}
+
 pub fn Horse.is_of(self, kind: Kind) -> Bool {
   claim result == (kind == :color(@ordered) or kind == :tack(@tack))
 

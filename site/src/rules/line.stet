@@ -40,6 +40,12 @@ pub type Line {
   }
   claim if @saddlers.horse is some(horse) { is_painted(horse) }
   claim every horse in @parade { is_painted(horse) and horse.is_saddled }
+  // No horse is lost, copied or swapped for another. One leaves only off the far end of the parade.
+  claim every method except [receive] {
+    every horse: Horse {
+      @copies_of(horse) + @shipped_since(old self, horse) == (old self).copies_of(horse)
+    }
+  }
 
 spec fn is_painted(horse: Horse) -> Bool { horse.coat == horse.ordered }
 
@@ -51,6 +57,21 @@ spec fn Line.on_the_line(self) -> Int {
     + @saddlers_bank.held()
     + @parade.size
     + in_shops
+}
+
+pub spec fn Line.copies_of(self, horse: Horse) -> Int {
+  horse.times_in(@queue)
+    + @painter_bank.copies_of(horse)
+    + horse.times_at(@painter.horse)
+    + horse.times_in(@drying)
+    + @saddlers_bank.copies_of(horse)
+    + horse.times_at(@saddlers.horse)
+    + horse.times_in(@parade)
+}
+
+// This is 1 if the horse led the parade and has just been shipped, and otherwise 0.
+pub spec fn Line.shipped_since(self, earlier: Line, horse: Horse) -> Int {
+  if @shipped == earlier.shipped { 0 } else { horse.times_at(earlier.parade.first()) }
 }
 
 pub fn Line.new() -> Line {
@@ -101,6 +122,9 @@ pub fn Line.hurry(edit self, shop: Shop, lane: LaneId) {
 pub fn Line.wants_horse(self) -> Bool { @queue.size < queue_length }
 
 pub fn Line.receive(edit self, horse: Horse) {
+  claim @queue == old @queue + [horse] and @received == old @received + 1
+  claim identical(self, Line { ..old self, queue: @queue, received: @received })
+
   @queue.push(horse)
   @received += 1
 }

@@ -32,6 +32,12 @@ pub fn Painter.work(edit self) {
   // The gun only ever changes to the color of the horse in the booth.
   claim @gun == old @gun or (@horse is some(horse) and horse.ordered == @gun)
 
+  // The horse stays in the booth, and is the same horse.
+  claim match old @horse {
+    some(horse) => @horse is some(kept) and kept.is_same(horse)
+    none => @horse is none
+  }
+
   horse = @horse else return
   match @stage {
     :waiting if horse.ordered != @gun => {
@@ -52,6 +58,11 @@ pub fn Painter.work(edit self) {
 pub fn Painter.finish(edit self) -> Horse? {
   claim if result is some(horse) { horse.coat == horse.ordered }
   claim @gun == old @gun and @washes == old @washes
+  claim if old @stage is :spraying {
+    result == old @horse and @horse is none
+  } else {
+    result is none and self == old self
+  }
 
   if @stage is not :spraying { return none }
   @stage = :waiting

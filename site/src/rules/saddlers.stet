@@ -46,6 +46,12 @@ pub fn Saddlers.work(edit self) {
     @in_a_row == old @in_a_row
   }
 
+  // The horse stays at the bench, and is the same horse in the same coat.
+  claim match old @horse {
+    some(horse) => @horse is some(kept) and kept.is_same(horse) and kept.coat == horse.coat
+    none => @horse is none
+  }
+
   horse = @horse else return
   match @stage {
     :waiting if horse.tack == :elaborate and @in_a_row == most_in_a_row => {
@@ -67,6 +73,11 @@ pub fn Saddlers.work(edit self) {
 pub fn Saddlers.finish(edit self) -> Horse? {
   claim if result is some(horse) { horse.is_saddled }
   claim @in_a_row == old @in_a_row and @teas == old @teas
+  claim if old @stage is :saddling {
+    result == old @horse and @horse is none
+  } else {
+    result is none and self == old self
+  }
 
   if @stage is not :saddling { return none }
   @stage = :waiting
