@@ -181,6 +181,7 @@ pub fn Bank.release(edit self, wish: Kind) -> Release? {
   claim if result is some(gone) { (old self).is_reason(gone.reason, gone.lane, wish) }
 
   (id, reason) = try @choose(wish)
+
   // Only one horse can have been passed over four times, and that's the one that goes.
   prove @overdue_by(4) <= 1
   prove every k in 0..lane_count { k == id or @lanes[k].patience > -4 }

@@ -5,6 +5,7 @@ import ./bank { Bank, LaneId, Reason, Shop }
 import ./horse { Color, Horse }
 import ./lane { Stalls }
 import ./painter { Painter }
+import ./promises { has_new_horse, is_fair, is_in_order, release_in }
 import ./saddlers { Saddlers }
 
 pub const queue_length = 4
@@ -104,6 +105,8 @@ pub fn Line.stalls(self) -> Int { @painter_bank.stalls() + @saddlers_bank.stalls
 // ## What the player can do
 
 pub fn Line.resize(edit self, shop: Shop, lane: LaneId, stalls: Stalls) -> Bool {
+  claim promises.moves_no_horse(old self, self) and promises.keeps_patience(old self, self)
+
   match shop {
     :painter => @painter_bank.resize(lane, stalls)
     :saddlers => @saddlers_bank.resize(lane, stalls)
@@ -111,6 +114,9 @@ pub fn Line.resize(edit self, shop: Shop, lane: LaneId, stalls: Stalls) -> Bool 
 }
 
 pub fn Line.hurry(edit self, shop: Shop, lane: LaneId) {
+  claim promises.moves_no_horse(old self, self)
+    and promises.hurries_only(old self, self, shop, lane)
+
   match shop {
     :painter => @painter_bank.hurry(lane)
     :saddlers => @saddlers_bank.hurry(lane)
@@ -132,6 +138,13 @@ pub fn Line.receive(edit self, horse: Horse) {
 // The far end moves first, which makes room for the horses behind.
 pub fn Line.beat(edit self) -> List<Event> {
   claim @painter.washes == old @painter.washes + Int(@painter.gun != old @painter.gun)
+  claim promises.keeps_lane_order(old self, self, result, :painter)
+  claim promises.keeps_lane_order(old self, self, result, :saddlers)
+  claim promises.spends_patience(old self, self, result, :painter)
+  claim promises.spends_patience(old self, self, result, :saddlers)
+  claim promises.reports_release(old self, self, result, :painter)
+  claim promises.reports_release(old self, self, result, :saddlers)
+  claim promises.continues_color(old self, self)
 
   var events = List<Event>()
   @run_saddlers(edit events)
@@ -144,12 +157,20 @@ pub fn Line.beat(edit self) -> List<Event> {
 }
 
 fn Line.fill_painter_bank(edit self) {
+  claim is_in_order(old @painter_bank, @painter_bank, none, (old @queue).first())
+  claim is_fair(old @painter_bank, @painter_bank, none)
+
   if @queue.is_empty() or not @painter_bank.wants(@queue[0]) { return }
   if @painter_bank.admit(@queue[0]) { _ = @queue.remove(0) }
 }
 
 // The painter's bank wishes for the color that's in the gun.
 fn Line.feed_painter(edit self, edit events: List<Event>) {
+  proved require release_in(events, :painter) is none and not has_new_horse(self, :painter)
+  claim is_in_order(old @painter_bank, @painter_bank, release_in(events, :painter), none)
+  claim is_fair(old @painter_bank, @painter_bank, release_in(events, :painter))
+  claim promises.reports_release(old self, self, events, :painter)
+  claim release_in(events, :saddlers) == release_in(old events, :saddlers)
   spec fronts = old @painter_bank.lanes.filter(lane => lane.horses.size > 0)
   spec can_continue = fronts.any(lane => lane.horses[0].ordered == old @painter.gun)
   claim if old @painter.horse is none and can_continue and fronts.all(lane => lane.patience > 0) {
@@ -163,6 +184,9 @@ fn Line.feed_painter(edit self, edit events: List<Event>) {
 }
 
 fn Line.run_painter(edit self, edit events: List<Event>) {
+  claim not has_new_horse(self, :painter)
+  claim every shop: Shop { release_in(events, shop) == release_in(old events, shop) }
+
   if @drying.size < drying_length and @painter.finish() is some(horse) { @drying.push(horse) }
 
   (gun, stage) = (@painter.gun, @painter.stage)
@@ -174,12 +198,21 @@ fn Line.run_painter(edit self, edit events: List<Event>) {
 
 // A horse is dry once it has gone the whole length of the track.
 fn Line.fill_saddlers_bank(edit self) {
+  claim is_in_order(old @saddlers_bank, @saddlers_bank, none, (old @drying).first())
+  claim is_fair(old @saddlers_bank, @saddlers_bank, none)
+
   if @drying.size < drying_length or not @saddlers_bank.wants(@drying[0]) { return }
   if @saddlers_bank.admit(@drying[0]) { _ = @drying.remove(0) }
 }
 
 // This bank holds some horses back, or it would run empty behind a slow painter and have no choice.
 fn Line.feed_saddlers(edit self, edit events: List<Event>) {
+  proved require release_in(events, :saddlers) is none and not has_new_horse(self, :saddlers)
+  claim is_in_order(old @saddlers_bank, @saddlers_bank, release_in(events, :saddlers), none)
+  claim is_fair(old @saddlers_bank, @saddlers_bank, release_in(events, :saddlers))
+  claim promises.reports_release(old self, self, events, :saddlers)
+  claim release_in(events, :painter) == release_in(old events, :painter)
+
   if @saddlers.horse is not none { return }
   if not @saddlers_bank.is_stocked() and not @saddlers_bank.has_overdue() { return }
   gone = @saddlers_bank.release(:tack(@saddlers.wish())) else return
@@ -188,6 +221,9 @@ fn Line.feed_saddlers(edit self, edit events: List<Event>) {
 }
 
 fn Line.run_saddlers(edit self, edit events: List<Event>) {
+  claim not has_new_horse(self, :saddlers)
+  claim every shop: Shop { release_in(events, shop) == release_in(old events, shop) }
+
   if @saddlers.finish() is some(horse) { @parade.push(horse) }
   if @parade.size > parade_length {
     _ = @parade.remove(0)

@@ -6,6 +6,7 @@ import ./horse { Horse }
 import ./lane { Stalls }
 import ./ledger { Ledger, Verdict }
 import ./line { Event, Line }
+import ./promises
 
 // Timber is measured in stalls. There's never enough to fill both banks.
 const starting_timber = 30
@@ -25,6 +26,9 @@ pub type Workshop {
 }
   // The player can never build more stalls than there's timber for.
   claim @line.stalls() <= @timber <= most_timber
+  // Nothing that the player does moves a horse, and only hurrying changes one's patience.
+  claim every pub method except [beat] { promises.moves_no_horse(old @line, @line) }
+  claim every pub method except [beat, hurry] { promises.keeps_patience(old @line, @line) }
 
 // Each bank begins with a few short lanes, which is enough to show the idea and to be bettered.
 pub fn Workshop.new(seed: Int) -> Workshop {
@@ -49,13 +53,31 @@ pub fn Workshop.resize(edit self, shop: Shop, lane: LaneId, stalls: Stalls) -> R
   if @line.resize(shop, lane, stalls) { none } else { :last_stall }
 }
 
-pub fn Workshop.hurry(edit self, shop: Shop, lane: LaneId) { @line.hurry(shop, lane) }
+pub fn Workshop.hurry(edit self, shop: Shop, lane: LaneId) {
+  claim promises.hurries_only(old @line, @line, shop, lane)
+
+  @line.hurry(shop, lane)
+}
 
 pub fn Workshop.order_next(edit self, breed: Breed) { @next_breed = breed }
 
 // ## Running
 
 pub fn Workshop.beat(edit self) -> News {
+  claim every shop: Shop {
+    promises.keeps_lane_order(old @line, @line, result.events, shop)
+  }
+
+  claim every shop: Shop {
+    promises.spends_patience(old @line, @line, result.events, shop)
+  }
+
+  claim every shop: Shop {
+    promises.reports_release(old @line, @line, result.events, shop)
+  }
+
+  claim promises.continues_color(old @line, @line)
+
   events = @line.beat()
   if @line.wants_horse() {
     if @uncarved.is_empty() { @begin_herd() }

@@ -1,0 +1,120 @@
+// The rules that compare the line as it `was` with how it is `now`. They never run. They're written
+// once here, so that both the line and the workshop can claim them.
+import ./bank { Bank, LaneId, Release, Shop, lane_count }
+import ./horse { Horse, Kind }
+import ./line { Event, Line }
+
+// ## What the player can do
+
+// Nothing has changed but the lanes' lengths and their patience.
+pub spec fn moves_no_horse(was: Line, now: Line) -> Bool {
+  (now.queue, now.drying, now.parade) == (was.queue, was.drying, was.parade)
+    and (now.painter, now.saddlers) == (was.painter, was.saddlers)
+    and (now.received, now.shipped) == (was.received, was.shipped)
+    and every shop: Shop {
+      every k in 0..lane_count {
+        now.bank(shop).lanes[k].horses == was.bank(shop).lanes[k].horses
+      }
+    }
+}
+
+pub spec fn keeps_patience(was: Line, now: Line) -> Bool {
+  every shop: Shop {
+    every k in 0..lane_count {
+      now.bank(shop).lanes[k].patience == was.bank(shop).lanes[k].patience
+    }
+  }
+}
+
+pub spec fn hurries_only(was: Line, now: Line, hurried: Shop, lane: LaneId) -> Bool {
+  every shop: Shop {
+    every k in 0..lane_count {
+      had = was.bank(shop).lanes[k].patience
+      now.bank(shop).lanes[k].patience
+        == (if shop == hurried and k == lane { min(had, 0) } else { had })
+    }
+  }
+}
+
+// ## The banks, in a beat
+
+// The horse that these events say this shop's bank let go.
+pub spec fn release_in(events: [Event], shop: Shop) -> Release? {
+  opaque
+  :released(_, lane, reason, horse) =
+    try events.last_where(event => is_release(event, shop)) else return none
+  Release { horse, lane, reason }
+}
+
+spec fn is_release(event: Event, shop: Shop) -> Bool {
+  event is :released(by_shop, _, _, _) and by_shop == shop
+}
+
+// A lane loses only its front horse, and gains only the horse from the gate, at its back.
+pub spec fn keeps_lane_order(was: Line, now: Line, events: [Event], shop: Shop) -> Bool {
+  is_in_order(
+    was.bank(shop),
+    now.bank(shop),
+    release_in(events, shop),
+    was.waiting_for(shop).first(),
+  )
+}
+
+pub spec fn is_in_order(was: Bank, now: Bank, gone: Release?, at_gate: Horse?) -> Bool {
+  every k in 0..lane_count {
+    (had, has) = (was.lanes[k].horses, now.lanes[k].horses)
+    with_leaver = if gone is some(left) and left.lane == k { [left.horse] + has } else { has }
+    with_leaver == had or (at_gate is some(next) and with_leaver == had + [next])
+  }
+}
+
+// A horse comes to the front with all its patience, and loses one for each other that leaves.
+pub spec fn spends_patience(was: Line, now: Line, events: [Event], shop: Shop) -> Bool {
+  is_fair(was.bank(shop), now.bank(shop), release_in(events, shop))
+}
+
+pub spec fn is_fair(was: Bank, now: Bank, gone: Release?) -> Bool {
+  every k in 0..lane_count {
+    (earlier, lane) = (was.lanes[k], now.lanes[k])
+    if earlier.horses.size > 0 and gone?.lane != k {
+      lane.horses.size > 0 and lane.patience == earlier.patience - Int(gone is not none)
+    } else if lane.horses.size > 0 {
+      lane.patience == lane.horses[0].patience
+    }
+  }
+}
+
+// A shop has a new horse just when the events say so, and they give the true reason for it.
+pub spec fn reports_release(was: Line, now: Line, events: [Event], shop: Shop) -> Bool {
+  gone = release_in(events, shop) else return not has_new_horse(now, shop)
+  wish: Kind = match shop {
+    :painter => :color(now.painter.gun)
+    :saddlers => :tack(if now.saddlers.in_a_row < 2 { :elaborate } else { :plain })
+  }
+
+  has_new_horse(now, shop)
+    and now.at_bench(shop) == gone.horse
+    and was.bank(shop).is_reason(gone.reason, gone.lane, wish)
+}
+
+// The shop has a horse that it hasn't started on.
+pub spec fn has_new_horse(now: Line, shop: Shop) -> Bool {
+  match shop {
+    :painter => now.painter.horse is not none and now.painter.stage is :waiting
+    :saddlers => now.saddlers.horse is not none and now.saddlers.stage is :waiting
+  }
+}
+
+// The painter is never given a wash that a front horse could have spared him, unless one is
+// overdue.
+pub spec fn continues_color(was: Line, now: Line) -> Bool {
+  lanes = was.painter_bank.lanes
+  can_continue = any lane in lanes {
+    lane.horses.size > 0 and lane.horses[0].ordered == was.painter.gun
+  }
+
+  is_any_overdue = any lane in lanes { lane.horses.size > 0 and lane.patience <= 0 }
+  if has_new_horse(now, :painter) and can_continue and not is_any_overdue {
+    now.painter.horse?.ordered == was.painter.gun and now.painter.gun == was.painter.gun
+  }
+}
