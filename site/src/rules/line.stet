@@ -5,7 +5,7 @@ import ./bank { Bank, LaneId, Reason, Shop }
 import ./horse { Color, Horse }
 import ./lane { Stalls }
 import ./painter { Painter }
-import ./promises { has_new_horse, is_fair, is_in_order, release_in }
+import ./promises { has_new_horse, is_fair, is_in_order, release_in, work_in }
 import ./saddlers { Saddlers }
 
 pub const queue_length = 4
@@ -145,6 +145,8 @@ pub fn Line.beat(edit self) -> List<Event> {
   claim promises.reports_release(old self, self, result, :painter)
   claim promises.reports_release(old self, self, result, :saddlers)
   claim promises.continues_color(old self, self)
+  claim promises.counts_washes(old self, self, result)
+  claim promises.counts_teas(old self, self, result)
 
   var events = List<Event>()
   @run_saddlers(edit events)
@@ -171,6 +173,8 @@ fn Line.feed_painter(edit self, edit events: List<Event>) {
   claim is_fair(old @painter_bank, @painter_bank, release_in(events, :painter))
   claim promises.reports_release(old self, self, events, :painter)
   claim release_in(events, :saddlers) == release_in(old events, :saddlers)
+  claim every shop: Shop { work_in(events, shop) == work_in(old events, shop) }
+
   spec fronts = old @painter_bank.lanes.filter(lane => lane.horses.size > 0)
   spec can_continue = fronts.any(lane => lane.horses[0].ordered == old @painter.gun)
   claim if old @painter.horse is none and can_continue and fronts.all(lane => lane.patience > 0) {
@@ -184,7 +188,10 @@ fn Line.feed_painter(edit self, edit events: List<Event>) {
 }
 
 fn Line.run_painter(edit self, edit events: List<Event>) {
+  proved require work_in(events, :painter).is_empty()
   claim not has_new_horse(self, :painter)
+  claim promises.counts_washes(old self, self, events)
+  claim work_in(events, :saddlers) == work_in(old events, :saddlers)
   claim every shop: Shop { release_in(events, shop) == release_in(old events, shop) }
 
   if @drying.size < drying_length and @painter.finish() is some(horse) { @drying.push(horse) }
@@ -212,6 +219,7 @@ fn Line.feed_saddlers(edit self, edit events: List<Event>) {
   claim is_fair(old @saddlers_bank, @saddlers_bank, release_in(events, :saddlers))
   claim promises.reports_release(old self, self, events, :saddlers)
   claim release_in(events, :painter) == release_in(old events, :painter)
+  claim every shop: Shop { work_in(events, shop) == work_in(old events, shop) }
 
   if @saddlers.horse is not none { return }
   if not @saddlers_bank.is_stocked() and not @saddlers_bank.has_overdue() { return }
@@ -221,7 +229,10 @@ fn Line.feed_saddlers(edit self, edit events: List<Event>) {
 }
 
 fn Line.run_saddlers(edit self, edit events: List<Event>) {
+  proved require work_in(events, :saddlers).is_empty()
   claim not has_new_horse(self, :saddlers)
+  claim promises.counts_teas(old self, self, events)
+  claim work_in(events, :painter) == work_in(old events, :painter)
   claim every shop: Shop { release_in(events, shop) == release_in(old events, shop) }
 
   if @saddlers.finish() is some(horse) { @parade.push(horse) }

@@ -118,3 +118,51 @@ pub spec fn continues_color(was: Line, now: Line) -> Bool {
     now.painter.horse?.ordered == was.painter.gun and now.painter.gun == was.painter.gun
   }
 }
+
+// ## The shops, in a beat
+
+// The events that this shop's worker caused, as against its bank.
+pub spec fn work_in(events: [Event], shop: Shop) -> [Event] {
+  opaque
+  events.filter(event => is_work(event, shop))
+}
+
+spec fn is_work(event: Event, shop: Shop) -> Bool {
+  match event {
+    :washed(_, _) | :painted(_) => shop == :painter
+    :stopped_for_tea(_) | :saddled(_) => shop == :saddlers
+    :released(_, _, _, _) => false
+  }
+}
+
+// The gun is washed just when a horse of another color comes. That's counted and reported once, and
+// each coat is reported too.
+pub spec fn counts_washes(was: Line, now: Line, events: [Event]) -> Bool {
+  (earlier, painter, reported) = (was.painter, now.painter, work_in(events, :painter))
+  if earlier.horse is some(horse) and horse.ordered != earlier.gun {
+    return painter.gun == horse.ordered and painter.washes == earlier.washes + 1 and reported == [Event.washed(earlier.gun, horse)]
+  }
+
+  (painter.gun, painter.washes) == (earlier.gun, earlier.washes)
+    and if painter.stage is :spraying and earlier.stage is not :spraying {
+      painter.horse is some(horse) and reported == [Event.painted(horse)]
+    } else {
+      reported.is_empty()
+    }
+}
+
+// The saddlers stop just when a third elaborate horse comes in a row. That's counted and reported
+// once, and each saddle is reported too.
+pub spec fn counts_teas(was: Line, now: Line, events: [Event]) -> Bool {
+  (earlier, saddlers, reported) = (was.saddlers, now.saddlers, work_in(events, :saddlers))
+  if has_new_horse(was, :saddlers) and earlier.horse is some(horse) and horse.tack == :elaborate and earlier.in_a_row == 2 {
+    return saddlers.stage is :at_tea(_) and saddlers.teas == earlier.teas + 1 and reported == [Event.stopped_for_tea(horse)]
+  }
+
+  saddlers.teas == earlier.teas
+    and if saddlers.stage is :saddling and saddlers.horse is some(horse) {
+      saddlers.in_a_row == (if horse.tack == :elaborate { earlier.in_a_row + 1 } else { 0 }) and reported == [Event.saddled(horse)]
+    } else {
+      saddlers.in_a_row == earlier.in_a_row and reported.is_empty()
+    }
+}

@@ -77,6 +77,8 @@ pub fn Workshop.beat(edit self) -> News {
   }
 
   claim promises.continues_color(old @line, @line)
+  claim promises.counts_washes(old @line, @line, result.events)
+  claim promises.counts_teas(old @line, @line, result.events)
 
   events = @line.beat()
   if @line.wants_horse() {
