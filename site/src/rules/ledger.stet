@@ -29,7 +29,27 @@ pub type Ledger { pub readonly entries: List<Entry> = [] }
 
 pub fn Ledger.new() -> Ledger { Ledger {} }
 
+pub spec fn Ledger.stops(self, shop: Shop) -> Int { @entries.sum(entry => entry.tally(shop).stops) }
+
+// The horse that this event says the shop stopped for.
+pub spec fn stopped_for(event: Event, shop: Shop) -> Horse? {
+  match (event, shop) {
+    (:washed(_, horse), :painter) | (:stopped_for_tea(horse), :saddlers) => horse
+    else => none
+  }
+}
+
+spec fn finished_in(event: Event, shop: Shop) -> Horse? {
+  match (event, shop) {
+    (:painted(horse), :painter) | (:saddled(horse), :saddlers) => horse
+    else => none
+  }
+}
+
 pub fn Ledger.open(edit self, breed: Breed, horses: [Horse]) {
+  claim @entries.size == old @entries.size + 1 and @entries[..@entries.size - 1] == old @entries
+  claim every shop: Shop { @stops(shop) == (old self).stops(shop) }
+
   var changes = 0
   for k in 1..horses.size {
     if horses[k].ordered != horses[k - 1].ordered { changes += 1 }
@@ -49,6 +69,20 @@ pub fn Ledger.open(edit self, breed: Breed, horses: [Horse]) {
 
 // Herds mingle in the banks, so a stop is charged to the herd of the horse that caused it.
 pub fn Ledger.record(edit self, event: Event) -> Verdict? {
+  claim every shop: Shop {
+    @stops(shop) == (old self).stops(shop) + Int(stopped_for(event, shop) is not none)
+  }
+
+  claim @entries.size == old @entries.size
+  claim every herd in 0..@entries.size {
+    every shop: Shop {
+      (was, now) = ((old @entries)[herd].tally(shop), @entries[herd].tally(shop))
+      now.goal == was.goal
+        and now.stops == was.stops + Int(stopped_for(event, shop)?.herd == herd)
+        and now.finished == was.finished + Int(finished_in(event, shop)?.herd == herd)
+    }
+  }
+
   match event {
     :washed(_, horse) => @entries[horse.herd].painter.stops += 1
     :stopped_for_tea(horse) => @entries[horse.herd].saddlers.stops += 1

@@ -2,6 +2,7 @@
 // once here, so that both the line and the workshop can claim them.
 import ./bank { Bank, LaneId, Release, Shop, lane_count }
 import ./horse { Horse, Kind }
+import ./ledger { stopped_for }
 import ./line { Event, Line }
 
 // ## What the player can do
@@ -135,12 +136,22 @@ spec fn is_work(event: Event, shop: Shop) -> Bool {
   }
 }
 
+pub spec fn stops_in(events: [Event], shop: Shop) -> Int {
+  events.count(event => stopped_for(event, shop) is not none)
+}
+
+pub proof fn stops_are_work(events: [Event], shop: Shop) {
+  claim stops_in(events, shop) == stops_in(work_in(events, shop), shop)
+}
+
 // The gun is washed just when a horse of another color comes. That's counted and reported once, and
 // each coat is reported too.
 pub spec fn counts_washes(was: Line, now: Line, events: [Event]) -> Bool {
   (earlier, painter, reported) = (was.painter, now.painter, work_in(events, :painter))
   if earlier.horse is some(horse) and horse.ordered != earlier.gun {
-    return painter.gun == horse.ordered and painter.washes == earlier.washes + 1 and reported == [Event.washed(earlier.gun, horse)]
+    return painter.gun == horse.ordered
+      and painter.washes == earlier.washes + 1
+      and reported == [Event.washed(earlier.gun, horse)]
   }
 
   (painter.gun, painter.washes) == (earlier.gun, earlier.washes)
@@ -155,13 +166,19 @@ pub spec fn counts_washes(was: Line, now: Line, events: [Event]) -> Bool {
 // once, and each saddle is reported too.
 pub spec fn counts_teas(was: Line, now: Line, events: [Event]) -> Bool {
   (earlier, saddlers, reported) = (was.saddlers, now.saddlers, work_in(events, :saddlers))
-  if has_new_horse(was, :saddlers) and earlier.horse is some(horse) and horse.tack == :elaborate and earlier.in_a_row == 2 {
-    return saddlers.stage is :at_tea(_) and saddlers.teas == earlier.teas + 1 and reported == [Event.stopped_for_tea(horse)]
+  if has_new_horse(was, :saddlers)
+      and earlier.horse is some(horse)
+      and horse.tack == :elaborate
+      and earlier.in_a_row == 2 {
+    return saddlers.stage is :at_tea(_)
+      and saddlers.teas == earlier.teas + 1
+      and reported == [Event.stopped_for_tea(horse)]
   }
 
   saddlers.teas == earlier.teas
     and if saddlers.stage is :saddling and saddlers.horse is some(horse) {
-      saddlers.in_a_row == (if horse.tack == :elaborate { earlier.in_a_row + 1 } else { 0 }) and reported == [Event.saddled(horse)]
+      saddlers.in_a_row == (if horse.tack == :elaborate { earlier.in_a_row + 1 } else { 0 })
+        and reported == [Event.saddled(horse)]
     } else {
       saddlers.in_a_row == earlier.in_a_row and reported.is_empty()
     }

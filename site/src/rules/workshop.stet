@@ -26,6 +26,9 @@ pub type Workshop {
 }
   // The player can never build more stalls than there's timber for.
   claim @line.stalls() <= @timber <= most_timber
+  // Every wash and every tea is in the ledger.
+  claim @ledger.stops(:painter) == @line.painter.washes
+  claim @ledger.stops(:saddlers) == @line.saddlers.teas
   // Nothing that the player does moves a horse, and only hurrying changes one's patience.
   claim every pub method except [beat] { promises.moves_no_horse(old @line, @line) }
   claim every pub method except [beat, hurry] { promises.keeps_patience(old @line, @line) }
@@ -82,12 +85,19 @@ pub fn Workshop.beat(edit self) -> News {
 
   events = @line.beat()
   if @line.wants_horse() {
-    if @uncarved.is_empty() { @begin_herd() }
+    if @uncarved.is_empty() {
+      @uncarved = begin_herd(edit @next_breed, edit @ledger, edit @dice)
+    }
+
     @line.receive(@uncarved.remove(0))
   }
 
   var verdicts = List<Verdict>()
-  for event in events {
+  for at, event in events {
+    invariant every shop: Shop {
+      @ledger.stops(shop) == (old @ledger).stops(shop) + promises.stops_in(events[..at], shop)
+    }
+
     if @ledger.record(event) is some(verdict) {
       pay = min(pay_for(verdict), most_timber - @timber)
       @timber += pay
@@ -95,6 +105,8 @@ pub fn Workshop.beat(edit self) -> News {
     }
   }
 
+  proof promises.stops_are_work(events, :painter)
+  proof promises.stops_are_work(events, :saddlers)
   News { events, verdicts }
 }
 
@@ -103,8 +115,9 @@ fn pay_for(verdict: Verdict) -> Int {
   if verdict.tally.has_rosette() { 3 } else { 1 }
 }
 
-fn Workshop.begin_herd(edit self) {
-  @uncarved = @next_breed.carve(@ledger.entries.size, edit @dice)
-  @ledger.open(@next_breed, @uncarved)
-  @next_breed = @next_breed.next()
+fn begin_herd(edit breed: Breed, edit accounts: Ledger, edit dice: random.Rng) -> List<Horse> {
+  horses = breed.carve(accounts.entries.size, edit dice)
+  accounts.open(breed, horses)
+  breed = breed.next()
+  horses
 }
