@@ -5,7 +5,7 @@ import ./bank { Bank, LaneId, Reason, Shop }
 import ./horse { Color, Horse }
 import ./lane { Stalls }
 import ./painter { Painter }
-import ./promises { has_new_horse, is_fair, is_in_order, release_in, work_in }
+import ./promises { has_new_horse, is_fair, is_in_order, moves_on, release_in, work_in }
 import ./saddlers { Saddlers }
 
 pub const queue_length = 4
@@ -41,6 +41,9 @@ pub type Line {
   }
   claim if @saddlers.horse is some(horse) { is_painted(horse) }
   claim every horse in @parade { is_painted(horse) and horse.is_saddled }
+  // The drying track and the parade never overflow, and each bank sorts for its own shop.
+  claim @drying.size <= drying_length and @parade.size <= parade_length
+  claim @painter_bank.shop == :painter and @saddlers_bank.shop == :saddlers
   // No horse is lost, copied or swapped for another. One leaves only off the far end of the parade.
   claim every method except [receive] {
     every horse: Horse {
@@ -147,6 +150,7 @@ pub fn Line.beat(edit self) -> List<Event> {
   claim promises.continues_color(old self, self)
   claim promises.counts_washes(old self, self, result)
   claim promises.counts_teas(old self, self, result)
+  claim if old @queue.size > 0 { moves_on(old self, self) }
 
   var events = List<Event>()
   @run_saddlers(edit events)
@@ -158,9 +162,16 @@ pub fn Line.beat(edit self) -> List<Event> {
   events
 }
 
+// ## The parts of a beat
+//
+// Each claims that it moves the line on, or else why it couldn't. Those excuses can't all be true at
+// once, which is why the line never jams.
+
 fn Line.fill_painter_bank(edit self) {
   claim is_in_order(old @painter_bank, @painter_bank, none, (old @queue).first())
   claim is_fair(old @painter_bank, @painter_bank, none)
+  claim moves_on(old self, self)
+    or (identical(self, old self) and (@queue.is_empty() or @painter_bank.held() > 0))
 
   if @queue.is_empty() or not @painter_bank.wants(@queue[0]) { return }
   if @painter_bank.admit(@queue[0]) { _ = @queue.remove(0) }
@@ -172,6 +183,8 @@ fn Line.feed_painter(edit self, edit events: List<Event>) {
   claim is_in_order(old @painter_bank, @painter_bank, release_in(events, :painter), none)
   claim is_fair(old @painter_bank, @painter_bank, release_in(events, :painter))
   claim promises.reports_release(old self, self, events, :painter)
+  claim moves_on(old self, self)
+    or (identical(self, old self) and (@painter.horse is not none or @painter_bank.held() == 0))
   claim release_in(events, :saddlers) == release_in(old events, :saddlers)
   claim every shop: Shop { work_in(events, shop) == work_in(old events, shop) }
 
@@ -191,6 +204,8 @@ fn Line.run_painter(edit self, edit events: List<Event>) {
   proved require work_in(events, :painter).is_empty()
   claim not has_new_horse(self, :painter)
   claim promises.counts_washes(old self, self, events)
+  claim moves_on(old self, self)
+    or (identical(self, old self) and (@painter.horse is none or @drying.size == drying_length))
   claim work_in(events, :saddlers) == work_in(old events, :saddlers)
   claim every shop: Shop { release_in(events, shop) == release_in(old events, shop) }
 
@@ -207,6 +222,8 @@ fn Line.run_painter(edit self, edit events: List<Event>) {
 fn Line.fill_saddlers_bank(edit self) {
   claim is_in_order(old @saddlers_bank, @saddlers_bank, none, (old @drying).first())
   claim is_fair(old @saddlers_bank, @saddlers_bank, none)
+  claim moves_on(old self, self)
+    or (identical(self, old self) and (@drying.size < drying_length or @saddlers_bank.is_stocked()))
 
   if @drying.size < drying_length or not @saddlers_bank.wants(@drying[0]) { return }
   if @saddlers_bank.admit(@drying[0]) { _ = @drying.remove(0) }
@@ -218,6 +235,9 @@ fn Line.feed_saddlers(edit self, edit events: List<Event>) {
   claim is_in_order(old @saddlers_bank, @saddlers_bank, release_in(events, :saddlers), none)
   claim is_fair(old @saddlers_bank, @saddlers_bank, release_in(events, :saddlers))
   claim promises.reports_release(old self, self, events, :saddlers)
+  claim moves_on(old self, self)
+    or (identical(self, old self)
+      and (@saddlers.horse is not none or not @saddlers_bank.is_stocked()))
   claim release_in(events, :painter) == release_in(old events, :painter)
   claim every shop: Shop { work_in(events, shop) == work_in(old events, shop) }
 
@@ -232,6 +252,7 @@ fn Line.run_saddlers(edit self, edit events: List<Event>) {
   proved require work_in(events, :saddlers).is_empty()
   claim not has_new_horse(self, :saddlers)
   claim promises.counts_teas(old self, self, events)
+  claim moves_on(old self, self) or (identical(self, old self) and @saddlers.horse is none)
   claim work_in(events, :painter) == work_in(old events, :painter)
   claim every shop: Shop { release_in(events, shop) == release_in(old events, shop) }
 

@@ -14,6 +14,7 @@ pub type Painter {
 }
   claim if @stage is not :waiting { @horse is some(horse) and horse.ordered == @gun }
   claim if @stage is :spraying { @horse is some(horse) and horse.coat == @gun }
+  claim if @stage is :washing(_, beats_left) { 1 <= beats_left <= wash_beats }
 
 pub fn Painter.new() -> Painter { Painter {} }
 

@@ -183,3 +183,36 @@ pub spec fn counts_teas(was: Line, now: Line, events: [Event]) -> Bool {
       saddlers.in_a_row == earlier.in_a_row and reported.is_empty()
     }
 }
+
+// ## The line never jams
+
+// The most beats that can pass before another horse joins the parade. Each horse scores a point for
+// each move that it has made, every beat moves one, and the line has room for only so many points.
+pub spec fn longest_wait(now: Line) -> Int {
+  claim 1 <= result <= 466
+
+  in_booth = match now.painter.stage {
+    :waiting => if now.painter.horse is none { 0 } else { 2 }
+    :washing(_, beats_left) => 6 - beats_left
+    :spraying => 6
+  }
+
+  at_bench = match now.saddlers.stage {
+    :waiting => if now.saddlers.horse is none { 0 } else { 9 }
+    :at_tea(beats_left) => 15 - beats_left
+    :saddling => 15
+  }
+
+  466 - (
+    now.painter_bank.held() + in_booth + 7 * now.drying.size + 8 * now.saddlers_bank.held()
+      + at_bench
+  )
+}
+
+// A horse has joined the parade, or the wait for one is shorter.
+pub spec fn moves_on(was: Line, now: Line) -> Bool {
+  paraded(now) == paraded(was) + 1
+    or (paraded(now) == paraded(was) and longest_wait(now) < longest_wait(was))
+}
+
+spec fn paraded(now: Line) -> Int { now.shipped + now.parade.size }

@@ -16,6 +16,7 @@ pub type Saddlers {
   claim 0 <= @in_a_row <= most_in_a_row
   claim if @stage is :at_tea(_) { @in_a_row == 0 and @horse is not none }
   claim if @stage is :saddling { @horse is some(horse) and horse.is_saddled }
+  claim if @stage is :at_tea(beats_left) { 1 <= beats_left <= tea_beats }
 
 pub fn Saddlers.new() -> Saddlers { Saddlers {} }
 

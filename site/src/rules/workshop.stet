@@ -32,6 +32,10 @@ pub type Workshop {
   // Nothing that the player does moves a horse, and only hurrying changes one's patience.
   claim every pub method except [beat] { promises.moves_no_horse(old @line, @line) }
   claim every pub method except [beat, hurry] { promises.keeps_patience(old @line, @line) }
+  // Nor can the player hold the line up.
+  claim every pub method except [beat] {
+    promises.longest_wait(@line) == promises.longest_wait(old @line)
+  }
 
 // Each bank begins with a few short lanes, which is enough to show the idea and to be bettered.
 pub fn Workshop.new(seed: Int) -> Workshop {
@@ -82,6 +86,10 @@ pub fn Workshop.beat(edit self) -> News {
   claim promises.continues_color(old @line, @line)
   claim promises.counts_washes(old @line, @line, result.events)
   claim promises.counts_teas(old @line, @line, result.events)
+
+  // The line never jams. The first beat carves a horse, and each one after it moves the line on.
+  claim @line.queue.size > 0
+  claim if old @line.queue.size > 0 { promises.moves_on(old @line, @line) }
 
   events = @line.beat()
   if @line.wants_horse() {
