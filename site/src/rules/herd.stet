@@ -43,6 +43,9 @@ pub fn Breed.next(self) -> Breed { Breed.all[(Int(self) + 1) % Breed.all.size] }
 
 // The horses of the herd with this number, in the order that they're carved.
 pub fn Breed.carve(self, herd: Int, edit dice: random.Rng) -> List<Horse> {
+  claim result.size == herd_size
+  claim every k, horse in result { horse.serial == herd * herd_size + k and horse.herd == herd }
+
   var orders = @batches().flat_map(
     batch => List.filled_by(batch.plain + batch.elaborate, k => (batch.color, k < batch.plain))
   )

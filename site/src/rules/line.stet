@@ -133,6 +133,9 @@ pub fn Line.wants_horse(self) -> Bool { @queue.size < queue_length }
 pub fn Line.receive(edit self, horse: Horse) {
   claim @queue == old @queue + [horse] and @received == old @received + 1
   claim identical(self, Line { ..old self, queue: @queue, received: @received })
+  claim every other: Horse {
+    @copies_of(other) == (old self).copies_of(other) + Int(other.is_same(horse))
+  }
 
   @queue.push(horse)
   @received += 1
@@ -164,8 +167,8 @@ pub fn Line.beat(edit self) -> List<Event> {
 
 // ## The parts of a beat
 //
-// Each claims that it moves the line on, or else why it couldn't. Those excuses can't all be true at
-// once, which is why the line never jams.
+// Each claims that it moves the line on, or else why it couldn't. Those excuses can't all be true
+// at once, which is why the line never jams.
 
 fn Line.fill_painter_bank(edit self) {
   claim is_in_order(old @painter_bank, @painter_bank, none, (old @queue).first())

@@ -1,7 +1,7 @@
 // The game: a line that's fed one herd after another, and the timber to build its banks with.
 import random
 import ./bank { LaneId, Shop }
-import ./herd { Breed }
+import ./herd { Breed, herd_size }
 import ./horse { Horse }
 import ./lane { Stalls }
 import ./ledger { Ledger, Verdict }
@@ -29,6 +29,19 @@ pub type Workshop {
   // Every wash and every tea is in the ledger.
   claim @ledger.stops(:painter) == @line.painter.washes
   claim @ledger.stops(:saddlers) == @line.saddlers.teas
+  // Horses come in by their numbers, with none skipped, so none is ever on the line twice.
+  claim @line.received + @uncarved.size == @ledger.entries.size * herd_size
+  claim every k, horse in @uncarved { horse.serial == @line.received + k }
+  claim every horse: Horse { @line.copies_of(horse) <= Int(horse.serial < @line.received) }
+  // A horse that has come in stays on the line until it's shipped, and never comes back.
+  claim every pub method {
+    every horse: Horse {
+      if horse.serial < old @line.received {
+        @line.copies_of(horse) + @line.shipped_since(old @line, horse)
+          == (old @line).copies_of(horse)
+      }
+    }
+  }
   // Nothing that the player does moves a horse, and only hurrying changes one's patience.
   claim every pub method except [beat] { promises.moves_no_horse(old @line, @line) }
   claim every pub method except [beat, hurry] { promises.keeps_patience(old @line, @line) }
