@@ -9,8 +9,15 @@ import ./art/picture
 import ./bar { Bar }
 import ./desk
 import ./hand
+import ./rules/workshop { Workshop }
 import ./session
 import ./signs { Signs }
+import ./world/spills { Spills }
+import ./world/world { World }
+
+// No handler can run the line without splashing the floor, or splash it without a wash.
+claim never uses Workshop.beat except [World.step]
+claim never uses Spills.fling except [World.step]
 
 var screen: HTMLCanvasElement? = none
 var has_gpu: Bool? = none

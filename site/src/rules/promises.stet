@@ -142,6 +142,9 @@ pub spec fn stops_in(events: [Event], shop: Shop) -> Int {
 
 pub proof fn stops_are_work(events: [Event], shop: Shop) {
   claim stops_in(events, shop) == stops_in(work_in(events, shop), shop)
+  claim every event in events {
+    if stopped_for(event, shop) is not none { work_in(events, shop).has(event) }
+  }
 }
 
 // The gun is washed just when a horse of another color comes. That's counted and reported once, and

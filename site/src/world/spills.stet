@@ -33,6 +33,11 @@ pub fn Spills.new() -> Spills { Spills {} }
 
 // Each wash throws one large splash, and smaller ones round it.
 pub fn Spills.fling(edit self, color: Color) {
+  claim @splashes.size == old @splashes.size + 7
+  claim every k, splash in @splashes {
+    if k < old @splashes.size { identical(splash, old @splashes[k]) } else { splash.color == color }
+  }
+
   target = layout.splash_center + @scatter() * layout.splash_reach
   for k in 0..splashes_in_a_wash {
     @splashes.push(Splash {

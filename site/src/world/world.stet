@@ -2,6 +2,7 @@
 import ../rules/bank { Reason, Shop }
 import ../rules/horse { Horse }
 import ../rules/ledger { Verdict }
+import ../rules/promises { stops_in }
 import ../rules/workshop { Workshop }
 import ./apprentice { Apprentice }
 import ./bunting { Bunting }
@@ -53,6 +54,13 @@ pub fn World.nudge(edit self, serial: Int) {
 
 // Returns a verdict for each herd that a shop has just finished.
 pub fn World.step(edit self, seconds: F32) -> ignorable List<Verdict> {
+  // Paint is flung once for each wash, in the color that was rinsed out, and at no other time.
+  claim if succeeds {
+    Spills.fling.calls.size == @workshop.line.painter.washes - old @workshop.line.painter.washes
+  }
+
+  claim before Spills.fling(_, color) { color == old @workshop.line.painter.gun }
+
   @seconds += F64(seconds)
   @since_beat += seconds
 
@@ -69,9 +77,24 @@ pub fn World.step(edit self, seconds: F32) -> ignorable List<Verdict> {
 }
 
 fn World.beat(edit self) -> List<Verdict> {
+  spec gun = old @workshop.line.painter.gun
+  spec washes = old @workshop.line.painter.washes
+  claim if succeeds {
+    Spills.fling.calls.size == @workshop.line.painter.washes - washes
+  }
+
+  claim before Spills.fling(_, color) { color == gun }
+  claim @spills.splashes.size
+    == old @spills.splashes.size + 7 * (@workshop.line.painter.washes - washes)
+
   @since_beat = 0
   news = @workshop.beat()
-  for event in news.events {
+  proof promises.stops_are_work(news.events, :painter)
+  for at, event in news.events {
+    invariant Spills.fling.calls.size == stops_in(news.events[..at], :painter)
+    invariant @spills.splashes.size
+      == old @spills.splashes.size + 7 * stops_in(news.events[..at], :painter)
+
     match event {
       :released(shop, _, reason, horse) => @choices[shop] = (reason, horse)
       :washed(rinsed, _) => @spills.fling(rinsed)
