@@ -12,7 +12,9 @@ mostly goes with certain colors, so the second has to break those runs up again.
 ## What you can do
 
 - **Build the banks.** Tap a chalk + to build a lane out to there. Drag a lane's brass knob to change
-  its length, or tap it to take a stall down. *Plans* does the same with sliders.
+  its length, or tap it to take a stall down. *Plans* does the same with sliders. More lanes and
+  longer ones mostly save washes, up to about four lanes of six. Past that they can cost more, as
+  five lanes of eight do for the fair and the nursery. A single lane saves none.
 - **Earn timber.** Each shop earns a stall for each herd of 48, or three and a rosette if it meets
   the herd's goal, up to 60 stalls in all. A rosette makes that herd's next goal harder. The *Ledger*
   shows what each herd cost, beside the washes that it would have taken unsorted.
@@ -59,7 +61,7 @@ These are only tested:
 
 - The line never jams, and each particular horse is finished exactly once, however the banks are
   rebuilt on the way.
-- The choice of lane and of the next color, and that more lanes and longer ones save washes.
+- The choice of lane and of the next color, and what some sizes of bank cost each herd, on one seed.
 - The ledger's share of the washes and teas for each herd, the rosettes and the pay.
 - Every change of color splashes the floor. No horse is seen to pass through another, and a horse is
   at the bench while it's worked on.

@@ -16,9 +16,50 @@ fn washes_with(lanes: Int, stalls: Stalls) -> Int {
   workshop.ledger.entries[..12].sum(entry => entry.painter.stops)
 }
 
-test "more lanes save washes, and so do longer ones" {
+test "in a small bank, more lanes save washes, and so do longer ones" {
   expect washes_with(2, 5) > washes_with(3, 5) > washes_with(4, 5)
   expect washes_with(3, 3) > washes_with(3, 5) > washes_with(3, 8)
+}
+
+// Earns all the timber, rebuilds the painter's bank, and returns the entries of the next 120 herds.
+fn season_with(lanes: Int, stalls: Stalls) -> List<ledger.Entry> {
+  var workshop = Workshop(1)
+  while workshop.timber < 60 { _ = workshop.beat() }
+  for lane in 0..5 {
+    expect workshop.resize(:painter, lane, if lane < lanes { stalls } else { 0 }) is none
+  }
+
+  first = workshop.ledger.entries.size
+  while workshop.ledger.entries.size < first + 124 { _ = workshop.beat() }
+  season = workshop.ledger.entries[first..first + 120]
+  expect season.all(entry => entry.painter.is_done() and entry.saddlers.is_done())
+  season
+}
+
+fn cost(season: [ledger.Entry], breed: Breed, shop: Shop = :painter) -> Int {
+  season.filter(entry => entry.breed == breed).sum(entry => entry.tally(shop).stops)
+}
+
+test "the largest bank costs the fair and the nursery more washes than four lanes of six" {
+  (largest, middling) = (season_with(5, 8), season_with(4, 6))
+  expect cost(largest, :fair) > cost(middling, :fair)
+  expect cost(largest, :nursery) > cost(middling, :nursery)
+}
+
+test "the rainbow does better in many lanes, and the circus in a few long ones" {
+  (many, long) = (season_with(5, 5), season_with(3, 8))
+  expect cost(many, :rainbow) < cost(long, :rainbow)
+  expect cost(many, :circus) > cost(long, :circus)
+}
+
+test "the royal parade is the hardest on the saddlers" {
+  season = season_with(4, 6)
+  expect Breed.all.max_by(breed => cost(season, breed, :saddlers)) == :royal
+}
+
+test "a single lane saves no washes, however long it is" {
+  // A herd's first horse may need a wash too, which the unsorted count leaves out.
+  expect season_with(1, 8).all(entry => 0 <= entry.painter.stops - entry.unsorted_washes <= 1)
 }
 
 test "building takes timber, and taking down gives it back" {
