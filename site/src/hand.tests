@@ -1,0 +1,117 @@
+import test_tabs { BrowserTab, css, wait }
+import ./viewing { look, on_canvas, open_workshop, shows }
+
+with test_tabs
+
+// Places in the opening picture. The knob is that of the painter's middle lane.
+const knob: Vec2 = vec2(15.75, 8.2)
+const plot: Vec2 = vec2(14.5, 5.5)
+const slate: Vec2 = vec2(31.1, 2.2)
+
+const as_opened = "0 4 4 4 0 0 3 3 0 0"
+
+fn put(tab: BrowserTab, at: Vec2, finger: Int = 1) {
+  (x, y) = on_canvas(tab, at)
+  tab.finger_down(css("canvas"), x, y, finger)
+}
+
+fn slide(tab: BrowserTab, to: Vec2, finger: Int = 1) {
+  (x, y) = on_canvas(tab, to)
+  tab.finger_move(css("canvas"), x, y, finger)
+}
+
+fn touch(tab: BrowserTab, at: Vec2) {
+  put(tab, at)
+  tab.finger_up()
+}
+
+// Two fingers start on either side of a point, and end at another distance from it.
+fn pinch(tab: BrowserTab, middle: Vec2, from: F32, to: F32) {
+  put(tab, middle - vec2(from, 0), 1)
+  put(tab, middle + vec2(from, 0), 2)
+  slide(tab, middle - vec2(to, 0), 1)
+  slide(tab, middle + vec2(to, 0), 2)
+  tab.finger_up(1)
+  tab.finger_up(2)
+}
+
+// The length of each lane, with the painter's first.
+fn lanes(tab: BrowserTab) -> Text {
+  tab.click("Plans")
+  lengths = tab.texts(css("output")).join(" ")
+  tab.click("Close")
+  lengths
+}
+
+// Whether the painter's slate is now where the opening picture had this place.
+fn is_slate_at(tab: BrowserTab, at: Vec2) -> Bool {
+  (box, (x, y)) = (tab.bounding_box(css(".washes")), on_canvas(tab, at))
+  (box.x + box.width / 2.0 - x).abs() < 3.0 and (box.y + box.height / 2.0 - y).abs() < 3.0
+}
+
+test "a finger builds a lane, takes a stall down, and drags a knob" {
+  set_time_limit(8m)
+  tab = open_workshop()
+  touch(tab, plot)
+  expect lanes(tab) == "5 4 4 4 0 0 3 3 0 0"
+  touch(tab, vec2(20.8, 14))
+  expect lanes(tab) == "5 4 4 4 0 0 2 3 0 0"
+
+  put(tab, knob)
+  slide(tab, vec2(11.5, 7))
+  tab.finger_up()
+  expect lanes(tab) == "5 4 7 4 0 0 2 3 0 0"
+}
+
+test "a finger on a horse makes it overdue" {
+  set_time_limit(8m)
+  tab = open_workshop()
+  (body, mark) = (vec2(20.97, 8.75), vec2(21.74, 7.95))
+  look(tab)
+  expect not shows(tab, mark, 0xff5a2b)
+  touch(tab, body)
+  look(tab)
+  expect shows(tab, mark, 0xff5a2b)
+}
+
+test "a pinch zooms about its middle, and builds nothing even if it starts on a knob" {
+  set_time_limit(8m)
+  tab = open_workshop()
+  middle = knob + vec2(2, 0)
+  pinch(tab, middle, 2, 4)
+  expect is_slate_at(tab, middle + (slate - middle) * 2)
+
+  // It stops at the whole workshop.
+  pinch(tab, middle, 6, 1)
+  expect is_slate_at(tab, slate)
+  expect lanes(tab) == as_opened
+}
+
+test "a finger that's dragged from a chalk mark pans, and doesn't build" {
+  set_time_limit(8m)
+  tab = open_workshop()
+
+  // This one is halfway down the picture, so the workshop's edge doesn't push the view as it zooms.
+  chalk = vec2(14.5, 10.7)
+  pinch(tab, chalk, 2, 4)
+  put(tab, chalk)
+  slide(tab, chalk - vec2(3, 2))
+  tab.finger_up()
+  expect is_slate_at(tab, chalk + (slate - chalk) * 2 - vec2(3, 2))
+  expect lanes(tab) == as_opened
+
+  // The mark came with the finger, and a tap finds it there.
+  touch(tab, chalk - vec2(3, 2))
+  expect lanes(tab) == "0 4 4 4 5 0 3 3 0 0"
+}
+
+test "neither a tap with two fingers nor an interrupted one builds, and the next tap does" {
+  set_time_limit(8m)
+  tab = open_workshop()
+  pinch(tab, plot, 2, 2)
+  put(tab, plot)
+  tab.cancel_touch()
+  expect lanes(tab) == as_opened
+  touch(tab, plot)
+  expect lanes(tab) == "5 4 4 4 0 0 3 3 0 0"
+}
