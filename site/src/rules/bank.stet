@@ -121,9 +121,30 @@ pub fn Bank.admit(edit self, horse: Horse) -> Bool {
     }
   }
 
+  // No lane with room would have suited it better.
+  claim every id in 0..lane_count {
+    if @lanes[id].horses.size > old @lanes[id].horses.size {
+      every lane in old @lanes {
+        if lane.has_room() {
+          rank(old @lanes[id], horse, @shop) <= rank(lane, horse, @shop)
+        }
+      }
+    }
+  }
+
   id = @best_lane(id => @lanes[id].has_room(), id => @welcome(@lanes[id], horse)) else return false
   @lanes[id].join(horse)
   true
+}
+
+// A horse's order of preference among lanes, where 0 is its first choice.
+spec fn rank(lane: Lane, horse: Horse, shop: Shop) -> Int {
+  last = lane.horses.last() else return 1
+  match shop {
+    :painter if last.ordered == horse.ordered => 0
+    :painter => 1 + horse.steps_after(:color(last.ordered))
+    :saddlers => if last.tack == horse.tack { 0 } else { 2 }
+  }
 }
 
 // How good a place this lane is for the horse. Best is behind its own kind, next an empty lane, and
@@ -202,7 +223,11 @@ pub spec fn Bank.is_reason(self, reason: Reason, id: LaneId, wish: Kind) -> Bool
     }
     :wished_for => horse.is_of(wish) and every lane in @lanes { not lane.is_overdue() }
     :switched => every lane in @lanes {
-      lane.horses.is_empty() or (lane.patience > 0 and not lane.horses[0].is_of(wish))
+      if lane.horses.first() is some(front) {
+        lane.patience > 0
+          and not front.is_of(wish)
+          and horse.steps_after(wish) <= front.steps_after(wish)
+      }
     }
   }
 }

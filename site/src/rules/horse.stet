@@ -66,6 +66,9 @@ pub fn Horse.is_of(self, kind: Kind) -> Bool {
 
 // How far round the wheel this horse is from that kind, which is 0 if it's of that kind.
 pub fn Horse.steps_after(self, kind: Kind) -> Int {
+  claim 0 <= result < 6 and (result == 0) == @is_of(kind)
+  claim if kind is :color(color) { (Int(color) + result) % 6 == Int(@ordered) }
+
   match kind {
     :color(color) => (Int(@ordered) - Int(color)).floor_mod(Color.all.size)
     :tack(tack) => if @tack == tack { 0 } else { 1 }
