@@ -151,6 +151,7 @@ pub fn Line.beat(edit self) -> List<Event> {
   claim promises.reports_release(old self, self, result, :painter)
   claim promises.reports_release(old self, self, result, :saddlers)
   claim promises.continues_color(old self, self)
+  claim promises.feeds_shops(old self, self)
   claim promises.counts_washes(old self, self, result)
   claim promises.counts_teas(old self, self, result)
   claim if old @queue.size > 0 { moves_on(old self, self) }

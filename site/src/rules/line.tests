@@ -75,6 +75,39 @@ test "the saddlers never do three elaborate horses without tea" (steps: List<Ste
   }
 }
 
+// Where this shop's bank has the horse, as a lane's horses and its position among them.
+fn find_in_bank(line: Line, shop: Shop, horse: Horse) -> (List<Horse>, Int)? {
+  lane = try line.bank(shop).lanes.first_where(lane => lane.horses.has(horse))
+  (lane.horses, try lane.horses.find(horse))
+}
+
+fn is_alike(shop: Shop, horse: Horse, other: Horse?) -> Bool {
+  if shop == :painter { other?.ordered == horse.ordered } else { other?.tack == horse.tack }
+}
+
+test "a gate opens to a dry horse if the bank is short or it lengthens a run, and only then" (
+  steps: List<Step>,
+  shop: Shop,
+) {
+  var line = trial_of(steps).line
+  for _ in 0..12 {
+    horse = copy line.waiting_for(shop).first() else return
+    is_dry = shop == :painter or line.drying.size == 12
+    _ = line.beat()
+
+    bank = line.bank(shop)
+    if find_in_bank(line, shop, horse) is some((lane, position)) {
+      was_short = (bank.held() - 1) * 3 < bank.stalls() * 2
+      expect is_dry and (was_short or is_alike(shop, horse, lane[..position].last()))
+    } else if is_dry {
+      is_short = bank.held() * 3 < bank.stalls() * 2
+      expect not bank.lanes.any(
+        lane => lane.has_room() and (is_short or is_alike(shop, horse, lane.horses.last()))
+      )
+    }
+  }
+}
+
 // Sends through two colors turn about, of which one is elaborate, and counts the washes and teas.
 fn cost_with(painter_lanes: Int, saddlers_lanes: Int) -> (Int, Int) {
   var trial = Trial {}

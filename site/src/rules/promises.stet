@@ -98,6 +98,16 @@ pub spec fn reports_release(was: Line, now: Line, events: [Event], shop: Shop) -
     and was.bank(shop).is_reason(gone.reason, gone.lane, wish)
 }
 
+// A shop is left idle only if its bank is empty, or is the saddlers' and is holding its horses
+// back.
+pub spec fn feeds_shops(was: Line, now: Line) -> Bool {
+  stock = was.saddlers_bank
+  holds_back = stock.held() * 3 < stock.stalls() * 2
+    and every lane in stock.lanes { not lane.is_overdue() }
+  (now.painter.horse is not none or was.painter_bank.held() == 0)
+    and if holds_back { not has_new_horse(now, :saddlers) } else { now.saddlers.horse is not none }
+}
+
 // The shop has a horse that it hasn't started on.
 pub spec fn has_new_horse(now: Line, shop: Shop) -> Bool {
   match shop {

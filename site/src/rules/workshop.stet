@@ -97,6 +97,7 @@ pub fn Workshop.beat(edit self) -> News {
   }
 
   claim promises.continues_color(old @line, @line)
+  claim promises.feeds_shops(old @line, @line)
   claim promises.counts_washes(old @line, @line, result.events)
   claim promises.counts_teas(old @line, @line, result.events)
 
