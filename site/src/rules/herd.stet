@@ -45,6 +45,9 @@ pub fn Breed.next(self) -> Breed { Breed.all[(Int(self) + 1) % Breed.all.size] }
 pub fn Breed.carve(self, herd: Int, edit dice: random.Rng) -> List<Horse> {
   claim result.size == herd_size
   claim every k, horse in result { horse.serial == herd * herd_size + k and horse.herd == herd }
+  claim every horse in result {
+    horse.patience == @patience and horse.coat is none and not horse.is_saddled
+  }
 
   var orders = @batches().flat_map(
     batch => List.filled_by(batch.plain + batch.elaborate, k => (batch.color, k < batch.plain))

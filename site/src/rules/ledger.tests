@@ -19,6 +19,27 @@ test "a rosette is won at the goal but not over it, and makes the next goal hard
   expect (ledger.rosettes(:painter), ledger.rosettes(:saddlers)) == (1, 0)
 }
 
+test "a rosette makes only that shop's goal for that breed harder, and never impossible" {
+  var ledger = Ledger()
+  for herd in 0..5 {
+    ledger.open(:royal, [])
+    for _ in 0..48 { _ = ledger.record(:saddled(of_herd(herd))) }
+  }
+
+  ledger.open(:fair, [])
+  expect ledger.entries.map(entry => entry.saddlers.goal) == [3, 2, 1, 0, 0, 1]
+  expect ledger.entries.map(entry => entry.painter.goal) == [6, 6, 6, 6, 6, 8]
+}
+
+test "each shop's current herd is the oldest that it hasn't finished" {
+  var ledger = Ledger()
+  _ = paint_herd(edit ledger, 0)
+  expect ledger.current(:painter) is none
+  ledger.open(:royal, [])
+  ledger.open(:circus, [])
+  expect ledger.current(:painter)?.breed == :royal and ledger.current(:saddlers)?.breed == :fair
+}
+
 test "a stop is charged to the right shop and herd" {
   var ledger = Ledger()
   ledger.open(:fair, [])

@@ -26,6 +26,8 @@ pub type Workshop {
 }
   // The player can never build more stalls than there's timber for.
   claim @line.stalls() <= @timber <= most_timber
+  // Timber and rosettes come only from work on the line.
+  claim every pub method except [beat] { @timber == old @timber and @ledger == old @ledger }
   // Every wash and every tea is in the ledger.
   claim @ledger.stops(:painter) == @line.painter.washes
   claim @ledger.stops(:saddlers) == @line.saddlers.teas
@@ -68,6 +70,12 @@ pub fn Workshop.resize(edit self, shop: Shop, lane: LaneId, stalls: Stalls) -> R
   claim (result is none)
     == (added <= old @spare_timber() and old @line.bank(shop).stalls() + added >= 1)
   claim @spare_timber() == old @spare_timber() - (if result is none { added } else { 0 })
+  claim (result == :no_timber) == (added > old @spare_timber())
+  claim if result is none {
+    @line.bank(shop).lanes[lane].stalls == stalls
+  } else {
+    identical(self, old self)
+  }
 
   if stalls - @line.bank(shop).lanes[lane].stalls > @spare_timber() { return :no_timber }
   if @line.resize(shop, lane, stalls) { none } else { :last_stall }

@@ -79,6 +79,53 @@ test "every wash and every tea is in the ledger" (seed: u8) {
   expect workshop.ledger.entries.sum(entry => entry.saddlers.stops) == workshop.line.saddlers.teas
 }
 
+type Move = resize(Shop, LaneId, Stalls) | hurry(Shop, LaneId) | order(Breed)
+
+test "however it's played, no horse is finished twice, and each herd is charged for its own stops" (
+  seed: u8,
+  moves: List<Move>,
+) {
+  var workshop = Workshop(seed), events = List<Event>(), verdicts = 0
+  for beat in 0..900 {
+    if beat % 10 == 0 and not moves.is_empty() {
+      match moves[beat / 10 % moves.size] {
+        :resize(shop, lane, stalls) => _ = workshop.resize(shop, lane, stalls)
+        :hurry(shop, lane) => workshop.hurry(shop, lane)
+        :order(breed) => workshop.order_next(breed)
+      }
+    }
+
+    news = workshop.beat()
+    events.extend(news.events)
+    verdicts += news.verdicts.size
+  }
+
+  // The stops are worked out afresh, from just the order that the horses were finished in.
+  painted = events.filter_map(event => if event is :painted(horse) { some(horse) } else { none })
+  saddled = events.filter_map(event => if event is :saddled(horse) { some(horse) } else { none })
+  entries = workshop.ledger.entries
+  var washes = List.filled(entries.size, 0), teas = List.filled(entries.size, 0), run = 0
+  for k, horse in painted {
+    if horse.ordered != (painted[..k].last()?.ordered else :cherry) { washes[horse.herd] += 1 }
+  }
+
+  for horse in saddled {
+    run = if horse.tack == :elaborate { run + 1 } else { 0 }
+    if run >= 3 and run % 2 == 1 { teas[horse.herd] += 1 }
+  }
+
+  for (shop, finished, stops) in [(Shop.painter, painted, washes), (Shop.saddlers, saddled, teas)] {
+    expect Set.of(finished.map(horse => horse.serial)).size == finished.size
+    for herd, entry in entries {
+      expect entry.tally(shop).finished == finished.count(horse => horse.herd == herd)
+      if entry.tally(shop).is_done() { expect entry.tally(shop).stops == stops[herd] }
+    }
+  }
+
+  expect 0 < verdicts
+    and verdicts == entries.sum(entry => Shop.all.count(shop => entry.tally(shop).is_done()))
+}
+
 test "a herd pays one stall to each shop, or three with a rosette" {
   var workshop = Workshop(1)
   finish_herds(edit workshop, 3)
