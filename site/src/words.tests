@@ -1,3 +1,4 @@
+import ./rules/horse { Tack }
 import ./rules/ledger { Tally }
 
 fn judged(shop: Shop, stops: Int, pay: Int) -> Text {
@@ -9,3 +10,17 @@ expect judged(:painter, 1, 3)
 
 expect judged(:saddlers, 2, 1) == "Royal parade saddled, with 2 tea breaks. That earns 1 stall."
 expect judged(:painter, 0, 0) == "Royal parade painted, with 0 washes. A rosette!"
+
+fn sign(shop: Shop, reason: Reason, tack: Tack) -> Text {
+  choice(shop, reason, Horse(0, 0, :fern, tack, 9))
+}
+
+test sign {
+  :painter, :wished_for, :plain      => "keeping to fern"
+  :painter, :switched, :plain        => "no match, so on to fern"
+  :painter, :overdue, :plain         => "a fern horse was overdue"
+  :saddlers, :wished_for, :plain     => "a plain one, for a rest"
+  :saddlers, :wished_for, :elaborate => "elaborate, while they’re fresh"
+  :saddlers, :switched, :plain       => "only plain ones in front"
+  :saddlers, :overdue, :plain        => "a horse was overdue"
+}

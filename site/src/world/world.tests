@@ -54,6 +54,33 @@ test "the floor is splashed at every change of color, and only then" {
   }
 }
 
+test "the banks' signs and the bunting follow what the workshop did" {
+  var world = World(1), twin = copy world.workshop, reasons = Set<(Shop, Reason)>()
+  for frame in 0..2500 {
+    if frame % 100 == 0 {
+      for shop in Shop.all {
+        world.workshop.hurry(shop, 2)
+        twin.hurry(shop, 2)
+      }
+    }
+
+    var flags = copy world.bunting.flags
+    world.step(0.1)
+    events = if world.workshop.line == twin.line { [] } else { twin.beat().events }
+    for event in events {
+      if event is :painted(horse) { flags.insert(0, horse.ordered) }
+      if event is :released(shop, _, reason, horse) {
+        expect world.choices.get(shop) == (reason, horse)
+        reasons.add((shop, reason))
+      }
+    }
+
+    expect world.bunting.flags == flags[..min(flags.size, 90)]
+  }
+
+  expect reasons.size == 6
+}
+
 test "a nudge makes the front horse of that lane the next to go" (shop: Shop) {
   var world = World(1)
   lane = world.workshop.line.bank(shop).lanes.last_where(lane => lane.horses.size > 1)
