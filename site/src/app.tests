@@ -179,6 +179,22 @@ test "a new lane of the saddlers' has its stalls, and a track that leads to them
   expect not shows(tab, third_stall, 0x33403f)
 }
 
+test "a lane that's taken down keeps its track until its last horse has left" {
+  set_time_limit(8m)
+  tab = open_workshop()
+  var twin = World(1)
+  track = vec2(9.9, 9.4)
+  tab.click("Plans")
+  tab.type("Painter’s bank, lane 4", "0")
+  tab.click("Close")
+  expect twin.workshop.resize(:painter, 3, 0) is none
+  look(tab)
+  expect shows(tab, track, 0x3d2a26)
+  play_until(tab, edit twin, world => world.workshop.line.painter_bank.lanes[3].horses.is_empty())
+  look(tab)
+  expect not shows(tab, track, 0x3d2a26)
+}
+
 test "a lane is built as far as the timber goes, and the page says why it stopped" {
   set_time_limit(8m)
   tab = open_workshop()

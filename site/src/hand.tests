@@ -74,10 +74,10 @@ test "a finger on a horse makes it overdue" {
   expect shows(tab, mark, 0xff5a2b)
 }
 
-test "a pinch zooms about its middle, and builds nothing even if it starts on a knob" {
+test "a pinch zooms about its middle, and builds nothing even if a finger starts on a knob" {
   set_time_limit(8m)
   tab = open_workshop()
-  middle = knob + vec2(2, 0)
+  middle = knob + vec2(F32(each(2, -2)), 0)
   pinch(tab, middle, 2, 4)
   expect is_slate_at(tab, middle + (slate - middle) * 2)
 
