@@ -1,8 +1,8 @@
 import random
 import ./layout
 
-// Rebuilds and hurries the banks at random, and looks at the world twenty times a second.
-fn watch(seed: Int, check: fn(World)) {
+// Rebuilds and hurries the banks at random, and looks at the world at each frame.
+fn watch(seed: Int, check: fn(World), frames_a_second: Int = 20) {
   var world = World(seed), dice = random.new(seed)
   for frame in 0..1500 {
     if frame % 30 == 0 {
@@ -11,7 +11,7 @@ fn watch(seed: Int, check: fn(World)) {
       world.workshop.hurry(shop, dice.below(5))
     }
 
-    world.step(0.05)
+    world.step(1 / F32(frames_a_second))
     check(world)
   }
 }
@@ -41,6 +41,10 @@ test "a horse is at the bench while it's sprayed or saddled" {
       if 0 < puppet.saddled < 1 { expect (puppet.along - layout.bench(:saddlers)).abs() < 0.3 }
     }
   })
+}
+
+test "a beat never waits long for the horses, on a slow screen or a fast one" {
+  watch(4, world => { expect world.since_beat < 1.5 }, frames_a_second: each(10, 60, 144))
 }
 
 test "the floor is splashed at every change of color, and only then" {
