@@ -97,6 +97,7 @@ pub fn Bank.wants(self, horse: Horse) -> Bool {
 pub fn Bank.admit(edit self, horse: Horse) -> Bool {
   claim result == old @lanes.any(lane => lane.has_room())
   claim if not result { identical(self, old self) }
+  claim @held() == old @held() + Int(result)
 
   // The horse is at the back of one lane that had room, and no other horse has moved.
   claim if result {
@@ -162,6 +163,7 @@ pub fn Bank.release(edit self, wish: Kind) -> Release? {
   spec before = old @lanes
   claim (result is none) == before.all(lane => lane.horses.is_empty())
   claim if result is none { identical(self, old self) }
+  claim @held() == old @held() - Int(result is not none)
 
   // The horse was at the front of its lane, and no other horse has moved.
   claim if result is some(gone) {
@@ -209,6 +211,11 @@ pub fn Bank.release(edit self, wish: Kind) -> Release? {
   horse = @lanes[id].leave()
   for other in 0..lane_count {
     if other != id { @lanes[other].pass_over() }
+  }
+
+  // With this step, the bank's bound on waiting needs only a short search.
+  prove every k in 0..lane_count {
+    @lanes[k].patience >= (if k == id { 0 } else { before[k].patience - 1 })
   }
 
   Release { horse, lane: id, reason }
