@@ -40,34 +40,51 @@ until it's two thirds full or one is overdue, so that it has some to choose from
 
 ## The rules that it keeps
 
-These are proved, of the code in site/src/rules:
+These are proved, of the `Workshop` that the page plays, whatever the player does:
 
-- **Horses leave each lane in the order they entered.** A bank adds a horse only at the back of a
-  lane that has room, and takes one only from a front. Building and hurrying move none.
+- **Horses leave each lane in the order they entered.** In a beat, a lane loses only its front
+  horse, which goes to the shop, and gains only the horse at the gate, at its back. Building,
+  hurrying and ordering a herd move none.
 - **Each horse gets its ordered color.** None ever wears another, every horse past the painter wears
   its own, and every horse in the parade is saddled.
 - **The painter's bank continues the current color** whenever a front horse matches and none is
-  overdue. If any is overdue, the horse that a bank lets go is an overdue one.
-- **No front horse is passed over for ever.** It loses patience each time, and once it's overdue at
-  most four others leave before it.
+  overdue.
+- **Each bank lets go the horse that's described above, and reports the true reason.** A shop is
+  left idle only if its bank is empty, or is the saddlers' and is holding back.
+- **No front horse is passed over for ever.** It loses patience each time, nothing gives that back,
+  and once it's overdue at most four others leave its bank before it.
 - **Every wash is counted.** The painter's count goes up by one whenever the gun changes color, and
-  at no other time.
-- **The saddlers stop for tea** just when a third elaborate horse comes in a row, and each stop is
-  counted.
-- **As many horses have come in as are on the line or have been shipped.**
+  at no other time. The ledger's washes add up to that count.
+- **The saddlers stop for tea** just when a third elaborate horse comes in a row. Each stop is
+  counted, and the ledger's teas add up to that count.
+- **No horse is lost, copied or swapped.** Each comes in once, and keeps its number and its order
+  until it's shipped off the far end of the parade.
+- **The line never jams.** After the first beat, another horse joins the parade at least every 466
+  beats. That bound is loose: it rules out a standstill, but not a slow line.
 - **There are never more stalls than timber,** and each bank always has at least one.
 
-These are only tested:
+These are proved of one part each:
 
-- The line never jams, and each particular horse is finished exactly once, however the banks are
-  rebuilt on the way.
-- The choice of lane and of the next color, and what some sizes of bank cost each herd, on one seed.
-- The ledger's share of the washes and teas for each herd, the rosettes and the pay.
-- Every change of color splashes the floor. No horse is seen to pass through another, and a horse is
-  at the bench while it's worked on.
+- **Every wash splashes the floor.** `World.step` flings paint once for each wash, in the color that
+  was rinsed out, and a fling adds seven splashes. Nothing else on the page runs the workshop's beat
+  or flings paint. That the splashes land and are drawn is only tested.
+- **An arriving horse joins the lane that's described above,** among those with room (`Bank.admit`).
+  When the gate opens to it is only tested.
+- **A wash or a tea is charged to the herd of the horse that caused it** (`Ledger.record`). Each
+  herd's share over a whole game is only tested.
+
+The proofs are about calls that return. That none panics or runs for ever is only tested, and so are
+these:
+
+- Each horse is reported as painted once and as saddled once. The goals, the rosettes and the pay.
+- What some sizes of bank cost each herd, on one seed.
+- No horse is seen to pass through another, a horse is at the bench while it's worked on, and a beat
+  never waits long for one to get there.
+- The mouse, the shortcuts, and taps, drags and pinches with fingers. Those are Chromium's simulated
+  touches, and it hasn't been tried on a real phone.
 - What's shown. Tests open the page with a GPU, and look in the picture for the horses, their coats
-  and tack, the stalls, the splashes, the bunting, the people and the cat. They also read the signs,
-  the bar and the ledger.
+  and tack, the way they face, the stalls, the track, the splashes, the bunting, the people and the
+  cat. They also read the signs, the bar and the ledger.
 
 It has only been run on Chromium's software GPU, so its frame rate on a real one hasn't been measured.
 
@@ -76,6 +93,7 @@ It has only been run on Chromium's software GPU, so its frame rate on a real one
 It's all in site/src.
 
 - rules/ is the workshop in whole numbers, a beat at a time. Start with bank.stet and line.stet.
+  promises.stet has the rules that the line and the workshop both claim.
 - world/ turns the beats into motion, and art/ draws that. There are no images, since shaders cut
   every shape out of a quad.
 - app.stet is the page, session.stet its state and hand.stet the pointer. signs.stet, bar.stet and
