@@ -147,3 +147,16 @@ test "the pay stops at sixty stalls, and each verdict says what was really paid"
   while workshop.ledger.entries.size < 20 { paid += workshop.beat().verdicts.sum(it => it.pay) }
   expect (paid, workshop.timber) == (30, 60)
 }
+
+test "a rosette makes the next goal harder when the same herd is ordered twice running" {
+  var workshop = Workshop(1)
+  while workshop.ledger.entries.size < 2 {
+    workshop.order_next(:fair)
+    _ = workshop.beat()
+  }
+
+  finish_herds(edit workshop, 2)
+  (first, second) = (workshop.ledger.entries[0].painter, workshop.ledger.entries[1].painter)
+  expect first.has_rosette()
+  expect (first.goal, second.goal) == (8, 7)
+}
