@@ -77,9 +77,22 @@ pub fn Ledger.record(edit self, event: Event) -> Verdict? {
   claim every herd in 0..@entries.size {
     every shop: Shop {
       (was, now) = ((old @entries)[herd].tally(shop), @entries[herd].tally(shop))
-      now.goal == was.goal
-        and now.stops == was.stops + Int(stopped_for(event, shop)?.herd == herd)
+      now.stops == was.stops + Int(stopped_for(event, shop)?.herd == herd)
         and now.finished == was.finished + Int(finished_in(event, shop)?.herd == herd)
+    }
+  }
+
+  // A rosette makes the goal harder for the later herds of its breed that are already on the line.
+  // No other goal changes, so a herd that has been judged keeps its rosette.
+  claim every herd in 0..@entries.size {
+    every shop: Shop {
+      was = (old @entries)[herd].tally(shop)
+      follows_rosette = finished_in(event, shop) is some(horse)
+        and horse.herd < herd
+        and @entries[horse.herd].breed == @entries[herd].breed
+        and @entries[horse.herd].tally(shop).has_rosette()
+      @entries[herd].tally(shop).goal
+        == (if follows_rosette and not was.is_done() { max(was.goal - 1, 0) } else { was.goal })
     }
   }
 

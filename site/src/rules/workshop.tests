@@ -160,3 +160,29 @@ test "a rosette makes the next goal harder when the same herd is ordered twice r
   expect first.has_rosette()
   expect (first.goal, second.goal) == (8, 7)
 }
+
+test "whatever is ordered, each rosette takes one off the goals of that breed's later herds" (
+  seed: u8,
+  breeds: [Breed; 2],
+  choices: [Bool; 8],
+) {
+  var workshop = Workshop(seed)
+  while workshop.ledger.entries.size < 8 {
+    earlier = copy workshop.ledger.entries
+    workshop.order_next(breeds[Int(choices[earlier.size])])
+    _ = workshop.beat()
+
+    entries = workshop.ledger.entries
+    for herd, entry in entries {
+      for (shop, first_goal) in [
+        (Shop.painter, entry.breed.wash_goal),
+        (Shop.saddlers, entry.breed.tea_goal),
+      ] {
+        won = entries[..herd].count(it => it.breed == entry.breed and it.tally(shop).has_rosette())
+        tally = entry.tally(shop)
+        expect tally.goal
+          == if tally.is_done() { earlier[herd].tally(shop).goal } else { max(first_goal - won, 0) }
+      }
+    }
+  }
+}
