@@ -108,10 +108,19 @@ pub fn Ledger.record(edit self, event: Event) -> Verdict? {
 }
 
 fn Ledger.finish(edit self, shop: Shop, horse: Horse) -> Verdict? {
-  edit entry = @entries[horse.herd]
-  entry.tally(shop).finished += 1
-  if not entry.tally(shop).is_done() { return none }
-  Verdict { shop, breed: entry.breed, tally: entry.tally(shop) }
+  @entries[horse.herd].tally(shop).finished += 1
+  (breed, tally) = (@entries[horse.herd].breed, @entries[horse.herd].tally(shop))
+  if not tally.is_done() { return none }
+
+  // The breed's next herd may have been carved already, before `open` could count this rosette.
+  for herd, edit entry in @entries {
+    is_affected = herd > horse.herd and entry.breed == breed and not entry.tally(shop).is_done()
+    if tally.has_rosette() and is_affected {
+      entry.tally(shop).goal = max(entry.tally(shop).goal - 1, 0)
+    }
+  }
+
+  Verdict { shop, breed, tally }
 }
 
 // The oldest herd that this shop hasn't finished.
