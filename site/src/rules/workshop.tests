@@ -58,8 +58,9 @@ test "the royal parade is the hardest on the saddlers" {
 }
 
 test "a single lane saves no washes, however long it is" {
-  // A herd's first horse may need a wash too, which the unsorted count leaves out.
-  expect season_with(1, 8).all(entry => 0 <= entry.painter.stops - entry.unsorted_washes <= 1)
+  season = season_with(1, 8)
+  expect season.sum(entry => entry.painter.stops) == season.sum(entry => entry.unsorted_washes)
+  expect season.all(entry => entry.painter.stops == entry.unsorted_washes)
 }
 
 test "building takes timber, and taking down gives it back" {
