@@ -5,6 +5,15 @@ fn finish_herds(edit workshop: Workshop, herds: Int) {
   }
 }
 
+// Runs until the carver has begun on the last of these herds.
+fn carve_herds(edit workshop: Workshop, breeds: [Breed]) {
+  for breed in breeds {
+    workshop.order_next(breed)
+    herds = workshop.ledger.entries.size
+    while workshop.ledger.entries.size == herds { _ = workshop.beat() }
+  }
+}
+
 fn washes_with(lanes: Int, stalls: Stalls) -> Int {
   var workshop = Workshop(1)
   expect workshop.resize(:saddlers, 1, 0) is none
@@ -58,9 +67,20 @@ test "the royal parade is the hardest on the saddlers" {
 }
 
 test "a single lane saves no washes, however long it is" {
-  season = season_with(1, 8)
-  expect season.sum(entry => entry.painter.stops) == season.sum(entry => entry.unsorted_washes)
-  expect season.all(entry => entry.painter.stops == entry.unsorted_washes)
+  expect season_with(1, 8).all(entry => entry.painter.stops == entry.unsorted_washes)
+}
+
+test "a herd's unsorted washes are what it costs in a workshop that doesn't sort" (
+  seed: u8,
+  breeds: [Breed; 4],
+) {
+  var sorting = Workshop(seed), single = Workshop(seed)
+  for lane in [1, 3] { expect single.resize(:painter, lane, 0) is none }
+  carve_herds(edit sorting, breeds)
+  carve_herds(edit single, breeds)
+  finish_herds(edit single, 4)
+  expect sorting.ledger.entries[..4].map(entry => entry.unsorted_washes)
+    == single.ledger.entries[..4].map(entry => entry.painter.stops)
 }
 
 test "building takes timber, and taking down gives it back" {
@@ -151,11 +171,7 @@ test "the pay stops at sixty stalls, and each verdict says what was really paid"
 
 test "a rosette makes the next goal harder when the same herd is ordered twice running" {
   var workshop = Workshop(1)
-  while workshop.ledger.entries.size < 2 {
-    workshop.order_next(:fair)
-    _ = workshop.beat()
-  }
-
+  carve_herds(edit workshop, [:fair, :fair])
   finish_herds(edit workshop, 2)
   (first, second) = (workshop.ledger.entries[0].painter, workshop.ledger.entries[1].painter)
   expect first.has_rosette()
