@@ -1,8 +1,9 @@
 // The workshop's accounts: what each herd cost the two shops, and the rosettes that they earned.
 import ./bank { Shop }
 import ./herd { Breed, herd_size }
-import ./horse { Horse }
+import ./horse { Color, Horse }
 import ./line { Event }
+import ./painter { first_color }
 
 // One shop's work on one herd. A stop is a wash for the painter, and a tea for the saddlers.
 pub data Tally { goal: Int, stops: Int = 0, finished: Int = 0 }
@@ -11,7 +12,8 @@ pub fn Tally.is_done(self) -> Bool { @finished == herd_size }
 
 pub fn Tally.has_rosette(self) -> Bool { @is_done() and @stops <= @goal }
 
-// `unsorted_washes` is how often the color changes in the order that the herd was carved.
+// `unsorted_washes` is what the herd would cost if every horse were painted in the order it was
+// carved.
 pub data Entry { breed: Breed, unsorted_washes: Int, painter: Tally, saddlers: Tally }
 
 pub fn Entry.tally(self, shop: Shop) -> edit Tally {
@@ -24,8 +26,9 @@ pub fn Entry.tally(self, shop: Shop) -> edit Tally {
 // A shop has finished a herd. `pay` is the timber that the workshop gave for it.
 pub data Verdict { shop: Shop, breed: Breed, tally: Tally, pay: Int = 0 }
 
-// A herd's number is the position of its entry.
-pub type Ledger { pub readonly entries: List<Entry> = [] }
+// A herd's number is the position of its entry. `unsorted_gun` is the color that the last herd
+// would have left in the gun, had nothing been sorted.
+pub type Ledger { pub readonly entries: List<Entry> = [], unsorted_gun: Color = first_color }
 
 pub fn Ledger.new() -> Ledger { Ledger {} }
 
@@ -51,8 +54,9 @@ pub fn Ledger.open(edit self, breed: Breed, horses: [Horse]) {
   claim every shop: Shop { @stops(shop) == (old self).stops(shop) }
 
   var changes = 0
-  for k in 1..horses.size {
-    if horses[k].ordered != horses[k - 1].ordered { changes += 1 }
+  for horse in horses {
+    if horse.ordered != @unsorted_gun { changes += 1 }
+    @unsorted_gun = horse.ordered
   }
 
   // Each rosette makes the same breed's next goal harder by one.

@@ -50,8 +50,10 @@ test "a stop is charged to the right shop and herd" {
     == [(0, 1), (1, 0)]
 }
 
-test "the unsorted washes are the changes of color as the herd was carved" {
+test "the unsorted washes are the changes of color as the herds were carved, from cherry" {
   var ledger = Ledger()
   ledger.open(:fair, [Color.fern, :fern, :plum, :fern, :fern].map(color => of_herd(0, color)))
-  expect ledger.entries[0].unsorted_washes == 2
+  ledger.open(:fair, [Color.fern, :plum].map(color => of_herd(1, color)))
+  ledger.open(:fair, [Color.fern, :plum].map(color => of_herd(2, color)))
+  expect ledger.entries.map(entry => entry.unsorted_washes) == [3, 1, 2]
 }

@@ -1,13 +1,14 @@
 // The painter, who has one spray gun and has to wash it whenever the color changes.
 import ./horse { Color, Horse }
 
+pub const first_color: Color = :cherry
 const wash_beats = 3
 
 // A wash remembers the color that's being rinsed out.
 pub type Stage = waiting | washing(rinsed: Color, beats_left: Int) | spraying
 
 pub type Painter {
-  pub readonly gun: Color = :cherry,
+  pub readonly gun: Color = first_color,
   pub readonly washes: Int = 0,
   pub readonly horse: Horse? = none,
   pub readonly stage: Stage = :waiting,
