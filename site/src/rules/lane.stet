@@ -14,6 +14,8 @@ pub type Lane {
 }
   claim @horses.size <= max_stalls
   claim if @horses.is_empty() { @patience >= 0 }
+  // A horse never joins a lane that has no stall for it.
+  claim every method { @horses.size <= max(old @horses.size, @stalls) }
 
 pub fn Lane.new(stalls: Stalls) -> Lane { Lane { stalls } }
 
