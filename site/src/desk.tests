@@ -47,3 +47,13 @@ test "keys set the speed and open the help" {
 }
 
 test "nothing that a person does breaks the page" { open_tab("/").run_random_steps(40) }
+
+test "the keyboard can read a front horse's order, and hurry it" {
+  tab = open_tab("/")
+  horse = World(1).workshop.line.painter_bank.lanes[3].horses[0]
+  ticket = "No. {horse.serial + 1}: {horse.ordered.name}, {horse.tack.name}"
+  tab.press("b")
+  expect tab.is_visible(ticket)
+  tab.press_in("Hurry Painter’s bank, lane 4", "enter")
+  expect tab.is_visible("{ticket}, overdue")
+}
