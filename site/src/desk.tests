@@ -1,5 +1,7 @@
+import shading { vec2 }
 import test_tabs { css, open_tab, role }
-import ./viewing { open_workshop, play_until }
+import ./viewing { open_workshop, plans_of, play_until, read_plans, tap_twin }
+import ./world/target
 import ./world/world { World }
 
 with test_tabs
@@ -56,4 +58,35 @@ test "the keyboard can read a front horse's order, and hurry it" {
   expect tab.is_visible(ticket)
   tab.press_in("Hurry Painter’s bank, lane 4", "enter")
   expect tab.is_visible("{ticket}, overdue")
+}
+
+fn label(shop: Shop, lane: Int) -> Text { "{words.bank_name(shop)}, lane {lane + 1}" }
+
+test "whatever a tap can do to the banks, the keyboard can do too" {
+  set_time_limit(8m)
+  (tab, opening) = (open_tab("/"), World(1))
+  targets =
+    Set.of(List.filled_by(76 * 44, k => target.find(opening, vec2(F32(k % 76), F32(k / 76)) / 2)))
+  for tapped in targets {
+    var twin = copy opening
+    tap_twin(edit twin, tapped)
+    if plans_of(twin) == plans_of(opening) { continue }
+
+    tab.reload()
+    tab.press("b")
+    match tapped {
+      :knob(shop, lane) => tab.press_in(label(shop, lane), "left")
+      :plot(shop, lane, stalls) => tab.type(label(shop, lane), "{stalls}")
+      :horse(serial) => for shop in Shop.all {
+        lanes = opening.workshop.line.bank(shop).lanes
+        lane =
+          lanes.find_where(lane => lane.horses.any(horse => horse.serial == serial)) else continue
+        tab.press_in("Hurry {label(shop, lane)}", "enter")
+      }
+      :nothing => {}
+    }
+
+    tab.press("escape")
+    expect read_plans(tab) == plans_of(twin)
+  }
 }

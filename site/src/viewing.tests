@@ -1,6 +1,8 @@
 // Helpers for the tests that open the page and look at its picture.
 import shading { Vec2 }
 import test_tabs { BrowserTab, TestColor, css, open_blank_tab, wait }
+import ./rules/bank { Shop }
+import ./world/target { Target }
 import ./world/world { World }
 
 // The page opens paused. The software GPU is slow, so nothing is drawn until a test asks to look.
@@ -61,6 +63,37 @@ pub fn tap(tab: BrowserTab, at: Vec2) {
   point(tab, at)
   tab.pointer_down()
   tab.pointer_up()
+}
+
+// What the plans say of each lane, with the painter's first: its length, and a ! if it's overdue.
+pub fn read_plans(tab: BrowserTab) -> Text {
+  tab.press("b")
+  (lengths, rows) = (tab.texts(css("output")), tab.texts(css(".lane")))
+  tab.press("escape")
+  List
+    .filled_by(10, k => "{lengths[k]}{if rows[k].contains("overdue") { "!" } else { "" }}")
+    .join(" ")
+}
+
+// What `read_plans` should give for this world.
+pub fn plans_of(world: World) -> Text {
+  lanes = Shop.all.flat_map(shop => world.workshop.line.bank(shop).lanes.map(lane => lane))
+  lanes.map(lane => "{lane.stalls}{if lane.is_overdue() { "!" } else { "" }}").join(" ")
+}
+
+// Does to a twin of the page's world what a tap on this target should.
+pub fn tap_twin(edit twin: World, target: Target) {
+  match target {
+    :knob(shop, lane) =>
+      _ = twin.workshop.resize(shop, lane, twin.workshop.line.bank(shop).lanes[lane].stalls - 1)
+    :plot(shop, lane, stalls) => for length in twin.workshop.line.bank(
+      shop
+    ).lanes[lane].stalls..=stalls {
+      _ = twin.workshop.resize(shop, lane, length)
+    }
+    :horse(serial) => twin.nudge(serial)
+    :nothing => {}
+  }
 }
 
 pub fn color_at(tab: BrowserTab, at: Vec2) -> TestColor {
