@@ -21,6 +21,7 @@ mostly goes with certain colors, so the second has to break those runs up again.
 - **Choose the next herd.** The rainbow wants many lanes. The restless circus falls overdue so soon
   that it does better in a few long ones, and the royal parade is hard on the saddlers.
 - **Meddle.** Point at a horse to read its order, or tap it to make the front of its lane overdue.
+  *Plans* names each lane's front horse, and has a button to hurry it.
 - **Watch.** The bunting records the runs. Every wash splashes the floor, where the apprentice mops
   and the cat treads. Scroll or pinch to zoom, and drag the floor to pan.
 

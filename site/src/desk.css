@@ -3,6 +3,6 @@ header { display: flex; align-items: center; justify-content: space-between; }
 h2 { margin: 0; font: 700 1.5rem var(--font-heading); }
 ul { display: grid; gap: 0.4rem; }
 .banks { display: flex; flex-wrap: wrap; gap: 1rem 2rem; }
-fieldset { display: grid; flex: 1 1 12rem; gap: 0.5rem; }
-.lane { display: flex; align-items: center; gap: 0.75rem; }
-.lane input { flex: 1; }
+fieldset { display: grid; flex: 1 1 16rem; gap: 0.5rem; }
+.lane { display: grid; grid-template-columns: minmax(0, 1fr) auto auto; align-items: center; gap: 0 0.75rem; }
+.lane small { grid-column: 1 / -1; }

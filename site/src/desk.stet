@@ -3,7 +3,7 @@ import fields
 import extra/data_table
 import widgets/dialog
 import widgets/shortcuts
-import ./rules/bank { Shop, lane_count }
+import ./rules/bank { LaneId, Shop, lane_count }
 import ./rules/lane { max_stalls }
 import ./rules/ledger { Entry }
 import ./session
@@ -56,31 +56,47 @@ pub view Desk() {
   </dialog.Dialog>
 }
 
-// Another way to build, for a keyboard or a small screen.
+// Another way to build and to hurry, for a keyboard or a small screen.
 view Plans() {
   <p>
-    "Set each lane’s length. There’s timber for {session.scene.workshop.spare_timber().with_noun("more stall", "more stalls")}."
+    "Set each lane’s length, or hurry its front horse. A bank keeps at least one stall, and there’s timber for {session.scene.workshop.spare_timber().with_noun("more stall", "more stalls")}."
   </p>
   <div class="banks">
     for shop in Shop.all {
       <fieldset>
         <legend>{words.bank_name(shop)}</legend>
-        for lane in 0..lane_count {
-          stalls: Int = session.stalls(shop, lane)
-          <div class="lane">
-            <input
-              type="range"
-              min="0"
-              max={max_stalls}
-              aria-label="{words.bank_name(shop)}, lane {lane + 1}"
-              value={stalls}
-              on.input={_ = session.build(shop, lane, value)}
-            />
-            <output>"{stalls}"</output>
-          </div>
-        }
+        for lane in 0..lane_count { <LanePlan shop={shop} lane={lane}/> }
       </fieldset>
     }
+  </div>
+}
+
+view LanePlan(shop: Shop, lane: LaneId) {
+  live built = session.scene.workshop.line.bank(shop).lanes[lane]
+
+  name = "{words.bank_name(shop)}, lane {lane + 1}"
+  stalls: Int = @built.stalls
+
+  <div class="lane">
+    <input
+      type="range"
+      min="0"
+      max={max_stalls}
+      aria-label={name}
+      value={stalls}
+      on.input={_ = session.build(shop, lane, value)}
+    />
+    <output>"{stalls}"</output>
+    // It isn't `disabled`, or it would lose the focus whenever the lane ran empty.
+    <button
+      class="small"
+      aria-label="Hurry {name}"
+      aria-disabled={@built.horses.is_empty()}
+      on.click={if @built.horses.first() is some(horse) { session.nudge(horse.serial) }}
+    >
+      "Hurry"
+    </button>
+    <small>{words.front_of(@built)}</small>
   </div>
 }
 
@@ -131,7 +147,7 @@ view Help() {
       "Tap a chalk + to build a lane out to there. Drag its brass knob to change its length, or tap the knob to take a stall down."
     </li>
     <li>
-      "Each bank does its own sorting. A horse that’s passed over too often is overdue, and goes next whatever it costs. Tap a lane’s horse to hurry that lane."
+      "Each bank does its own sorting. A horse that’s passed over too often is overdue, and goes next whatever it costs. Tap a lane’s horse to hurry that lane, or use the Plans."
     </li>
     <li>
       "Every herd earns timber, and a rosette earns more. It also makes that herd’s next goal harder."

@@ -1,6 +1,7 @@
 // The page's words for things.
 import ./rules/bank { Reason, Shop }
 import ./rules/horse { Horse }
+import ./rules/lane { Lane }
 import ./rules/ledger { Verdict }
 import ./rules/line { Line }
 import ./rules/painter { Painter }
@@ -66,4 +67,9 @@ pub fn saddlers_say(line: Line) -> Text? {
 
 pub fn ticket(horse: Horse) -> Text {
   "No. {horse.serial + 1}: {horse.ordered.name}, {horse.tack.name}"
+}
+
+pub fn front_of(lane: Lane) -> Text {
+  horse = lane.horses.first() else return "Empty"
+  "{ticket(horse)}{if lane.is_overdue() { ", overdue" } else { "" }}"
 }
