@@ -115,3 +115,10 @@ test "neither a tap with two fingers nor an interrupted one builds, and the next
   touch(tab, plot)
   expect lanes(tab) == "5 4 4 4 0 0 3 3 0 0"
 }
+
+test "a right click on a chalk mark builds nothing" {
+  set_time_limit(8m)
+  tab = open_workshop()
+  tab.right_click(css("canvas"))  // The middle of the picture is in the painter's last lane.
+  expect lanes(tab) == as_opened
+}
