@@ -1,11 +1,12 @@
 import test_tabs { BrowserTab, css, wait }
-import ./viewing { look, on_canvas, open_workshop, shows }
+import ./viewing { look, on_canvas, open_workshop, read_plans, shows }
 
 with test_tabs
 
 // Places in the opening picture. The knob is that of the painter's middle lane.
 const knob: Vec2 = vec2(15.75, 8.2)
 const plot: Vec2 = vec2(14.5, 5.5)
+const horse: Vec2 = vec2(20.97, 8.75)
 const slate: Vec2 = vec2(31.1, 2.2)
 
 const as_opened = "0 4 4 4 0 0 3 3 0 0"
@@ -66,10 +67,10 @@ test "a finger builds a lane, takes a stall down, and drags a knob" {
 test "a finger on a horse makes it overdue" {
   set_time_limit(8m)
   tab = open_workshop()
-  (body, mark) = (vec2(20.97, 8.75), vec2(21.74, 7.95))
+  mark = vec2(21.74, 7.95)
   look(tab)
   expect not shows(tab, mark, 0xff5a2b)
-  touch(tab, body)
+  touch(tab, horse)
   look(tab)
   expect shows(tab, mark, 0xff5a2b)
 }
@@ -121,4 +122,21 @@ test "a right click on a chalk mark builds nothing" {
   tab = open_workshop()
   tab.right_click(css("canvas"))  // The middle of the picture is in the painter's last lane.
   expect lanes(tab) == as_opened
+}
+
+test "only the main button acts, on a chalk mark, a knob or a horse" {
+  set_time_limit(8m)
+  tab = open_workshop()
+
+  // A test can only right-click the canvas's middle, so the picture is dragged to put it there.
+  (middle, offset) = (vec2(19, 11.1), each(plot, knob, horse) - vec2(19, 11.1))
+  pinch(tab, middle, 2, 6)
+  put(tab, middle + offset * 1.5)
+  slide(tab, middle - offset * 1.5)
+  tab.finger_up()
+
+  tab.right_click(css("canvas"))
+  expect read_plans(tab) == as_opened
+  tab.click(css("canvas"))
+  expect read_plans(tab) != as_opened
 }
