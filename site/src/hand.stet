@@ -27,6 +27,7 @@ fn under(event: PointerEvent) -> Target {
 }
 
 pub fn press(event: PointerEvent) {
+  if event.button != 0 { return }
   @pointers.press(event)
   @position = position_of(event)
 
