@@ -1,5 +1,7 @@
 import test_tabs { BrowserTab, css, wait }
-import ./viewing { look, on_canvas, open_workshop, read_plans, shows }
+import ./viewing { look, on_canvas, open_workshop, play, play_until, read_plans, shows }
+import ./world/target
+import ./world/world { World }
 
 with test_tabs
 
@@ -139,4 +141,28 @@ test "only the main button acts, on a chalk mark, a knob or a horse" {
   expect read_plans(tab) == as_opened
   tab.click(css("canvas"))
   expect read_plans(tab) != as_opened
+}
+
+// The world as it will be after a tap's length of time, which is two frames.
+fn after_tap(world: World) -> World {
+  var later = copy world
+  for _ in 0..2 { later.step(0.1) }
+  later
+}
+
+test "a tap on a horse that moves off builds nothing" {
+  set_time_limit(8m)
+  tab = open_workshop()
+  var twin = World(1)
+  back = vec2(19.52, 5.95)
+  play_until(
+    tab,
+    edit twin,
+    world => target.find(world, back) is :horse(_)
+      and target.find(after_tap(world), back) is :plot(_, _, _),
+  )
+  put(tab, back)
+  play(tab, edit twin, 2)
+  tab.finger_up()
+  expect lanes(tab) == as_opened
 }
