@@ -1,6 +1,9 @@
 import test_tabs { BrowserTab, css, wait }
-import ./viewing { look, on_canvas, open_workshop, play, play_until, read_plans, shows }
-import ./world/target
+import ./viewing {
+  look, on_canvas, open_workshop, plans_of, play, play_until, read_plans, shows, tap_twin,
+}
+import ./world/layout
+import ./world/target { Target }
 import ./world/world { World }
 
 with test_tabs
@@ -165,4 +168,51 @@ test "a tap on a horse that moves off builds nothing" {
   play(tab, edit twin, 2)
   tab.finger_up()
   expect lanes(tab) == as_opened
+}
+
+table kind_of(target: Target) -> Str {
+  :nothing       => "floor"
+  :knob(_, _)    => "knob"
+  :plot(_, _, _) => "chalk"
+  :horse(_)      => "horse"
+}
+
+fn tapped(world: World, thing: Target) -> World {
+  var twin = after_tap(world)
+  tap_twin(edit twin, thing)
+  twin
+}
+
+// A place in the painter's bank where one kind of thing gives way to another during a tap, and
+// where it matters which is tapped.
+fn changing_place(world: World, from: Str, to: Str) -> Vec2? {
+  later = after_tap(world)
+  places = List.filled_by(
+    4 * 7,
+    k => layout.place(layout.stall(:painter, k % 4), 1) + vec2(0, F32(k / 4) * 0.5 - 0.8),
+  )
+  places.first_where(at => {
+    (first, second) = (target.find(world, at), target.find(later, at))
+    kind_of(first) == from
+      and kind_of(second) == to
+      and plans_of(tapped(world, first)) != plans_of(tapped(world, second))
+  })
+}
+
+test "a tap acts on what it came down on, whatever is there when it lifts" {
+  set_time_limit(8m)
+  tab = open_workshop()
+  var twin = World(1)
+  for (from, to) in [
+    ("floor", "horse"), ("horse", "floor"), ("horse", "chalk"), ("chalk", "horse"),
+  ] {
+    play_until(tab, edit twin, world => changing_place(world, from, to) is not none)
+    at = changing_place(twin, from, to) else panic("it was just found")
+    pressed = target.find(twin, at)
+    put(tab, at)
+    play(tab, edit twin, 2)
+    tab.finger_up()
+    tap_twin(edit twin, pressed)
+    expect read_plans(tab) == plans_of(twin)
+  }
 }
