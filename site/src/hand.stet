@@ -1,49 +1,48 @@
 // What the player's pointer does to the world.
 import shading { Vec2, vec2 }
 import extra/gestures
-import ./rules/bank { LaneId, Shop }
 import ./session
 import ./world/target { Target }
 
 var pointers = gestures.Pointers.new()
 
-// Where the pointer is on the canvas, and the lane that it has hold of.
+// Where the pointer is on the canvas, and what it has hold of. That's settled as it comes down,
+// since a horse may come or go before it lifts.
 var position: Vec2? = none
-var held: (Shop, LaneId)? = none
+var held: Target = :nothing
 
 // This follows the world as well as the pointer, since horses move under it.
-pub live pointed: Target = if @held is some((shop, lane)) {
-  :knob(shop, lane)
+pub live pointed: Target = if @held != :nothing {
+  @held
 } else if @position is some(at) {
-  target.find(session.scene, session.lens.to_world(at))
+  under(at)
 } else {
   :nothing
 }
 
 fn position_of(event: PointerEvent) -> Vec2 { vec2(F32(event.x), F32(event.y)) }
 
-fn under(event: PointerEvent) -> Target {
-  target.find(session.scene, session.lens.to_world(position_of(event)))
-}
+fn under(at: Vec2) -> Target { target.find(session.scene, session.lens.to_world(at)) }
 
 pub fn press(event: PointerEvent) {
   if event.button != 0 { return }
   @pointers.press(event)
   @position = position_of(event)
-
-  // A finger has to take a lane by its knob, which leaves the rest of the floor for panning.
-  @held = match under(event) {
-    _ if @pointers.count() != 1 => none
-    :knob(shop, lane) => (shop, lane)
-    :plot(shop, lane, _) if not event.touch => (shop, lane)
-    else => none
-  }
+  @held = if @pointers.count() == 1 { under(position_of(event)) } else { :nothing }
 }
 
 pub fn move(event: PointerEvent) {
   @position = position_of(event)
   motion = @pointers.move(event) else return
-  if @held is some((shop, lane)) {
+
+  // A finger has to drag a lane by its knob, which leaves the rest of the floor for panning.
+  @held = match @held {
+    :knob(shop, lane) => :knob(shop, lane)
+    :plot(shop, lane, _) if not event.touch => :knob(shop, lane)
+    else => :nothing
+  }
+
+  if @held is :knob(shop, lane) {
     _ = session.build(shop, lane, target.length_at(shop, session.lens.to_world(position_of(event))))
   } else {
     session.pan(motion)
@@ -51,10 +50,12 @@ pub fn move(event: PointerEvent) {
 }
 
 pub fn lift(event: PointerEvent) {
-  @held = none
-  if not @pointers.lift(event) { return }
-  match under(event) {
-    :knob(shop, lane) => session.build_or_explain(shop, lane, session.stalls(shop, lane) - 1)
+  tapped: Target = if @pointers.lift(event) { @held } else { :nothing }
+  @held = :nothing
+  match tapped {
+    // The plans may have taken the lane down while its knob was held.
+    :knob(shop, lane) =>
+      session.build_or_explain(shop, lane, max(session.stalls(shop, lane) - 1, 0))
     :plot(shop, lane, stalls) => session.build_or_explain(shop, lane, stalls)
     :horse(serial) => session.nudge(serial)
     :nothing => {}
@@ -63,7 +64,7 @@ pub fn lift(event: PointerEvent) {
 
 pub fn cancel(event: PointerEvent) {
   @pointers.cancel(event)
-  @held = none
+  @held = :nothing
 }
 
 pub fn leave() { @position = none }

@@ -216,3 +216,24 @@ test "a tap acts on what it came down on, whatever is there when it lifts" {
     expect read_plans(tab) == plans_of(twin)
   }
 }
+
+test "a knob that's let go after its lane has been taken down does nothing" {
+  set_time_limit(8m)
+  tab = open_workshop()
+  put(tab, knob)
+  tab.press("b")
+  tab.type("Painter’s bank, lane 3", "0")
+  tab.press("escape")
+  tab.finger_up()
+  expect lanes(tab) == "0 4 0 4 0 0 3 3 0 0"
+}
+
+test "a mouse that's dragged from a chalk mark draws a lane out" {
+  set_time_limit(8m)
+  tab = open_workshop()
+  viewing.point(tab, plot)
+  tab.pointer_down()
+  viewing.point(tab, vec2(11.5, 7))
+  tab.pointer_up()
+  expect lanes(tab) == "7 4 4 4 0 0 3 3 0 0"
+}
