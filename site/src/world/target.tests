@@ -16,5 +16,11 @@ test "a horse is found by its body" {
   }
 }
 
+test "a horse is found by its head, even in front of a chalk mark" {
+  world = World(1)
+  horse = world.workshop.line.painter_bank.lanes[1].horses[0]
+  expect find(world, vec2(21.42, 5.78)) == :horse(horse.serial)
+}
+
 expect [0.0, 15.5, 21.3, 30.0].map(x => length_at(:painter, vec2(F32(x), 0))) == [8, 4, 0, 0]
 expect [0.0, 19.0, 40.0].map(x => length_at(:saddlers, vec2(F32(x), 0))) == [0, 2, 8]
