@@ -40,9 +40,15 @@ pub fn figure(puppet: Puppet, time: F32) -> Figure {
 }
 
 // Those that are lower on the screen are nearer, so they're drawn last.
+pub fn Figure.nearness(self) -> Int { (@at.y * 100).to_int_clamped() }
+
+pub fn Figure.covers(self, place: Vec2) -> Bool {
+  (place - @at).length() < 2 and @color_at(place, 0.02).a > 0.5
+}
+
 pub fn draw(edit pass: RenderPass, figures: [Figure], pixel_size: F32) {
   pass.draw_quads(
-    gpu.Buffer.of(figures.sorted_by(figure => (figure.at.y * 100).to_int_clamped())),
+    gpu.Buffer.of(figures.sorted_by(figure => figure.nearness())),
     :premultiplied,
     figure => Quad.rectangle(figure.at - vec2(0, 0.85), vec2(2.1, 1.9), 0),
     (pixel, figure) => figure.color_at(pixel.position_2d(), pixel_size),

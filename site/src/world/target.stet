@@ -1,5 +1,6 @@
 // What's under the pointer.
 import shading { Vec2, abs, round, vec2 }
+import ../art/horses { figure }
 import ../rules/bank { LaneId, Shop, lane_count }
 import ../rules/lane { Stalls, max_stalls }
 import ./layout
@@ -45,6 +46,12 @@ fn knob_at(world: World, point: Vec2) -> Target? {
 // A horse that's dashing past doesn't count, or it would get in the way of building.
 fn horse_at(world: World, point: Vec2) -> Target? {
   standing = world.troop.puppets.filter(puppet => puppet.goal - puppet.along < layout.spacing)
+  seen = standing
+    .filter(puppet => figure(puppet, world.time()).covers(point))
+    .sorted_by(puppet => figure(puppet, world.time()).nearness())
+  if seen.last() is some(puppet) { return :horse(puppet.horse.serial) }
+
+  // A near miss counts too, such as one between its legs.
   nearest = try standing.min_by(puppet => (puppet.middle() - point).length())
   if (nearest.middle() - point).length() < 0.62 { :horse(nearest.horse.serial) } else { none }
 }
