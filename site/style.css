@@ -15,6 +15,12 @@ main { display: grid; grid-template: minmax(0, 1fr) auto / minmax(0, 1fr); heigh
 .stage { position: relative; overflow: hidden; background: var(--ink); }
 .stage canvas { position: absolute; inset: 0; width: 100%; height: 100%; touch-action: none; }
 .stage canvas.pointing { cursor: pointer; }
+
+/* The stage would clip the canvas's own focus ring. */
+.focus-frame { display: none; position: absolute; inset: 0; place-items: end center; border: 3px solid var(--gold); pointer-events: none; }
+.focus-frame p { margin: 0; padding: 0.1rem 0.75rem; color: var(--ink); background: var(--gold); }
+canvas:focus-visible ~ .focus-frame { display: grid; }
+
 .stage .alert { position: absolute; inset: 2rem 2rem auto; }
 
 .toasts { --toasts-inset: auto 1rem 7rem auto; }

@@ -69,6 +69,7 @@ view Page() {
         on.keydown={hand.press_key(event)}
       ></canvas>
       if @has_gpu == true { <Signs/> }
+      <div class="focus-frame"><p>"The arrow keys look around, and + and − zoom."</p></div>
       if @has_gpu == false { <p class="alert">"This page needs WebGPU."</p> }
     </div>
     <Bar/>

@@ -32,7 +32,9 @@ view Score(shop: Shop) {
 
   <section class="score {shop.name}" aria-label={words.worker(shop)}>
     <h2>{words.worker(shop)} <small>{entry.breed.title}</small></h2>
-    <span class="rosettes" data-tip="Rosettes won"><Icon name={icons.award}/>"{@rosettes}"</span>
+    <span class="rosettes" data-tip="Rosettes won" tabindex="0">
+      <Icon name={icons.award}/>"{@rosettes}"
+    </span>
     <p class.over={tally.stops > tally.goal}>
       <strong>{words.stops(shop, tally.stops)}</strong>
       <small>"rosette for {if tally.goal == 0 { "none" } else { "{tally.goal} or fewer" }}"</small>
