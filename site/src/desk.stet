@@ -153,6 +153,7 @@ view Help() {
       "Every herd earns timber, and a rosette earns more. It also makes that herd’s next goal harder."
     </li>
     <li>"Scroll or pinch to zoom, and drag the floor to look around."</li>
+    <li>"Nothing is saved, so a reload starts a new day."</li>
   </ul>
   <shortcuts.Sheet commands={@commands}/>
 }

@@ -46,6 +46,7 @@ test "keys set the speed and open the help" {
   expect tab.attribute("Gallop", "aria-pressed") == "true"
   tab.press("?")
   expect tab.has_text(role(:dialog), "wash his gun at every change of color")
+  expect tab.has_text(role(:dialog), "Nothing is saved")
 }
 
 test "nothing that a person does breaks the page" { open_tab("/").run_random_steps(40) }
