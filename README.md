@@ -9,21 +9,39 @@ mostly goes with certain colors, so the second has to break those runs up again.
     stet run     # serves it at http://127.0.0.1:8080
     stet test    # checks the code and runs its tests
 
+## Questions for the owner
+
+The spec doesn't settle these.
+
+- **Should a game outlast a reload?** Today a reload loses the banks, the timber, the rosettes and
+  the ledger, and every visit opens on the same seed. The browser could keep them instead, and the
+  page would then need a way to start afresh.
+- **Should a fifth lane always help?** It adds a front horse that can fall overdue. Over 120 herds,
+  five lanes of eight cost about 1,040 washes and four of eight about 990, since overdue horses force
+  500 in place of 300. Patience could grow with the number of lanes instead.
+- **Should colors have a mark as well as a hue?** Someone who can't tell cherry from fern has only
+  a horse's ticket, and the front horses in *Plans*. Each color could have its own dapples.
+- **Should the parade's end be hidden?** In a picture that's over 2.6 times as wide as it's high, as
+  on a phone on its side, shipped horses vanish in plain view. They could go into a wagon.
+
 ## What you can do
 
 - **Build the banks.** Tap a chalk + to build a lane out to there. Drag a lane's brass knob to change
   its length, or tap it to take a stall down. *Plans* does the same with sliders. More lanes and
-  longer ones mostly save washes, up to about four lanes of six. Past that they can cost more, as
-  five lanes of eight do for the fair and the nursery. A single lane saves none.
+  longer ones mostly save washes, but a fifth lane can cost more: the fair and the nursery do worse
+  in five lanes of eight than in four of six. A single lane saves none. A lane that's shortened
+  keeps its horses until they leave.
 - **Earn timber.** Each shop earns a stall for each herd of 48, or three and a rosette if it meets
   the herd's goal, up to 60 stalls in all. A rosette makes that herd's next goal harder. The *Ledger*
   shows what each herd cost, beside the washes that it would have taken unsorted.
 - **Choose the next herd.** The rainbow wants many lanes. The restless circus falls overdue so soon
   that it does better in a few long ones, and the royal parade is hard on the saddlers.
 - **Meddle.** Point at a horse to read its order, or tap it to make the front of its lane overdue.
-  *Plans* names each lane's front horse, and has a button to hurry it.
+  One that's dashing past can't be caught, and a tap goes to the floor behind it. *Plans* names each
+  lane's front horse, and has a button to hurry it.
 - **Watch.** The bunting records the runs. Every wash splashes the floor, where the apprentice mops
-  and the cat treads. Scroll or pinch to zoom, and drag the floor to pan.
+  and the cat treads. Scroll or pinch to zoom, and drag the floor to pan. Or Tab to the picture, and
+  use +, − and the arrow keys.
 
 Nothing is saved, so a reload starts a new day. It opens paused if you've asked for reduced motion.
 
@@ -71,18 +89,25 @@ These are proved of one part each:
   or flings paint. That the splashes land and are drawn is only tested.
 - **An arriving horse joins the lane that's described above,** among those with room (`Bank.admit`).
   When the gate opens to it is only tested.
+- **A horse never joins a lane that has no stall for it** (`Lane`).
 - **A wash or a tea is charged to the herd of the horse that caused it** (`Ledger.record`). Each
   herd's share over a whole game is only tested.
+- **A rosette takes one off that shop's goal for the breed's later herds that are on the line,** down
+  to none, and no other goal changes (`Ledger.record`). What earns a rosette, and the goal that a
+  herd begins with, are only tested.
 
 The proofs are about calls that return. That none panics or runs for ever is only tested, and so are
 these:
 
-- Each horse is reported as painted once and as saddled once. The goals, the rosettes and the pay.
+- Each horse is reported as painted once and as saddled once. The pay, and the washes that a
+  herd would have taken unsorted.
 - What some sizes of bank cost each herd, on one seed.
 - No horse is seen to pass through another, a horse is at the bench while it's worked on, and a beat
   never waits long for one to get there.
 - The mouse, the shortcuts, and taps, drags and pinches with fingers. Those are Chromium's simulated
   touches, and it hasn't been tried on a real phone.
+- A tap acts on what was seen under it as it came down, and only the main button acts. The keyboard
+  can do whatever a tap can to the banks.
 - What's shown. Tests open the page with a GPU, and look in the picture for the horses, their coats
   and tack, the way they face, the stalls, the track, the splashes, the bunting, the people and the
   cat. They also read the signs, the bar and the ledger.
