@@ -92,9 +92,9 @@ These are proved of one part each:
 - **A horse never joins a lane that has no stall for it** (`Lane`).
 - **A wash or a tea is charged to the herd of the horse that caused it** (`Ledger.record`). Each
   herd's share over a whole game is only tested.
-- **A rosette takes one off that shop's goal for the breed's later herds that are on the line,** down
-  to none, and no other goal changes (`Ledger.record`). What earns a rosette, and the goal that a
-  herd begins with, are only tested.
+- **A rosette takes one off that shop's goal for the breed's later herds,** if they've been carved
+  and it hasn't finished them, down to none. No other goal changes (`Ledger.record`). What earns a
+  rosette, and the goal that a herd begins with, are only tested.
 
 The proofs are about calls that return. That none panics or runs for ever is only tested, and so are
 these:

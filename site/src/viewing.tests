@@ -81,14 +81,15 @@ pub fn plans_of(world: World) -> Text {
   lanes.map(lane => "{lane.stalls}{if lane.is_overdue() { "!" } else { "" }}").join(" ")
 }
 
+fn length_of(world: World, shop: Shop, lane: Int) -> Int {
+  world.workshop.line.bank(shop).lanes[lane].stalls
+}
+
 // Does to a twin of the page's world what a tap on this target should.
 pub fn tap_twin(edit twin: World, target: Target) {
   match target {
-    :knob(shop, lane) =>
-      _ = twin.workshop.resize(shop, lane, twin.workshop.line.bank(shop).lanes[lane].stalls - 1)
-    :plot(shop, lane, stalls) => for length in twin.workshop.line.bank(
-      shop
-    ).lanes[lane].stalls..=stalls {
+    :knob(shop, lane) => _ = twin.workshop.resize(shop, lane, length_of(twin, shop, lane) - 1)
+    :plot(shop, lane, stalls) => for length in length_of(twin, shop, lane)..=stalls {
       _ = twin.workshop.resize(shop, lane, length)
     }
     :horse(serial) => twin.nudge(serial)
