@@ -9,21 +9,6 @@ mostly goes with certain colors, so the second has to break those runs up again.
     stet run     # serves it at http://127.0.0.1:8080
     stet test    # checks the code and runs its tests
 
-## Questions for the owner
-
-The spec doesn't settle these.
-
-- **Should a game outlast a reload?** Today a reload loses the banks, the timber, the rosettes and
-  the ledger, and every visit opens on the same seed. The browser could keep them instead, and the
-  page would then need a way to start afresh.
-- **Should a fifth lane always help?** It adds a front horse that can fall overdue. Over 120 herds,
-  five lanes of eight cost about 1,040 washes and four of eight about 990, since overdue horses force
-  500 in place of 300. Patience could grow with the number of lanes instead.
-- **Should colors have a mark as well as a hue?** Someone who can't tell cherry from fern has only
-  a horse's ticket, and the front horses in *Plans*. Each color could have its own dapples.
-- **Should the parade's end be hidden?** In a picture that's over 2.6 times as wide as it's high, as
-  on a phone on its side, shipped horses vanish in plain view. They could go into a wagon.
-
 ## What you can do
 
 - **Build the banks.** Tap a chalk + to build a lane out to there. Drag a lane's brass knob to change
@@ -43,7 +28,14 @@ The spec doesn't settle these.
   and the cat treads. Scroll or pinch to zoom, and drag the floor to pan. Or Tab to the picture, and
   use +, − and the arrow keys.
 
-Nothing is saved, so a reload starts a new day. It opens paused if you've asked for reduced motion.
+Nothing is saved, so a reload starts a new day, on the same seed. It opens paused if you've asked
+for reduced motion.
+
+## The marks
+
+Each color has a mark of its own shape, so that runs can be read without telling hues apart. The
+marks are always on. A horse wears that of its ordered color, whether it's bare, painted or saddled,
+and no head or plume hides it. The pots on the painter's shelf bear them too, and *Help* has the key.
 
 ## How a bank decides
 
@@ -56,6 +48,10 @@ The most overdue horse goes first. Otherwise the shop gets what it wishes for, o
 next color round the wheel. The painter wishes for the color in his gun. The saddlers wish for an
 elaborate horse until they've done two, and then for a plain one. Their bank holds its horses back
 until it's two thirds full or one is overdue, so that it has some to choose from.
+
+Patience doesn't grow with the lanes. More lanes put more horses in front, where they can fall
+overdue and force a wash, so a bigger bank can do worse, and it earns timber just as a small one
+does. That's part of the puzzle, and *Help* says so.
 
 ## The rules that it keeps
 
