@@ -70,3 +70,12 @@ test "Tab reaches everything that has a tooltip" {
 
   expect reached == tab.count(css("[data-tip]")) and reached > 0
 }
+
+test "the day opens with the same figures at every visit" {
+  set_time_limit(8m)
+  tab = open_workshop()
+  expect tab.texts(css(".slate")) == ["13 washes", "1 tea break"]
+  expect tab.texts(css(".score.painter h2 small")) == ["Nursery"]
+  expect tab.texts(css(".score.painter strong")) == ["6 washes"]
+  expect tab.texts(css(".timber strong")) == ["15"]
+}

@@ -96,3 +96,25 @@ test "a nudge makes the front horse of that lane the next to go" (shop: Shop) {
   while world.workshop.line.at_bench(shop)?.serial == at_bench { world.step(0.1) }
   expect world.workshop.line.at_bench(shop)?.serial == front
 }
+
+// The washes, the teas, each shop's rosettes and the timber, after five minutes of meddling.
+fn score_after_play(seed: Int) -> List<Int> {
+  var world = World(1), dice = random.new(seed)
+  for frame in 0..3000 {
+    if frame % 200 == 0 {
+      _ = world.workshop.resize(Shop.all[dice.below(2)], dice.below(5), dice.below(9))
+      world.nudge(world.workshop.line.received - 1 - dice.below(40))
+    }
+
+    world.step(0.1)
+  }
+
+  (line, ledger) = (world.workshop.line, world.workshop.ledger)
+  rosettes = Shop.all.map(shop => ledger.rosettes(shop))
+  [line.painter.washes, line.saddlers.teas, rosettes[0], rosettes[1], world.workshop.timber]
+}
+
+// A beat waits for the puppets, so a change to how they move could change the score.
+test "the same play always gives the same score" {
+  expect [score_after_play(1), score_after_play(2)] == [[51, 4, 4, 4, 55], [64, 2, 1, 4, 48]]
+}
