@@ -79,3 +79,14 @@ test "the day opens with the same figures at every visit" {
   expect tab.texts(css(".score.painter strong")) == ["6 washes"]
   expect tab.texts(css(".timber strong")) == ["15"]
 }
+
+test "a goal of 0 says what there's to be none of, and all of it shows on a phone" {
+  set_time_limit(8m)
+  tab = open_workshop()
+  tab.resize(390, 780)
+  expect tab.texts(css(".score.saddlers p small")) == ["rosette for 1 or fewer"]
+  tab.click("Gallop")
+  expect becomes_true(60s, () => tab.texts(css(".saddlers h2 small")) == ["Snow and strays"])
+  expect tab.texts(css(".score.saddlers p small")) == ["rosette for no tea breaks"]
+  expect not tab.overflows_horizontally(css(".score.saddlers"))
+}
