@@ -37,7 +37,7 @@ view Score(shop: Shop) {
     </span>
     <p class.over={tally.stops > tally.goal}>
       <strong>{words.stops(shop, tally.stops)}</strong>
-      <small>"rosette for {if tally.goal == 0 { "none" } else { "{tally.goal} or fewer" }}"</small>
+      <small>{words.goal(shop, tally.goal)}</small>
     </p>
     <progress aria-label="Horses finished" max={herd_size} value={tally.finished}></progress>
   </section>

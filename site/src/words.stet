@@ -23,6 +23,10 @@ pub fn stops(shop: Shop, count: Int) -> Text {
   }
 }
 
+pub fn goal(shop: Shop, most: Int) -> Text {
+  "rosette for {if most == 0 { "none" } else { "{most} or fewer" }}"
+}
+
 pub fn verdict(given: Verdict) -> Text {
   rosette = if given.tally.has_rosette() { " A rosette!" } else { "" }
   pay = if given.pay > 0 { " That earns {given.pay.with_noun("stall", "stalls")}." } else { "" }

@@ -11,6 +11,11 @@ expect judged(:painter, 1, 3)
 expect judged(:saddlers, 2, 1) == "Royal parade saddled, with 2 tea breaks. That earns 1 stall."
 expect judged(:painter, 0, 0) == "Royal parade painted, with 0 washes. A rosette!"
 
+test "every goal gives its number, or else names what the shop counts" (shop: Shop, most: u8) {
+  counted = stops(shop, 0).replace("0", "no")
+  expect goal(shop, most) == "rosette for {if most > 0 { "{most} or fewer" } else { counted }}"
+}
+
 fn sign(shop: Shop, reason: Reason, tack: Tack) -> Text {
   choice(shop, reason, Horse(0, 0, :fern, tack, 9))
 }
