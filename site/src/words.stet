@@ -24,7 +24,11 @@ pub fn stops(shop: Shop, count: Int) -> Text {
 }
 
 pub fn goal(shop: Shop, most: Int) -> Text {
-  "rosette for {if most == 0 { "none" } else { "{most} or fewer" }}"
+  match (shop, most) {
+    (:painter, 0) => "rosette for no washes"
+    (:saddlers, 0) => "rosette for no tea breaks"
+    else => "rosette for {most} or fewer"
+  }
 }
 
 pub fn verdict(given: Verdict) -> Text {
