@@ -2,7 +2,7 @@ import shading { Vec2, direction }
 import test_tabs { BrowserTab, css, open_tab, wait }
 import ./art/horses
 import ./rules/horse { Color }
-import ./viewing { look, open_workshop, play, play_until, point, shows, tap }
+import ./viewing { color_at, look, open_workshop, play, play_until, point, shows, tap }
 import ./world/world { World }
 
 with test_tabs
@@ -69,6 +69,32 @@ test "each horse is drawn in its place, with its ticket or its coat, and its tac
   expect expect_horses(tab, twin) > 20
   play(tab, edit twin, 120)
   expect expect_horses(tab, twin) > 20
+}
+
+fn is_shown(world: World, serial: Int) -> Bool {
+  world.troop.puppets.any(puppet => puppet.horse.serial == serial)
+}
+
+fn is_last_frame(world: World, serial: Int) -> Bool {
+  var next = copy world
+  next.step(0.1)
+  not is_shown(next, serial)
+}
+
+test "on a phone on its side, the picture doesn't change where a shipped horse goes from it" {
+  set_time_limit(8m)
+  tab = open_workshop(844, 390)
+  var twin = World(1)
+  serial = twin.workshop.line.parade[0].serial
+  play_until(tab, edit twin, world => is_last_frame(world, serial))
+  leader = twin.troop.puppets.first_where(it => it.horse.serial == serial) else panic("it has gone")
+  figure = horses.figure(leader, twin.time())
+  parts = [spot_on(figure, -0.55, 0.7), spot_on(figure, 0, 0.65), spot_on(figure, 0.4, 1.05)]
+  look(tab)
+  before = parts.map(at => color_at(tab, at))
+  play(tab, edit twin, 1)
+  look(tab)
+  expect not is_shown(twin, serial) and parts.map(at => color_at(tab, at)) == before
 }
 
 test "a wash sends paint through the air, and leaves it on the floor" {

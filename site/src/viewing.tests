@@ -6,10 +6,10 @@ import ./world/target { Target }
 import ./world/world { World }
 
 // The page opens paused. The software GPU is slow, so nothing is drawn until a test asks to look.
-pub fn open_workshop() -> BrowserTab {
+pub fn open_workshop(width: Int = 1520, height: Int = 1000) -> BrowserTab {
   tab = open_blank_tab()
   tab.add_gpu()
-  tab.resize(1520, 1000)
+  tab.resize(width, height)
   tab.set_frame_rate(10)
   tab.set_gpu_drawing(false)
   tab.set_reduced_motion(true)
