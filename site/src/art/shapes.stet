@@ -92,6 +92,9 @@ pub fn placed(shapes: [Shape], at: Vec2, facing: F32 = 1) -> List<Shape> {
   })
 }
 
+// Whether nothing behind the shape can be seen at this point.
+pub fn Shape.hides(self, point: Vec2) -> Bool { @color_at(point, 0.02).a == 1 }
+
 // `pixel_size` is in the world's units. Later shapes cover earlier ones.
 pub fn draw(edit pass: RenderPass, shapes: [Shape], pixel_size: F32) {
   pass.draw_quads(

@@ -34,6 +34,12 @@ const middle_start: F32 = right_bend_x + F32(pi) * right_radius
 const left_bend: F32 = middle_start + right_bend_x - left_bend_x
 pub const garden_start: F32 = left_bend + F32(pi) * left_radius
 
+// The parade ends at a wagon, whose door is a little beyond where its leader stands.
+pub const wagon_door: F32 = garden_start + 44.6
+
+// Whether the whole of a horse that has come this far is inside, down to its tail.
+pub fn is_in_wagon(along: F32) -> Bool { along >= wagon_door + 1.2 }
+
 // The track fans out from a bank's gate to its lanes, and in again to its shop.
 pub const fan_length: F32 = 3
 

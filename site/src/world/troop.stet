@@ -26,6 +26,12 @@ pub data Puppet {
 }
 
 pub type Troop { pub readonly puppets: List<Puppet> = [] }
+  // A horse stays in the picture until it's inside the wagon.
+  claim every pub method {
+    every was in old @puppets {
+      layout.is_in_wagon(was.along) or @puppets.any(now => now.horse.serial == was.horse.serial)
+    }
+  }
 
 pub fn Troop.new() -> Troop { Troop {} }
 
