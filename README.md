@@ -28,6 +28,9 @@ mostly goes with certain colors, so the second has to break those runs up again.
   and the cat treads. Scroll or pinch to zoom, and drag the floor to pan. Or Tab to the picture, and
   use +, − and the arrow keys.
 
+The parade holds 40 horses. A shipped one trots on into a wagon at the end of the path, which only a
+wide window shows.
+
 Nothing is saved, so a reload starts a new day, on the same seed. It opens paused if you've asked
 for reduced motion.
 

@@ -3,9 +3,11 @@ import ../rules/lane { max_stalls }
 import ../world/layout
 import ../world/target
 import ../world/world { World }
+import ./wagon
 
 // The horse that's in front at this place in the picture, as the shader paints it.
 fn seen_at(world: World, place: Vec2) -> Puppet? {
+  if wagon.side().any(shape => shape.hides(place)) { return none }
   near = world.troop.puppets.filter(puppet => (puppet.middle() - place).length() < 2)
   near
     .sorted_by(puppet => (figure(puppet, world.time()).at.y * 100).to_int_clamped())

@@ -14,6 +14,7 @@ import ./shapes { Shape }
 import ./sparkle
 import ./splashes
 import ./track
+import ./wagon
 import ./wall
 import ./workers
 
@@ -42,12 +43,14 @@ fn behind_horses(world: World, pointed: Target, light: Daylight) -> List<Shape> 
     + banks.floors(world.workshop, pointed)
     + furniture.standing(world.workshop.spare_timber())
     + furniture.lanterns(light)
+    + wagon.doorway()
     + people(world)
     + world.troop.puppets.flat_map(horses.underfoot)
 }
 
 fn before_horses(world: World, pointed: Target, light: Daylight) -> List<Shape> {
   var drawn = banks.knobs(world.workshop, pointed)
+    + wagon.side()
     + world.troop.puppets.flat_map(horses.protest)
     + bystanders.apprentice(world.apprentice, world.time())
     + splashes.drops(world.spills.splashes)

@@ -26,7 +26,7 @@ pub fn track(line: Line) -> List<Shape> {
   }
 
   // Each layer is laid on every stretch before the next, so that the junctions merge.
-  Stretch { from: layout.garden_start - 4, to: layout.garden_start + 60 }.laid(0.9, gravel)
+  Stretch { from: layout.garden_start - 4, to: layout.wagon_door + 1 }.laid(0.9, gravel)
     + stretches.flat_map(stretch => stretch.laid(0.46, runner))
     + stretches.flat_map(stretch => stretch.studs())
 }

@@ -1,15 +1,19 @@
 // What hangs on the back wall.
-import shading { Vec2, abs, direction, sin, vec2 }
+import shading { Vec2, abs, direction, mix, sin, vec2 }
 import ../rules/bank { Shop }
 import ../rules/horse { Color }
 import ../rules/ledger { Ledger }
 import ../world/bunting { Bunting }
 import ./daylight { Daylight }
-import ./palette { cream, gold, oak, paint, teal, tin, velvet }
+import ./palette { brass, cream, gold, oak, paint, teal, tin, velvet }
 import ./shapes { Shape, box, disc, oval, placed, stroke, taper }
 
 const flag_spacing: F32 = 0.56
 const rosettes_shown = 24
+
+// Each end of the bunting's string is at the top of a swag.
+const string_start: F32 = -15.2
+const string_end: F32 = 53.2
 
 pub fn windows(light: Daylight) -> List<Shape> {
   window = [
@@ -27,9 +31,9 @@ pub fn windows(light: Daylight) -> List<Shape> {
 
 // The string runs from right to left in swags, and the flags slide along it.
 pub fn flags(bunting: Bunting, time: F32) -> List<Shape> {
-  var drawn = List.filled_by(100, k => {
-    stroke(on_string(F32(k) * 0.7 - 16), on_string(F32(k) * 0.7 - 15.3), 0.04, cream).flat()
-  })
+  knots = List.filled_by(101, k => on_string(mix(string_start, string_end, F32(k) / 100)))
+  var drawn = List.filled_by(100, k => stroke(knots[k], knots[k + 1], 0.04, cream).flat())
+    + [string_start, string_end].flat_map(x => placed(peg(), on_string(x)))
 
   for k, color in bunting.flags {
     x = 37.5 - (F32(k) - bunting.slack) * flag_spacing
@@ -42,6 +46,15 @@ pub fn flags(bunting: Bunting, time: F32) -> List<Shape> {
   }
 
   drawn
+}
+
+// The string is tied to it, with a tassel.
+fn peg() -> List<Shape> {
+  [
+    taper(vec2(0, 0.65), 0.12, 0.38, 0.7, gold),
+    disc(vec2(0, 0.12), 0.25, oak),
+    disc(vec2(0, 0.12), 0.13, brass * 1.4),
+  ]
 }
 
 fn on_string(x: F32) -> Vec2 { vec2(x, 0.12 + 0.36 * abs(sin(x * 0.4134))) }

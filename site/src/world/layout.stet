@@ -35,7 +35,8 @@ const left_bend: F32 = middle_start + right_bend_x - left_bend_x
 pub const garden_start: F32 = left_bend + F32(pi) * left_radius
 
 // The parade ends at a wagon, whose door is a little beyond where its leader stands.
-pub const wagon_door: F32 = garden_start + 44.6
+pub const wagon_door: F32 = garden_start + 44.1
+pub const wagon_length: F32 = 4.6
 
 // Whether the whole of a horse that has come this far is inside, down to its tail.
 pub fn is_in_wagon(along: F32) -> Bool { along >= wagon_door + 1.2 }

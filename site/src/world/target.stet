@@ -1,6 +1,7 @@
 // What's under the pointer.
 import shading { Vec2, abs, round, vec2 }
 import ../art/horses { figure }
+import ../art/wagon
 import ../rules/bank { LaneId, Shop, lane_count }
 import ../rules/lane { Stalls, max_stalls }
 import ./layout
@@ -45,6 +46,8 @@ fn knob_at(world: World, point: Vec2) -> Target? {
 
 // A horse that's dashing past doesn't count, or it would get in the way of building.
 fn horse_at(world: World, point: Vec2) -> Target? {
+  if wagon.side().any(shape => shape.hides(point)) { return none }
+
   standing = world.troop.puppets.filter(puppet => puppet.goal - puppet.along < layout.spacing)
   seen = standing
     .filter(puppet => figure(puppet, world.time()).covers(point))

@@ -9,10 +9,15 @@ test "each part of a bank is found where it's drawn" {
   expect find(world, vec2(21.85, 5.7)) == :nothing  // A lane that isn't built has no knob.
 }
 
-test "a horse is found by its body" {
-  world = World(1)
+test "a horse is found by its body, unless it's inside the wagon" {
+  var world = World(1)
+  while not world.troop.puppets.any(puppet => layout.is_in_wagon(puppet.along)) { world.step(0.1) }
   for puppet in world.troop.puppets.filter(puppet => puppet.place().y > 21) {
-    expect find(world, puppet.place() - vec2(0, 0.6)) == :horse(puppet.horse.serial)
+    if puppet.along < layout.wagon_door {
+      expect find(world, puppet.place() - vec2(0, 0.6)) == :horse(puppet.horse.serial)
+    } else {
+      expect find(world, puppet.place() - vec2(0, 0.6)) == :nothing
+    }
   }
 }
 

@@ -10,7 +10,8 @@ data Spot { horse: Horse, along: F32, lane: LaneId? = none, is_overdue: Bool = f
 
 // `goal`, `lead` and `along` are distances along the route. The lead heads for the goal, and the
 // puppet eases after the lead. All follow the same law, so none can overtake the one in front.
-// `grown`, `coated` and `saddled` go from 0 to 1 as it's carved, sprayed and saddled.
+// `grown`, `coated` and `saddled` go from 0 to 1 as it's carved, sprayed and saddled, and `stowed`
+// does in its first second inside the wagon.
 pub data Puppet {
   horse: Horse,
   goal: F32,
@@ -23,6 +24,7 @@ pub data Puppet {
   grown: F32 = 0,
   coated: F32 = 0,
   saddled: F32 = 0,
+  stowed: F32 = 0,
 }
 
 pub type Troop { pub readonly puppets: List<Puppet> = [] }
@@ -35,15 +37,27 @@ pub type Troop { pub readonly puppets: List<Puppet> = [] }
 
 pub fn Troop.new() -> Troop { Troop {} }
 
-// Gives each horse on the line a puppet, and sends it to where the horse now is.
+// Gives each horse on the line a puppet, and sends it to where the horse now is. The puppet of one
+// that has been shipped trots on into the wagon.
 pub fn Troop.follow(edit self, line: Line) {
   known = Map.of(@puppets, puppet => (puppet.horse.serial, puppet))
-  @puppets = spots(line).map(spot => {
+  on_line = spots(line).map(spot => {
     Spot { horse, along, lane, is_overdue } = spot
     puppet = known.get(horse.serial) else Puppet { horse, goal: along, lead: along, along }
     Puppet { ..puppet, horse, goal: along, lane: lane else puppet.lane, is_overdue }
   })
+
+  var shipped = List<Puppet>()
+  for puppet in @puppets {
+    if puppet.can_go() or on_line.any(other => other.horse.serial == puppet.horse.serial) { continue }
+    shipped.push(Puppet { ..puppet, goal: layout.wagon_door + layout.wagon_length / 2 })
+  }
+
+  @puppets = on_line + shipped
 }
+
+// A frame can hold several steps, so it stays in the wagon for longer than any frame lasts.
+fn Puppet.can_go(self) -> Bool { layout.is_in_wagon(@along) and @stowed == 1 }
 
 fn spots(line: Line) -> List<Spot> {
   var found = List<Spot>()
@@ -100,6 +114,7 @@ fn Puppet.step(edit self, seconds: F32) {
   @grown = saturate(@grown + 3 * seconds)
   if @horse.coat is not none { @coated = saturate(@coated + 2.2 * seconds) }
   if @horse.is_saddled { @saddled = saturate(@saddled + 2.5 * seconds) }
+  if layout.is_in_wagon(@along) { @stowed = saturate(@stowed + seconds) }
 }
 
 // Moves toward a goal without ever passing it, however long the step.

@@ -16,18 +16,21 @@ fn watch(seed: Int, check: fn(World), frames_a_second: Int = 20) {
   }
 }
 
-test "each horse on the line has one puppet" {
+test "each horse on the line has one puppet, and any others are bound for the wagon" {
   watch(1, world => {
-    line = world.workshop.line
-    expect world.troop.puppets.size == line.received - line.shipped
-    expect Set.of(world.troop.puppets.map(puppet => puppet.horse.serial)).size
-      == line.received - line.shipped
+    (line, puppets) = (world.workshop.line, world.troop.puppets)
+    shipped = puppets.count(puppet => layout.is_in_wagon(puppet.goal))
+    expect puppets.size - shipped == line.received - line.shipped and shipped <= 3
+    expect Set.of(puppets.map(puppet => puppet.horse.serial)).size == puppets.size
+    expect puppets.count(it => layout.bench(:saddlers) < it.goal < layout.wagon_door) == 40
   })
 }
 
 test "no horse is seen to pass through another" {
   watch(each(1, 2), world => {
-    places = world.troop.puppets.filter(puppet => puppet.grown > 0.9).map(puppet => puppet.place())
+    places = world.troop.puppets
+      .filter(puppet => puppet.grown > 0.9 and not layout.is_in_wagon(puppet.along))
+      .map(puppet => puppet.place())
     for k, place in places {
       expect places[..k].all(other => (other - place).length() > 0.7)
     }
