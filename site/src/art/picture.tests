@@ -1,5 +1,6 @@
 import shading { Vec2, vec2 }
 import ../session { Speed }
+import ../world/bunting { Bunting }
 import ../world/troop { Puppet }
 
 // Points all over a horse, its plume and its shadow.
@@ -46,4 +47,17 @@ test "the bunting's cord is tied to something at each end" {
   cord = drawn.filter(shape => shape.rounding == 0.02).flat_map(ends_of).sorted_by(at => at.x)
   end = cord[each(0, cord.size - 1)]
   expect drawn.any(shape => shape.rounding > 0.1 and shape.hides(end))
+}
+
+test "the bunting's oldest flag has dwindled away before it's taken down" {
+  var bunting = Bunting()
+  for _ in 0..200 {
+    bunting.hoist(:fern)
+    bunting.step(0.55)
+  }
+
+  // A new flag moves none of the others until the string slides.
+  flags_on_left = wall.flags(bunting, 0).count(shape => shape.center.x < 0)
+  bunting.hoist(:fern)
+  expect wall.flags(bunting, 0).count(shape => shape.center.x < 0) == flags_on_left
 }

@@ -49,7 +49,10 @@ pub fn Troop.follow(edit self, line: Line) {
 
   var shipped = List<Puppet>()
   for puppet in @puppets {
-    if puppet.can_go() or on_line.any(other => other.horse.serial == puppet.horse.serial) { continue }
+    if puppet.can_go() or on_line.any(other => other.horse.serial == puppet.horse.serial) {
+      continue
+    }
+
     shipped.push(Puppet { ..puppet, goal: layout.wagon_door + layout.wagon_length / 2 })
   }
 
