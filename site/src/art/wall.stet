@@ -3,7 +3,7 @@ import shading { Vec2, abs, direction, mix, sin, vec2 }
 import ../rules/bank { Shop }
 import ../rules/horse { Color }
 import ../rules/ledger { Ledger }
-import ../world/bunting { Bunting }
+import ../world/bunting { Bunting, most_flags }
 import ./daylight { Daylight }
 import ./palette { brass, cream, gold, oak, paint, teal, tin, velvet }
 import ./shapes { Shape, box, disc, oval, placed, stroke, taper }
@@ -36,10 +36,13 @@ pub fn flags(bunting: Bunting, time: F32) -> List<Shape> {
     + [string_start, string_end].flat_map(x => placed(peg(), on_string(x)))
 
   for k, color in bunting.flags {
-    x = 37.5 - (F32(k) - bunting.slack) * flag_spacing
+    slid = F32(k) - bunting.slack
+    x = 37.5 - slid * flag_spacing
     angle = (on_string(x + 0.2).y - on_string(x - 0.2).y) * 2 + sin(time * 2 + x) * 0.06
     center = on_string(x) + vec2(0, 0.33).rotate(direction(angle))
-    size = min(F32(k) + 1 - bunting.slack, 1)
+
+    // A flag grows as it's hoisted, and dwindles before it's taken down.
+    size = min(min(slid + 1, F32(most_flags - 1) - slid), 1)
     if size > 0.1 {
       drawn.push(taper(center, 0.54 * size, 0, 0.72 * size, paint(color)).turned(angle))
     }

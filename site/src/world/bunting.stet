@@ -2,7 +2,7 @@
 import ../rules/horse { Color }
 import ./troop { ease }
 
-const most_flags = 90
+pub const most_flags = 90
 
 // The newest flag comes first. The string has `slack` places still to slide since that went up.
 pub type Bunting { pub readonly flags: List<Color> = [], pub readonly slack: F32 = 0 }
