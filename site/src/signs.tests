@@ -1,4 +1,4 @@
-import test_tabs { css }
+import test_tabs { BoundingBox, css }
 import ./viewing { look, open_workshop, play_until, point, shows, tap }
 import ./world/world { World }
 
@@ -57,4 +57,21 @@ test "a sign stays at its place in the picture" {
   (slate, (x, y)) = (tab.bounding_box(css(".washes")), viewing.on_canvas(tab, vec2(31.1, 2.2)))
   expect (slate.x + slate.width / 2.0 - x).abs() < 2.0
     and (slate.y + slate.height / 2.0 - y).abs() < 2.0
+}
+
+fn is_inside(inner: BoundingBox, outer: BoundingBox) -> Bool {
+  outer.x <= inner.x
+    and outer.y <= inner.y
+    and inner.x + inner.width <= outer.x + outer.width
+    and inner.y + inner.height <= outer.y + outer.height
+}
+
+test "an upright phone opens with the whole title and the whole hint" {
+  set_time_limit(8m)
+  (width, height) = each((390, 780), (320, 568))
+  tab = open_workshop(width, height)
+  expect words_of(tab, "h1") == "Runs of Dappled Horses"
+  expect words_of(tab, "h1 + p")
+    == "Tap a + to build a lane, or drag its brass knob. Long runs save the painter a wash."
+  expect is_inside(tab.bounding_box(css("hgroup")), tab.bounding_box(css(".stage")))
 }
