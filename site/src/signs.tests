@@ -1,4 +1,4 @@
-import test_tabs { BoundingBox, css }
+import test_tabs { BoundingBox, css, wait }
 import ./viewing { look, open_workshop, play_until, point, shows, tap }
 import ./world/world { World }
 
@@ -75,3 +75,45 @@ test "an upright phone opens with the whole title and the whole hint" {
     == "Tap a + to build a lane, or drag its brass knob. Long runs save the painter a wash."
   expect is_inside(tab.bounding_box(css("hgroup")), tab.bounding_box(css(".stage")))
 }
+
+test "any window opens with the board in view, large enough to read and above the banks" {
+  set_time_limit(8m)
+  tab = open_workshop()
+  for width in [1280, 320, 360, 390, 480, 568, 599, 600, 641, 667, 768, 844, 1920, 2560] {
+    for height in [760, 240, 320, 390, 480, 568, 600, 780, 1024, 1400] {
+      tab.resize(width, height)
+      wait(100ms)
+      (stage, canvas) = (tab.bounding_box(css(".stage")), tab.bounding_box(css("canvas")))
+      (board, hint) = (tab.bounding_box(css("hgroup")), tab.bounding_box(css("h1 + p")))
+      bar = tab.bounding_box(css(".bar"))
+      expect is_inside(stage, BoundingBox {
+        x: 0.0,
+        y: 0.0,
+        width: F64(width),
+        height: F64(height),
+      })
+
+      expect is_inside(board, stage) and not tab.overflows_horizontally(css("hgroup"))
+
+      // This is the room that the hint takes in type of 12 pixels, on however many lines.
+      expect hint.width * hint.height >= 420.0 * 14.0
+
+      // The board takes no room from the picture, which fits the window as it would without it.
+      expect (canvas.height + bar.height - F64(height)).abs() < 1.0
+      scale = if width < 600 {
+        canvas.height / 22.2
+      } else {
+        min(canvas.width / 38.0, canvas.height / 22.2)
+      }
+
+      (washes, teas) = (tab.bounding_box(css(".washes")), tab.bounding_box(css(".teas")))
+      expect (middle_of(teas) - middle_of(washes) - 14.8 * scale).abs() < 1.0
+
+      // The plumes in the top lane reach the foot of the wall, which is 1.8 below the slate.
+      expect board.y + board.height < middle_of(washes) + 1.8 * scale + 0.5
+      expect (middle_of(washes) - canvas.y - canvas.height / 2.0 + 8.9 * scale).abs() < 1.0
+    }
+  }
+}
+
+fn middle_of(box: BoundingBox) -> F64 { box.y + box.height / 2.0 }
