@@ -31,6 +31,10 @@ mostly goes with certain colors, so the second has to break those runs up again.
 The parade holds 40 horses. A shipped one trots on into a wagon at the end of the path, which only a
 wide window shows.
 
+In any window at least 320 wide, the first screen has the whole title and hint, in type of 12 pixels
+or more, clear of the banks. If the board on the wall would be cut off or too small, it's shown as a
+notice until you pan or zoom. On a small phone that covers the paint shelf and some of the bunting.
+
 Nothing is saved, so a reload starts a new day, on the same seed. It opens paused if you've asked
 for reduced motion.
 

@@ -10,10 +10,12 @@
 }
 
 html, body { height: 100%; margin: 0; overflow: hidden; }
-main { display: grid; grid-template: minmax(0, 1fr) auto / minmax(0, 1fr); height: 100dvh; }
 
-.stage { position: relative; overflow: hidden; background: var(--ink); }
-.stage canvas { position: absolute; inset: 0; width: 100%; height: 100%; touch-action: none; }
+/* In a very short window the bar scrolls, to leave room for the title and the hint. */
+main { display: grid; grid-template: minmax(5rem, 1fr) minmax(0, auto) / minmax(0, 1fr); height: 100dvh; }
+
+.stage { position: relative; overflow: clip; background: var(--ink); }
+.stage canvas { display: block; width: 100%; height: 100%; touch-action: none; }
 .stage canvas.pointing { cursor: pointer; }
 
 /* The stage would clip the canvas's own focus ring. */

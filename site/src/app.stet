@@ -54,6 +54,7 @@ task play {
 view Page() {
   <main class="dark" on.keydown={desk.press_key(event)}>
     <div class="stage">
+      if @has_gpu == true { <Signs/> }
       <canvas
         role="img"
         aria-label="A workshop where rocking horses pass through holding lanes to a painter and two saddlers."
@@ -68,7 +69,6 @@ view Page() {
         tabindex="0"
         on.keydown={hand.press_key(event)}
       ></canvas>
-      if @has_gpu == true { <Signs/> }
       <div class="focus-frame"><p>"The arrow keys look around, and + and − zoom."</p></div>
       if @has_gpu == false { <p class="alert">"This page needs WebGPU."</p> }
     </div>

@@ -5,6 +5,7 @@
   justify-content: center;
   gap: 0.5rem 1.75rem;
   padding: 0.55rem 1rem;
+  overflow-y: auto;
   color: var(--cream);
   background: #24171a;
   border-top: 3px solid #5f3b27;

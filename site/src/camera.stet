@@ -18,6 +18,9 @@ pub fn Camera.new() -> Camera { Camera {} }
 
 pub fn Camera.resize(edit self, window: Vec2) { @window = window.max(vec2(1, 1)) }
 
+// Whether the player has panned or zoomed since the page opened.
+pub fn Camera.has_moved(self) -> Bool { @zoom is not none }
+
 fn Camera.fitting_scale(self) -> F32 { min(@window.x / layout.size.x, @window.y / layout.size.y) }
 
 // The page's pixels to one of the world's units. The whole workshop would be too small to make out

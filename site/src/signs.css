@@ -1,4 +1,6 @@
-.signs { position: absolute; top: 0; left: 0; transform-origin: 0 0; pointer-events: none; user-select: none; }
+.signs, .notice { position: relative; pointer-events: none; user-select: none; }
+.signs { transform-origin: 0 0; }
+.notice, .on-top { z-index: 1; }
 .sign { position: absolute; translate: -50% -50%; width: max-content; text-align: center; }
 h1, h2, p { margin: 0; }
 
@@ -13,6 +15,12 @@ h1, h2, p { margin: 0; }
 }
 .board h1 { font: 700 29px/1.15 var(--font-heading); color: #8e1638; }
 .board p { font-size: 14.5px; line-height: 1.25; color: var(--ink); }
+
+/* A notice that's taller than its room pushes the picture down, so it never covers a bank. */
+.notice { display: grid; grid-template-rows: 3fr auto 2fr; justify-items: end; max-width: 100%; padding: 1px 3px; text-align: center; }
+.notice .board { grid-row: 2; padding: 0 min(1.2vw, 18px) 1px; border-width: 2px; border-radius: 8px; }
+.notice h1 { font-size: clamp(16px, min(2.8vh, 3vw), 24px); }
+.notice p { font-size: 12px; line-height: 14px; }
 
 .slate {
   padding: 8px 12px;

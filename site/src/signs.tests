@@ -76,7 +76,7 @@ test "an upright phone opens with the whole title and the whole hint" {
   expect is_inside(tab.bounding_box(css("hgroup")), tab.bounding_box(css(".stage")))
 }
 
-test "any window opens with the board in view, large enough to read and above the banks" {
+test "any window opens with the board in view, large enough to read and clear of the banks" {
   set_time_limit(8m)
   tab = open_workshop()
   for width in [1280, 320, 360, 390, 480, 568, 599, 600, 641, 667, 768, 844, 1920, 2560] {
@@ -109,11 +109,22 @@ test "any window opens with the board in view, large enough to read and above th
       (washes, teas) = (tab.bounding_box(css(".washes")), tab.bounding_box(css(".teas")))
       expect (middle_of(teas) - middle_of(washes) - 14.8 * scale).abs() < 1.0
 
-      // The plumes in the top lane reach the foot of the wall, which is 1.8 below the slate.
-      expect board.y + board.height < middle_of(washes) + 1.8 * scale + 0.5
+      // It's to the left of the whole workshop, or else above the plumes of the top lane, which
+      // reach to 1.8 below the slate.
+      expect board.x + board.width < washes.x + washes.width / 2.0 - 31.1 * scale
+        or board.y + board.height < middle_of(washes) + 1.8 * scale + 0.5
       expect (middle_of(washes) - canvas.y - canvas.height / 2.0 + 8.9 * scale).abs() < 1.0
     }
   }
 }
 
 fn middle_of(box: BoundingBox) -> F64 { box.y + box.height / 2.0 }
+
+test "the board goes back to its place on the wall once the player looks around" {
+  set_time_limit(8m)
+  tab = open_workshop(390, 780)
+  tab.scroll_by(css("canvas"), 0.0, -300.0)
+  (board, slate) = (tab.bounding_box(css("hgroup")), tab.bounding_box(css(".washes")))
+  unit = (middle_of(tab.bounding_box(css(".teas"))) - middle_of(slate)) / 14.8
+  expect (slate.x + slate.width / 2.0 - board.x - board.width / 2.0 - 15.9 * unit).abs() < 2.0
+}
