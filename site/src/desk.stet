@@ -3,7 +3,10 @@ import fields
 import extra/data_table
 import widgets/dialog
 import widgets/shortcuts
+import ./art/marks
+import ./art/palette
 import ./rules/bank { LaneId, Shop, lane_count }
+import ./rules/horse { Color }
 import ./rules/lane { max_stalls }
 import ./rules/ledger { Entry }
 import ./session
@@ -142,6 +145,12 @@ view Help() {
   <p>
     "The painter has to wash his gun at every change of color. The saddlers have to stop for tea before a third elaborate horse in a row, and those are the ones with plumes. You build the lanes that put the horses in a kinder order."
   </p>
+  <p>
+    "Each horse wears the mark of the color that was ordered for it. In the order of the color wheel, they are:"
+  </p>
+  <ol class="key" aria-label="The colors’ marks">
+    for color in Color.all { <li><Roundel color={color}/>{color.name}</li> }
+  </ol>
   <ul>
     <li>
       "Tap a chalk + to build a lane out to there. Drag its brass knob to change its length, or tap the knob to take a stall down."
@@ -156,4 +165,14 @@ view Help() {
     <li>"Nothing is saved, so a reload starts a new day."</li>
   </ul>
   <shortcuts.Sheet commands={@commands}/>
+}
+
+// A color's mark, in a ring of its paint.
+view Roundel(color: Color) {
+  (mark, paint) = (marks.of(color), palette.paint(color).to_srgb() * 255)
+
+  <svg viewBox="-1.7 -1.7 3.4 3.4" role="img" aria-label={mark.name}>
+    <circle r="1.52" stroke="rgb({paint.r.round()} {paint.g.round()} {paint.b.round()})"/>
+    <polygon points={mark.outline().map(at => "{at.x.to_fixed(2)},{at.y.to_fixed(2)}").join(" ")}/>
+  </svg>
 }

@@ -91,3 +91,13 @@ test "whatever a tap can do to the banks, the keyboard can do too" {
     expect read_plans(tab) == plans_of(twin)
   }
 }
+
+test "the help's key has each color beside its mark, in the order of the wheel" {
+  tab = open_tab("/")
+  tab.click("Help")
+  expect tab.texts(css(".key li")) == ["cherry", "buttercup", "fern", "cornflower", "plum", "snow"]
+  drawings = List.filled_by(6, k => ".key li:nth-child({k + 1}) svg")
+  expect drawings.map(svg => tab.name_of(css(svg)))
+    == ["heart", "star", "tree", "moon", "ball", "cross"]
+  expect Set.of(drawings.filter_map(svg => tab.attribute(css("{svg} polygon"), "points"))).size == 6
+}
