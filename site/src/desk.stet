@@ -159,6 +159,9 @@ view Help() {
       "Each bank does its own sorting. A horse that’s passed over too often is overdue, and goes next whatever it costs. Tap a lane’s horse to hurry that lane, or use the Plans."
     </li>
     <li>
+      "A bigger bank can do worse. More lanes put more horses in front, where they can fall overdue and force a wash."
+    </li>
+    <li>
       "Every herd earns timber, and a rosette earns more. It also makes that herd’s next goal harder."
     </li>
     <li>"Scroll or pinch to zoom, and drag the floor to look around."</li>

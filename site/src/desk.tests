@@ -47,6 +47,10 @@ test "keys set the speed and open the help" {
   tab.press("?")
   expect tab.has_text(role(:dialog), "wash his gun at every change of color")
   expect tab.has_text(role(:dialog), "Nothing is saved")
+  expect tab.has_text(
+    role(:dialog),
+    "More lanes put more horses in front, where they can fall overdue and force a wash.",
+  )
 }
 
 test "nothing that a person does breaks the page" { open_tab("/").run_random_steps(40) }
