@@ -2,7 +2,7 @@ import shading { Vec2, direction }
 import test_tabs { BrowserTab, css, open_tab, wait }
 import ./art/horses
 import ./rules/horse { Color }
-import ./viewing { color_at, look, open_workshop, play, play_until, point, shows, tap }
+import ./viewing { color_at, look, open_workshop, play, play_until, point, shows, spot_on, tap }
 import ./world/world { World }
 
 with test_tabs
@@ -31,7 +31,7 @@ fn expect_horses(tab: BrowserTab, twin: World) -> Int {
     (horse, figure) = (puppet.horse, horses.figure(puppet, twin.time()))
     if 6 < figure.at.x < 32 { expect (figure.scale.x < 0) == (12 < figure.at.y < 18) }
     if puppet.coated == 0 {
-      expect shows(tab, spot_on(figure, -0.05, 0.68), hex(horse.ordered))
+      expect shows(tab, spot_on(figure, -0.365, 0.52), hex(horse.ordered))
       expect shows(tab, spot_on(figure, 0.34, 1.02), 0xe9c48d)
     } else if puppet.coated == 1 {
       expect shows(tab, spot_on(figure, 0.35, 1.04), hex(horse.ordered))
@@ -40,7 +40,7 @@ fn expect_horses(tab: BrowserTab, twin: World) -> Int {
     if puppet.saddled == 1 {
       expect shows(
         tab,
-        spot_on(figure, -0.04, 0.81),
+        spot_on(figure, -0.14, 0.855),
         if horse.tack == :plain { 0x8a4a25 } else { 0xffc93c },
       )
     }
@@ -53,12 +53,6 @@ fn expect_horses(tab: BrowserTab, twin: World) -> Int {
   }
 
   still.size
-}
-
-// Where a point of a horse is in the world, once the horse is tipped on its rockers.
-fn spot_on(figure: horses.Figure, forward: F32, up: F32) -> Vec2 {
-  tipped = vec2(forward, up - 1.15).rotate(direction(figure.tilt)) + vec2(-figure.tilt * 0.5, 1.15)
-  figure.at + tipped * figure.scale
 }
 
 test "each horse is drawn in its place, with its ticket or its coat, and its tack" {

@@ -1,6 +1,7 @@
 // Helpers for the tests that open the page and look at its picture.
-import shading { Vec2 }
+import shading { Vec2, direction, vec2 }
 import test_tabs { BrowserTab, TestColor, css, open_blank_tab, wait }
+import ./art/horses { Figure }
 import ./rules/bank { Shop }
 import ./world/target { Target }
 import ./world/world { World }
@@ -52,6 +53,12 @@ pub fn on_canvas(tab: BrowserTab, at: Vec2) -> (F64, F64) {
     canvas.width / 2.0 + (F64(at.x) - 19.0) * scale,
     canvas.height / 2.0 + (F64(at.y) - 11.1) * scale,
   )
+}
+
+// Where a point of a horse is in the world, once the horse is tipped on its rockers.
+pub fn spot_on(figure: Figure, forward: F32, up: F32) -> Vec2 {
+  tipped = vec2(forward, up - 1.15).rotate(direction(figure.tilt)) + vec2(-figure.tilt * 0.5, 1.15)
+  figure.at + tipped * figure.scale
 }
 
 pub fn point(tab: BrowserTab, at: Vec2) {

@@ -3,15 +3,21 @@
 import gpu
 import graphics { RenderPass }
 import shading {
-  Quad, Rgb, Rgba, Vec2, abs, direction, floor, fract, noise, sin, smoothstep, transparent, vec2,
+  Quad, Rgb, Rgba, Vec2, abs, direction, floor, fract, noise, sign, sin, smoothstep, transparent,
+  vec2,
 }
 import ../world/troop { Puppet }
+import ./badges { Badge }
+import ./marks
 import ./palette { alarm, cream, gold, ink, leather, oak, pine, velvet, walnut }
 import ./room { luck }
 import ./shapes { Shape, blend, from_limb, from_oval }
 
 // The rockers are part of a circle round this point, and the horse rolls on that circle.
 const pivot: Vec2 = vec2(0, 1.15)
+
+// Its badge is pinned here.
+const flank: Vec2 = vec2(-0.04, 0.55)
 
 // All that the shader needs of a horse.
 pub data Figure {
@@ -37,6 +43,15 @@ pub fn figure(puppet: Puppet, time: F32) -> Figure {
     is_elaborate: puppet.horse.tack == :elaborate,
     pattern: F32(puppet.horse.serial % 97),
   }
+}
+
+// It rocks and turns with the horse, but is never mirrored.
+pub fn badge(puppet: Puppet, time: F32) -> Badge {
+  claim result.mark == marks.of(puppet.horse.ordered)
+
+  Figure { at, scale, tilt, .. } = figure(puppet, time)
+  tipped = (flank - pivot).rotate(direction(tilt)) + pivot - vec2(tilt * 0.5, 0)
+  Badge(puppet.horse.ordered, at + tipped * scale, scale.map(abs) * 0.22, -tilt * sign(scale.x))
 }
 
 // Those that are lower on the screen are nearer, so they're drawn last.
@@ -133,11 +148,11 @@ fn Figure.dappled(self, point: Vec2) -> Rgb {
 
 // ## What it wears
 
-// A bare horse has a ticket round its neck, in the color that was ordered.
+// A bare horse has a ticket round its neck, in the color that was ordered, to frame its badge.
 fn Figure.lay_ticket(self, edit pixel: Pixel, point: Vec2) {
   ribbon = from_limb(point, vec2(0.2, 0.94), 0.04, vec2(0.4, 0.84), 0.04)
   pixel.lay_inked(ribbon, @paint)
-  pixel.lay_inked(from_limb(point, vec2(-0.1, 0.65), 0.17, vec2(0.03, 0.65), 0.17), @paint)
+  pixel.lay_inked(from_oval(point - flank, vec2(0.37, 0.31)), @paint)
 }
 
 // The plume shows from the start which horses will be hard work for the saddlers.
@@ -156,10 +171,9 @@ fn Figure.lay_tack(self, edit pixel: Pixel, place: Vec2) {
   point = place - vec2(-0.04, (1 - @saddled) * (1 - @saddled) * 0.6)
   strap = if @is_elaborate { gold } else { leather }
   if @is_elaborate {
-    cloth = max(from_oval(point - vec2(0, 0.72), vec2(0.23, 0.3)), point.y - 0.85)
+    cloth = max(from_oval(point - vec2(0, 0.66), vec2(0.24, 0.42)), point.y - 0.85)
     pixel.lay_inked(cloth - abs(sin(point.x * 40)) * 0.025, gold)
     pixel.lay(cloth + 0.045, velvet)
-    pixel.lay(abs(point.x) + abs(point.y - 0.62) * 0.75 - 0.06, cream)
   } else {
     pixel.lay(from_limb(point, vec2(0, 0.8), 0.03, vec2(0, 0.47), 0.03), walnut)
   }

@@ -9,6 +9,10 @@ import ./wagon
 fn seen_at(world: World, place: Vec2) -> Puppet? {
   if wagon.side().any(shape => shape.hides(place)) { return none }
   near = world.troop.puppets.filter(puppet => (puppet.middle() - place).length() < 2)
+  if near.last_where(puppet => badge(puppet, world.time()).covers(place)) is some(puppet) {
+    return puppet
+  }
+
   near
     .sorted_by(puppet => (figure(puppet, world.time()).at.y * 100).to_int_clamped())
     .last_where(puppet => figure(puppet, world.time()).color_at(place, 0.02).a > 0.5)

@@ -33,7 +33,7 @@ pub fn Mark.outline(self) -> List<Vec2> {
     })
     :tree =>
       mirrored([vec2(0, -1.05), vec2(0.92, 0.62), vec2(0.17, 0.62), vec2(0.17, 1), vec2(0, 1)])
-    :moon => arc(vec2(0.1, 0), 0.98, 0.8, 10) + arc(vec2(0.52, 0), 0.7, 1.45, 6).reversed()
+    :moon => arc(vec2(0.15, 0), 0.98, 1, 11) + arc(vec2(0.68, 0), 0.8, 2.1, 5).reversed()
     :ball => List.filled_by(16, k => direction(F32(k) * F32(tau) / 16) * 0.8)
     :cross => mirrored([
       vec2(0, -0.34), vec2(0.6, -0.94), vec2(0.94, -0.6), vec2(0.34, 0), vec2(0.94, 0.6),

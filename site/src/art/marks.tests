@@ -1,4 +1,4 @@
-fn is_inside(outline: [Vec2], point: Vec2) -> Bool {
+pub fn is_inside(outline: [Vec2], point: Vec2) -> Bool {
   var crossings = 0
   for k, from in outline {
     to = outline[(k + 1) % outline.size]

@@ -4,6 +4,7 @@ import graphics
 import shading { Camera2d, black }
 import ../world/target { Target }
 import ../world/world { World }
+import ./badges
 import ./banks
 import ./bystanders
 import ./daylight { Daylight }
@@ -23,6 +24,7 @@ pub fn draw(world: World, pointed: Target, canvas: HTMLCanvasElement, camera: Ca
   pixel_size = camera.size.y / F32(frame.height)
   light = Daylight.at(world.time())
   figures = world.troop.puppets.map(puppet => horses.figure(puppet, world.time()))
+  worn = world.troop.puppets.map(puppet => horses.badge(puppet, world.time()))
 
   frame.render_to_screen(black, (edit pass) => {
     pass.camera = camera
@@ -31,6 +33,9 @@ pub fn draw(world: World, pointed: Target, canvas: HTMLCanvasElement, camera: Ca
     splashes.draw(edit pass, world.spills.splashes, pixel_size)
     shapes.draw(edit pass, behind_horses(world, pointed, light), pixel_size)
     horses.draw(edit pass, figures, pixel_size)
+
+    // The badges go on after all of the horses, so that no head or plume can hide one.
+    badges.draw(edit pass, worn, pixel_size)
     shapes.draw(edit pass, before_horses(world, pointed, light), pixel_size)
     pass.fill_with_alpha(:multiply, pixel => light.shade(pixel.position_2d()).opaque())
     pass.fill_with_alpha(:add, pixel => light.beams(pixel.position_2d()).opaque())

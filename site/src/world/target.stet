@@ -1,6 +1,6 @@
 // What's under the pointer.
 import shading { Vec2, abs, round, vec2 }
-import ../art/horses { figure }
+import ../art/horses { badge, figure }
 import ../art/wagon
 import ../rules/bank { LaneId, Shop, lane_count }
 import ../rules/lane { Stalls, max_stalls }
@@ -49,6 +49,9 @@ fn horse_at(world: World, point: Vec2) -> Target? {
   if wagon.side().any(shape => shape.hides(point)) { return none }
 
   standing = world.troop.puppets.filter(puppet => puppet.goal - puppet.along < layout.spacing)
+  badged = standing.last_where(puppet => badge(puppet, world.time()).covers(point))
+  if badged is some(puppet) { return :horse(puppet.horse.serial) }
+
   seen = standing
     .filter(puppet => figure(puppet, world.time()).covers(point))
     .sorted_by(puppet => figure(puppet, world.time()).nearness())
