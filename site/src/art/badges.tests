@@ -7,6 +7,7 @@ import ../world/troop { Puppet }
 import ../world/world { World }
 import ./daylight
 import ./horses
+import ./wall
 
 // A grid of points across a mark.
 const probes: List<Vec2> = List.filled_by(7 * 7, k => vec2(F32(k % 7) - 3, F32(k / 7) - 3) * 0.27)
@@ -143,6 +144,16 @@ test "a horse shows the same mark at the carver's, on the drying track and in th
   }
 
   expect puppet_of(twin, serial).saddled == 1
+}
+
+test "each pot on the painter's shelf bears its color's mark" with test_tabs {
+  set_time_limit(8m)
+  tab = open_workshop(1280, 760)
+  key = read_key(tab)
+  look(tab)
+  expect Color.all.map(
+    color => read_mark(tab, key, probe => wall.pot(color) + vec2(0, 0.07) + probe * 0.2)
+  ) == Color.all
 }
 
 test "a badge is cut to its mark's outline" (mark: Mark, x: i8, y: i8) {

@@ -35,7 +35,7 @@ pub fn draw(world: World, pointed: Target, canvas: HTMLCanvasElement, camera: Ca
     horses.draw(edit pass, figures, pixel_size)
 
     // The badges go on after all of the horses, so that no head or plume can hide one.
-    badges.draw(edit pass, worn, pixel_size)
+    badges.draw(edit pass, wall.pot_badges() + worn, pixel_size)
     shapes.draw(edit pass, before_horses(world, pointed, light), pixel_size)
     pass.fill_with_alpha(:multiply, pixel => light.shade(pixel.position_2d()).opaque())
     pass.fill_with_alpha(:add, pixel => light.beams(pixel.position_2d()).opaque())
@@ -50,6 +50,7 @@ fn behind_horses(world: World, pointed: Target, light: Daylight) -> List<Shape> 
     + furniture.lanterns(light)
     + wagon.doorway()
     + people(world)
+    + wall.paint_shelf()  // The painter's hose goes behind the pots, to leave their marks clear.
     + world.troop.puppets.flat_map(horses.underfoot)
 }
 
@@ -68,7 +69,6 @@ fn before_horses(world: World, pointed: Target, light: Daylight) -> List<Shape> 
 
 fn hangings(world: World, light: Daylight) -> List<Shape> {
   wall.windows(light)
-    + wall.paint_shelf()
     + wall.flags(world.bunting, world.time())
     + wall.rosettes(world.workshop.ledger)
 }

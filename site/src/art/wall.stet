@@ -4,6 +4,7 @@ import ../rules/bank { Shop }
 import ../rules/horse { Color }
 import ../rules/ledger { Ledger }
 import ../world/bunting { Bunting, most_flags }
+import ./badges { Badge }
 import ./daylight { Daylight }
 import ./palette { brass, cream, gold, oak, paint, teal, tin, velvet }
 import ./shapes { Shape, box, disc, oval, placed, stroke, taper }
@@ -69,10 +70,14 @@ pub fn paint_shelf() -> List<Shape> {
     + [box(vec2(26.43, 3.02), 5.5, 0.2, oak)]
 }
 
+pub fn pot_badges() -> List<Badge> {
+  Color.all.map(color => Badge(color, pot(color) + vec2(0, 0.07), vec2(0.2, 0.2)))
+}
+
 pub fn paint_pot(color: Color) -> List<Shape> {
   [
     box(vec2(0, 0), 0.68, 0.76, tin, 0.07),
-    box(vec2(0, 0.08), 0.6, 0.36, paint(color)).flat(),
+    box(vec2(0, 0.07), 0.6, 0.5, paint(color)).flat(),
     oval(vec2(0, -0.35), 0.68, 0.24, paint(color)),
     stroke(vec2(0.16, -0.3), vec2(0.16, -0.15), 0.1, paint(color)).flat(),
   ]
