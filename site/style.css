@@ -19,7 +19,7 @@ main { display: grid; grid-template: minmax(5rem, 1fr) minmax(0, auto) / minmax(
 .stage canvas.pointing { cursor: pointer; }
 
 /* The stage would clip the canvas's own focus ring. */
-.focus-frame { display: none; position: absolute; inset: 0; place-items: end center; border: 3px solid var(--gold); pointer-events: none; }
+.focus-frame { display: none; position: absolute; z-index: 1; inset: 0; place-items: end center; border: 3px solid var(--gold); pointer-events: none; }
 .focus-frame p { margin: 0; padding: 0.1rem 0.75rem; color: var(--ink); background: var(--gold); }
 canvas:focus-visible ~ .focus-frame { display: grid; }
 
