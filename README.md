@@ -40,9 +40,15 @@ for reduced motion.
 
 ## The marks
 
-Each color has a mark of its own shape, so that runs can be read without telling hues apart. The
-marks are always on. A horse wears that of its ordered color, whether it's bare, painted or saddled,
-and no head or plume hides it. The pots on the painter's shelf bear them too, and *Help* has the key.
+Each color has a mark of its own shape, so that runs can be read without telling hues apart:
+
+| cherry | buttercup | fern | cornflower | plum | snow |
+|-|-|-|-|-|-|
+| heart | star | tree | moon | ball | cross |
+
+The marks are always on. A horse wears that of its ordered color, whether it's bare, painted or
+saddled, and no head or plume hides it. The pots on the painter's shelf bear them too, and *Help* has
+the key.
 
 ## How a bank decides
 
@@ -98,13 +104,18 @@ These are proved of one part each:
 - **A rosette takes one off that shop's goal for the breed's later herds,** if they've been carved
   and it hasn't finished them, down to none. No other goal changes (`Ledger.record`). What earns a
   rosette, and the goal that a herd begins with, are only tested.
+- **A horse's badge has the mark of its ordered color, and no two colors share a mark**
+  (`horses.badge`, `marks.of`). That the marks differ in shape, and are drawn on the right horses, is
+  only tested.
+- **A horse isn't taken from the picture until it's past the wagon's door** (`Troop`). That the
+  wagon then hides all of it, in the last frame that has it, is only tested.
 
 The proofs are about calls that return. That none panics or runs for ever is only tested, and so are
 these:
 
 - Each horse is reported as painted once and as saddled once. The pay, and the washes that a
   herd would have taken unsorted.
-- What some sizes of bank cost each herd, on one seed.
+- What some sizes of bank cost each herd, on one seed, and the score of two fixed games.
 - No horse is seen to pass through another, a horse is at the bench while it's worked on, and a beat
   never waits long for one to get there.
 - The mouse, the shortcuts, and taps, drags and pinches with fingers. Those are Chromium's simulated
@@ -114,6 +125,10 @@ these:
 - What's shown. Tests open the page with a GPU, and look in the picture for the horses, their coats
   and tack, the way they face, the stalls, the track, the splashes, the bunting, the people and the
   cat. They also read the signs, the bar and the ledger.
+- The marks can be read by the key in a gray copy of the picture, at 1280 by 760, at noon and at
+  midnight, and behind a lane of plumes.
+- The title and the hint fit 140 sizes of window, in the fonts that the tests' Chromium has. The path
+  and the bunting's cord each end at something.
 
 It has only been run on Chromium's software GPU, so its frame rate on a real one hasn't been measured.
 

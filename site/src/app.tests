@@ -75,9 +75,10 @@ fn is_last_frame(world: World, serial: Int) -> Bool {
   not is_shown(next, serial)
 }
 
-test "on a phone on its side, the picture doesn't change where a shipped horse goes from it" {
+test "in a wide window, the picture doesn't change where a shipped horse goes from it" {
   set_time_limit(8m)
-  tab = open_workshop(844, 390)
+  (width, height) = each((844, 390), (2560, 600))
+  tab = open_workshop(width, height)
   var twin = World(1)
   serial = twin.workshop.line.parade[0].serial
   play_until(tab, edit twin, world => is_last_frame(world, serial))

@@ -3,12 +3,17 @@ import ../session { Speed }
 import ../world/bunting { Bunting }
 import ../world/troop { Puppet }
 
-// Points all over a horse, its plume and its shadow.
+// Points all over a horse, its plume, its badge and its shadow.
 fn parts_of(puppet: Puppet, time: F32) -> List<Vec2> {
   (figure, underfoot) = (horses.figure(puppet, time), horses.underfoot(puppet))
+  badge = horses.badge(puppet, time)
   List
     .filled_by(25 * 25, k => puppet.place() + vec2(F32(k % 25) - 12, F32(k / 25) - 20) / 10)
-    .filter(at => figure.covers(at) or underfoot.any(shape => (shape.center - at).length() < 0.3))
+    .filter(
+      at => figure.covers(at)
+        or badge.covers(at)
+        or underfoot.any(shape => (shape.center - at).length() < 0.3)
+    )
 }
 
 // There's no camera here, so this holds in any window and at any zoom. The page never takes a frame
