@@ -34,6 +34,7 @@ wide window shows.
 In any window at least 320 wide, the first screen has the whole title and hint, in type of 12 pixels
 or more, clear of the banks. If the board on the wall would be cut off or too small, it's shown as a
 notice until you pan or zoom. On a small phone that covers the paint shelf and some of the bunting.
+In a very short window it pushes the picture down, and the bar scrolls.
 
 Nothing is saved, so a reload starts a new day, on the same seed. It opens paused if you've asked
 for reduced motion.
