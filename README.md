@@ -36,8 +36,40 @@ or more, clear of the banks. If the board on the wall would be cut off or too sm
 notice until you pan or zoom. On a small phone that covers the paint shelf and some of the bunting.
 In a very short window it pushes the picture down, and the bar scrolls.
 
-Nothing is saved, so a reload starts a new day, on the same seed. It opens paused if you've asked
+*Plans* opens beside the picture, or under it in an upright window. While it's open, the picture is
+undimmed and shows both banks, however you had panned or zoomed, and your view comes back afterward.
+
+The day isn't saved, so a reload starts a new one, on the same seed. It opens paused if you've asked
 for reduced motion.
+
+## Commissions
+
+A commission is a puzzle: 48 horses in a fixed order, tight timber, and an end. The same banks
+always give the same result. A plan is written as the lengths of lanes 1 to 5, the painter's and then
+the saddlers', as in 33200/33000.
+
+| Commission | Timber | Most washes | Most tea breaks |
+|-|-|-|-|
+| Snow and strays | 16 | 11 | 1 |
+| Village fair | 14 | 10 | 1 |
+| Royal parade | 32 | 6 | 0 |
+| Restless circus | 22 | 14 | 0 |
+| Rainbow | 28 | 13 | 0 |
+| Nursery | 20 | 10 | 1 |
+
+- **Choose** one from *Commissions*. That sets the day aside, and *Back to the day* resumes it as it
+  stood, with its speed and its view. Leaving, or taking any commission, even the same one, drops an
+  unfinished attempt unrecorded.
+- **Plan** from 00100/00100, on a clean floor and with cherry in the gun. The bar shows the horses in
+  the order that they'll be carved, and none comes until you start.
+- **Start** it, at Walk if it was paused. Building and hurrying are then refused, with the reason,
+  until *Try again* returns to planning with the same banks. It earns no timber, and its goals never
+  tighten.
+- **It ends** when the last horse joins the parade. A win needs both goals, and only a win brings
+  confetti or a rosette. The *Ledger* lists this visit's finished attempts at the commission.
+- **The best attempt** at each is saved in the browser. A win beats a loss, then fewer washes and tea
+  breaks together are better, and then fewer stalls. A tie keeps the earlier. If the records can't be
+  read or saved, play goes on without them.
 
 ## The marks
 
@@ -62,6 +94,9 @@ The most overdue horse goes first. Otherwise the shop gets what it wishes for, o
 next color round the wheel. The painter wishes for the color in his gun. The saddlers wish for an
 elaborate horse until they've done two, and then for a plain one. Their bank holds its horses back
 until it's two thirds full or one is overdue, so that it has some to choose from.
+
+In a commission the line has to empty. Once the last horse is on the drying track, the track needn't
+be full to pass horses on. Once it has then emptied, the saddlers' bank stops holding back.
 
 Patience doesn't grow with the lanes. More lanes put more horses in front, where they can fall
 overdue and force a wash, so a bigger bank can do worse, and it earns timber just as a small one
