@@ -66,7 +66,8 @@ pub fn saddlers_say(line: Line) -> Text? {
   // They're often a horse short for a moment, which isn't worth a remark.
   bank = line.saddlers_bank
   is_well_short = (bank.held() + 2) * 3 < bank.stalls() * 2
-  if line.saddlers.horse is none and is_well_short {
+  expects_more = line.received > 0 and not line.is_all_dry()
+  if line.saddlers.horse is none and is_well_short and expects_more {
     "We’ll let the bank fill a bit."
   } else {
     none

@@ -29,3 +29,21 @@ test sign {
   :saddlers, :switched, :plain       => "only plain ones in front"
   :saddlers, :overdue, :plain        => "a horse was overdue"
 }
+
+test "the saddlers only speak of letting the bank fill while there are horses to fill it" {
+  var line = Line()
+  expect line.resize(:saddlers, 2, 8) and saddlers_say(line) is none
+  line.receive(Horse(0, 0, :fern, :plain, 9))
+  line.close()
+  while line.saddlers_bank.held() == 0 {
+    expect saddlers_say(line) == "We’ll let the bank fill a bit."
+    _ = line.beat()
+  }
+
+  for _ in 0..9 {
+    expect saddlers_say(line) is none
+    _ = line.beat()
+  }
+
+  expect line.paraded() == 1
+}

@@ -20,7 +20,8 @@ pub type Event =
   | stopped_for_tea(Horse)
   | saddled(Horse)
 
-// Each list has its front horse first. Horses are shipped off the far end of the parade.
+// Each list has its front horse first. Horses are shipped off the far end of the parade. A line is
+// closed once its last horse has come in, and then runs until it's empty.
 pub type Line {
   pub readonly queue: List<Horse> = [],
   pub readonly painter_bank: Bank,
@@ -31,6 +32,7 @@ pub type Line {
   pub readonly parade: List<Horse> = [],
   pub readonly received: Int = 0,
   pub readonly shipped: Int = 0,
+  pub readonly is_closed: Bool = false,
 }
   // As many horses have come in as are on the line or have been shipped.
   claim @received == @shipped + @on_the_line()
@@ -105,6 +107,16 @@ pub fn Line.at_bench(self, shop: Shop) -> Horse? {
 
 pub fn Line.stalls(self) -> Int { @painter_bank.stalls() + @saddlers_bank.stalls() }
 
+pub fn Line.paraded(self) -> Int { @shipped + @parade.size }
+
+// Whether the last horse that will ever come has got as far as the drying track.
+fn Line.is_all_painted(self) -> Bool {
+  @is_closed and @queue.is_empty() and @painter_bank.held() == 0 and @painter.horse is none
+}
+
+// Whether the saddlers' bank has had every horse that it's going to get.
+pub fn Line.is_all_dry(self) -> Bool { @is_all_painted() and @drying.is_empty() }
+
 // ## What the player can do
 
 pub fn Line.resize(edit self, shop: Shop, lane: LaneId, stalls: Stalls) -> Bool {
@@ -141,6 +153,8 @@ pub fn Line.receive(edit self, horse: Horse) {
   @received += 1
 }
 
+pub fn Line.close(edit self) { @is_closed = true }
+
 // The far end moves first, which makes room for the horses behind.
 pub fn Line.beat(edit self) -> List<Event> {
   claim @painter.washes == old @painter.washes + Int(@painter.gun != old @painter.gun)
@@ -154,7 +168,7 @@ pub fn Line.beat(edit self) -> List<Event> {
   claim promises.feeds_shops(old self, self)
   claim promises.counts_washes(old self, self, result)
   claim promises.counts_teas(old self, self, result)
-  claim if old @queue.size > 0 { moves_on(old self, self) }
+  claim if promises.has_work(old self) { moves_on(old self, self) }
 
   var events = List<Event>()
   @run_saddlers(edit events)
@@ -222,18 +236,27 @@ fn Line.run_painter(edit self, edit events: List<Event>) {
   if @painter.stage is :spraying and stage is not :spraying { events.push(:painted(horse)) }
 }
 
-// A horse is dry once it has gone the whole length of the track.
+// A horse is dry once it has gone the whole length of the track. The last ones have none behind to
+// push them along it.
+fn Line.has_dry_horse(self) -> Bool {
+  @drying.size == drying_length or (@is_all_painted() and not @drying.is_empty())
+}
+
 fn Line.fill_saddlers_bank(edit self) {
   claim is_in_order(old @saddlers_bank, @saddlers_bank, none, (old @drying).first())
   claim is_fair(old @saddlers_bank, @saddlers_bank, none)
   claim moves_on(old self, self)
-    or (identical(self, old self) and (@drying.size < drying_length or @saddlers_bank.is_stocked()))
+    or (identical(self, old self) and (not @has_dry_horse() or @saddlers_bank.is_stocked()))
 
-  if @drying.size < drying_length or not @saddlers_bank.wants(@drying[0]) { return }
+  if not @has_dry_horse() or not @saddlers_bank.wants(@drying[0]) { return }
   if @saddlers_bank.admit(@drying[0]) { _ = @drying.remove(0) }
 }
 
 // This bank holds some horses back, or it would run empty behind a slow painter and have no choice.
+fn Line.holds_back(self) -> Bool {
+  not (@saddlers_bank.is_stocked() or @saddlers_bank.has_overdue() or @is_all_dry())
+}
+
 fn Line.feed_saddlers(edit self, edit events: List<Event>) {
   proved require release_in(events, :saddlers) is none and not has_new_horse(self, :saddlers)
   claim is_in_order(old @saddlers_bank, @saddlers_bank, release_in(events, :saddlers), none)
@@ -241,12 +264,11 @@ fn Line.feed_saddlers(edit self, edit events: List<Event>) {
   claim promises.reports_release(old self, self, events, :saddlers)
   claim moves_on(old self, self)
     or (identical(self, old self)
-      and (@saddlers.horse is not none or not @saddlers_bank.is_stocked()))
+      and (@saddlers.horse is not none or @saddlers_bank.held() == 0 or @holds_back()))
   claim release_in(events, :painter) == release_in(old events, :painter)
   claim every shop: Shop { work_in(events, shop) == work_in(old events, shop) }
 
-  if @saddlers.horse is not none { return }
-  if not @saddlers_bank.is_stocked() and not @saddlers_bank.has_overdue() { return }
+  if @saddlers.horse is not none or @holds_back() { return }
   gone = @saddlers_bank.release(:tack(@saddlers.wish())) else return
   @saddlers.receive(gone.horse)
   events.push(:released(:saddlers, gone.lane, gone.reason, gone.horse))

@@ -127,3 +127,34 @@ test "the painter's bank saves washes but costs teas, which the saddlers' bank s
   expect first_built.0 < 50 and first_built.1 > 60
   expect both_built.0 < 50 and both_built.1 < 10
 }
+
+test "a closed line empties, with every horse finished exactly once" (steps: List<Step>) {
+  var trial = trial_of(steps), beats = 0
+  trial.line.close()
+  while trial.line.paraded() < trial.line.received {
+    trial.events.append(trial.line.beat())
+    beats += 1
+    expect beats < 1000
+  }
+
+  expect trial.saddled().sorted() == List.filled_by(trial.line.received, k => k)
+  expect trial.line.beat().is_empty()
+}
+
+test "the track passes horses on once the last is on it, and the bank once the track is empty" {
+  var trial = Trial {}
+  expect trial.line.resize(:saddlers, 2, 8)
+  for _ in 0..3 { trial.carve(:cherry, :plain) }
+  var open = copy trial.line, line = copy trial.line
+  for _ in 0..50 { _ = open.beat() }
+  expect open.drying.size == 3
+
+  // These are the horses on the track, in the bank and at the bench, after each beat.
+  line.close()
+  while line.drying.size < 3 { _ = line.beat() }
+  for expected in [(2, 1, 0), (1, 2, 0), (0, 3, 0), (0, 2, 1)] {
+    _ = line.beat()
+    expect (line.drying.size, line.saddlers_bank.held(), Int(line.saddlers.horse is not none))
+      == expected
+  }
+}

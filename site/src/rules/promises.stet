@@ -99,13 +99,14 @@ pub spec fn reports_release(was: Line, now: Line, events: [Event], shop: Shop) -
 }
 
 // A shop is left idle only if its bank is empty, or is the saddlers' and is holding its horses
-// back.
+// back. That stops once a closed line has no horse left to send it.
 pub spec fn feeds_shops(was: Line, now: Line) -> Bool {
   stock = was.saddlers_bank
-  holds_back = stock.held() * 3 < stock.stalls() * 2
+  expects_more = not was.is_closed or was.received > paraded(was) + stock.held() + Int(was.saddlers.horse is not none)
+  holds_back = expects_more and stock.held() * 3 < stock.stalls() * 2
     and every lane in stock.lanes { not lane.is_overdue() }
   (now.painter.horse is not none or was.painter_bank.held() == 0)
-    and if holds_back { not has_new_horse(now, :saddlers) } else { now.saddlers.horse is not none }
+    and if holds_back { not has_new_horse(now, :saddlers) } else { now.saddlers.horse is not none or stock.held() == 0 }
 }
 
 // The shop has a horse that it hasn't started on.
@@ -220,6 +221,11 @@ pub spec fn longest_wait(now: Line) -> Int {
     now.painter_bank.held() + in_booth + 7 * now.drying.size + 8 * now.saddlers_bank.held()
       + at_bench
   )
+}
+
+// A horse is at the first gate, or the line is closed and still has one to finish.
+pub spec fn has_work(now: Line) -> Bool {
+  now.queue.size > 0 or (now.is_closed and paraded(now) < now.received)
 }
 
 // A horse has joined the parade, or the wait for one is shorter.
