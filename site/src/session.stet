@@ -67,6 +67,7 @@ pub fn build_or_explain(shop: Shop, lane: LaneId, wanted: Stalls) {
     :no_timber =>
       toasts.show("You're out of timber. Shorten another lane, or finish a herd to earn more.")
     :last_stall => toasts.show("A bank needs at least one stall, or no horse could get through.")
+    :started => toasts.show("The commission has started, so its banks are fixed.")
   }
 }
 

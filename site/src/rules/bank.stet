@@ -4,6 +4,7 @@
 // It sorts as a merge does. Each lane is kept as nearly as possible in the order of the color
 // wheel, and the colors are called out in that order too, so the lanes' short runs join into long
 // ones.
+import arrays
 import ./horse { Horse, Kind }
 import ./lane { Lane, Stalls }
 
@@ -41,6 +42,13 @@ spec fn Bank.overdue_by(self, turns: Int) -> Int { @lanes.count(lane => lane.pat
 pub fn Bank.new(shop: Shop) -> Bank {
   Bank { shop, lanes: [Lane(0), Lane(0), Lane(1), Lane(0), Lane(0)] }
 }
+
+// The same lanes, with no horses in them.
+pub fn Bank.emptied(self) -> Bank {
+  Bank { shop: @shop, lanes: arrays.map(@lanes, lane => Lane(lane.stalls)) }
+}
+
+pub fn Bank.lengths(self) -> [Stalls; lane_count] { arrays.map(@lanes, lane => lane.stalls) }
 
 pub fn Bank.stalls(self) -> Int { @lanes.sum(lane => lane.stalls) }
 

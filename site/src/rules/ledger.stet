@@ -1,5 +1,6 @@
 // The workshop's accounts: what each herd cost the two shops, and the rosettes that they earned.
 import ./bank { Shop }
+import ./commission { Commission }
 import ./herd { Breed, herd_size }
 import ./horse { Color, Horse }
 import ./line { Event }
@@ -31,6 +32,14 @@ pub data Verdict { shop: Shop, breed: Breed, tally: Tally, pay: Int = 0 }
 pub type Ledger { pub readonly entries: List<Entry> = [], unsorted_gun: Color = first_color }
 
 pub fn Ledger.new() -> Ledger { Ledger {} }
+
+// A commission is a single herd, with goals of its own.
+pub fn Ledger.of(commission: Commission) -> Ledger {
+  var ledger = Ledger()
+  ledger.open(commission.breed, commission.horses())
+  for shop in Shop.all { ledger.entries[0].tally(shop).goal = commission.goal(shop) }
+  ledger
+}
 
 pub spec fn Ledger.stops(self, shop: Shop) -> Int { @entries.sum(entry => entry.tally(shop).stops) }
 

@@ -89,6 +89,11 @@ pub fn Line.new() -> Line {
   }
 }
 
+// A new line with the same banks.
+pub fn Line.emptied(self) -> Line {
+  Line { ..Line(), painter_bank: @painter_bank.emptied(), saddlers_bank: @saddlers_bank.emptied() }
+}
+
 pub fn Line.bank(self, shop: Shop) -> read Bank {
   match shop {
     :painter => @painter_bank

@@ -1,6 +1,9 @@
-// The game: a line that's fed one herd after another, and the timber to build its banks with.
+// The game: a line that's fed one herd after another, or else a commission's horses, and the timber
+// to build its banks with.
 import random
+import ./attempt { Attempt, Plan }
 import ./bank { LaneId, Shop }
+import ./commission { Commission }
 import ./herd { Breed, herd_size }
 import ./horse { Horse }
 import ./lane { Stalls }
@@ -12,11 +15,15 @@ import ./promises
 const starting_timber = 30
 const most_timber = 60
 
-pub type Refusal = no_timber | last_stall
+pub type Refusal = no_timber | last_stall | started
+
+// A commission stays started after its last horse is done.
+pub type Job = day | planning(Commission) | started(Commission)
 
 pub data News { events: List<Event>, verdicts: List<Verdict> }
 
 pub type Workshop {
+  pub readonly job: Job = :day,
   pub readonly line: Line,
   pub readonly ledger: Ledger,
   pub readonly timber: Int = starting_timber,
@@ -60,7 +67,43 @@ pub fn Workshop.new(seed: Int) -> Workshop {
   workshop
 }
 
+pub fn Workshop.take_on(commission: Commission) -> Workshop { planning(commission, Line()) }
+
+// The same commission, back at its planning with the same banks.
+pub fn Workshop.again(self) -> Workshop? { planning(try @commission(), @line.emptied()) }
+
+fn planning(commission: Commission, take line: Line) -> Workshop {
+  Workshop {
+    job: :planning(commission),
+    line,
+    ledger: Ledger.of(commission),
+    timber: commission.timber,
+    uncarved: commission.horses(),
+    dice: random.new(0),
+  }
+}
+
 pub fn Workshop.spare_timber(self) -> Int { @timber - @line.stalls() }
+
+pub fn Workshop.commission(self) -> Commission? {
+  match @job {
+    :day => none
+    :planning(commission) | :started(commission) => commission
+  }
+}
+
+pub fn Workshop.is_started(self) -> Bool { @job is :started(_) }
+
+pub fn Workshop.plan(self) -> Plan {
+  Plan { painter: @line.painter_bank.lengths(), saddlers: @line.saddlers_bank.lengths() }
+}
+
+// How the commission went, once its last horse has joined the parade.
+pub fn Workshop.outcome(self) -> Attempt? {
+  commission = try @commission()
+  if @line.paraded() < herd_size { return none }
+  Attempt { commission, plan: @plan(), washes: @line.painter.washes, teas: @line.saddlers.teas }
+}
 
 // ## What the player can do
 
@@ -68,26 +111,45 @@ pub fn Workshop.spare_timber(self) -> Int { @timber - @line.stalls() }
 pub fn Workshop.resize(edit self, shop: Shop, lane: LaneId, stalls: Stalls) -> Refusal? {
   spec added = stalls - old @line.bank(shop).lanes[lane].stalls
   claim (result is none)
-    == (added <= old @spare_timber() and old @line.bank(shop).stalls() + added >= 1)
+    == (not @is_started()
+      and added <= old @spare_timber()
+      and old @line.bank(shop).stalls() + added >= 1)
   claim @spare_timber() == old @spare_timber() - (if result is none { added } else { 0 })
-  claim (result == :no_timber) == (added > old @spare_timber())
+  claim (result == :started) == @is_started()
+  claim (result == :no_timber) == (not @is_started() and added > old @spare_timber())
   claim if result is none {
     @line.bank(shop).lanes[lane].stalls == stalls
   } else {
     identical(self, old self)
   }
 
+  if @is_started() { return :started }
   if stalls - @line.bank(shop).lanes[lane].stalls > @spare_timber() { return :no_timber }
   if @line.resize(shop, lane, stalls) { none } else { :last_stall }
 }
 
-pub fn Workshop.hurry(edit self, shop: Shop, lane: LaneId) {
-  claim promises.hurries_only(old @line, @line, shop, lane)
+// A commission that's being planned has no horse to hurry.
+pub fn Workshop.hurry(edit self, shop: Shop, lane: LaneId) -> ignorable Refusal? {
+  claim if @job is :day {
+    promises.hurries_only(old @line, @line, shop, lane)
+  } else {
+    identical(self, old self)
+  }
 
-  @line.hurry(shop, lane)
+  claim result == (if @is_started() { some(Refusal.started) } else { none })
+
+  if @is_started() { return :started }
+  if @job is :day { @line.hurry(shop, lane) }
+  none
 }
 
-pub fn Workshop.order_next(edit self, breed: Breed) { @next_breed = breed }
+pub fn Workshop.order_next(edit self, breed: Breed) {
+  if @job is :day { @next_breed = breed }
+}
+
+pub fn Workshop.start(edit self) {
+  if @job is :planning(commission) { @job = :started(commission) }
+}
 
 // ## Running
 
@@ -110,16 +172,17 @@ pub fn Workshop.beat(edit self) -> News {
   claim promises.counts_teas(old @line, @line, result.events)
 
   // The line never jams. The first beat carves a horse, and each one after it moves the line on.
-  claim @line.queue.size > 0
-  claim if old @line.queue.size > 0 { promises.moves_on(old @line, @line) }
+  claim if @job is :day { @line.queue.size > 0 }
+  claim if promises.has_work(old @line) { promises.moves_on(old @line, @line) }
 
   events = @line.beat()
-  if @line.wants_horse() {
+  if @line.wants_horse() and @job is not :planning(_) and not @line.is_closed {
     if @uncarved.is_empty() {
       @uncarved = begin_herd(edit @next_breed, edit @ledger, edit @dice)
     }
 
     @line.receive(@uncarved.remove(0))
+    if @is_started() and @uncarved.is_empty() { @line.close() }
   }
 
   var verdicts = List<Verdict>()
@@ -128,7 +191,8 @@ pub fn Workshop.beat(edit self) -> News {
       @ledger.stops(shop) == (old @ledger).stops(shop) + promises.stops_in(events[..at], shop)
     }
 
-    if @ledger.record(event) is some(verdict) {
+    // A commission is only judged as a whole, and pays nothing.
+    if @ledger.record(event) is some(verdict) and @job is :day {
       pay = min(pay_for(verdict), most_timber - @timber)
       @timber += pay
       verdicts.push(Verdict { ..verdict, pay })

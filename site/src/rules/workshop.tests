@@ -1,3 +1,5 @@
+import ./helpers { planned, run_out, tried }
+
 // Runs until both shops have finished this many herds.
 fn finish_herds(edit workshop: Workshop, herds: Int) {
   while workshop.ledger.entries.count(entry => entry.saddlers.is_done()) < herds {
@@ -102,6 +104,14 @@ test "every wash and every tea is in the ledger" (seed: u8) {
 
 type Move = resize(Shop, LaneId, Stalls) | hurry(Shop, LaneId) | order(Breed)
 
+fn meddle(edit workshop: Workshop, move: Move) {
+  match move {
+    :resize(shop, lane, stalls) => _ = workshop.resize(shop, lane, stalls)
+    :hurry(shop, lane) => workshop.hurry(shop, lane)
+    :order(breed) => workshop.order_next(breed)
+  }
+}
+
 test "however it's played, no horse is finished twice, and each herd is charged for its own stops" (
   seed: u8,
   moves: List<Move>,
@@ -109,11 +119,7 @@ test "however it's played, no horse is finished twice, and each herd is charged 
   var workshop = Workshop(seed), events = List<Event>(), verdicts = 0
   for beat in 0..900 {
     if beat % 10 == 0 and not moves.is_empty() {
-      match moves[beat / 10 % moves.size] {
-        :resize(shop, lane, stalls) => _ = workshop.resize(shop, lane, stalls)
-        :hurry(shop, lane) => workshop.hurry(shop, lane)
-        :order(breed) => workshop.order_next(breed)
-      }
+      meddle(edit workshop, moves[beat / 10 % moves.size])
     }
 
     news = workshop.beat()
@@ -202,4 +208,94 @@ test "whatever is ordered, each rosette takes one off the goals of that breed's 
       }
     }
   }
+}
+
+// ## Commissions
+
+fn score(commission: Commission, plan: Str) -> (Int, Int, Bool) {
+  attempt = tried(commission, plan)
+  (attempt.washes, attempt.teas, attempt.is_win())
+}
+
+test score {
+  :fair, "00100/00100"    => (34, 6, false)
+  :fair, "44400/11000"    => (9, 5, false)
+  :fair, "33200/33000"    => (10, 0, true)
+  :fair, "33300/22000"    => (9, 1, true)
+  :fair, "22220/33000"    => (9, 0, true)
+  :fair, "33300/21110"    => (9, 0, true)
+  :strays, "44400/22000"  => (11, 0, true)
+  :royal, "66600/44400"   => (6, 0, true)
+  :circus, "44400/33300"  => (14, 0, true)
+  :rainbow, "44444/22220" => (13, 0, true)
+  :nursery, "43330/22200" => (10, 0, true)
+}
+
+test "no horse comes until a commission is started, and in the end all are paraded or shipped" {
+  var workshop = Workshop.take_on(:fair)
+  for _ in 0..500 { expect workshop.beat().events.is_empty() }
+  expect workshop.line == Line() and workshop.spare_timber() == 12
+  attempt = run_out(edit workshop)
+  expect (attempt.missed_by(:painter), attempt.missed_by(:saddlers)) == (24, 5)
+  expect (workshop.line.parade.size, workshop.line.shipped, workshop.line.received) == (40, 8, 48)
+}
+
+test "a commission is built within its timber, and not at all once it has started" {
+  var workshop = planned(:fair, "33200/33000")
+  expect workshop.resize(:painter, 4, 1) == :no_timber
+  workshop.start()
+  expect workshop.resize(:painter, 0, 2) == :started and workshop.hurry(:painter, 0) == :started
+}
+
+test "whatever the banks, a commission ends with each horse painted and saddled once, and no pay" (
+  commission: Commission,
+  moves: List<Move>,
+) {
+  var workshop = Workshop.take_on(commission), events = List<Event>()
+  for move in moves { meddle(edit workshop, move) }
+  workshop.start()
+  for _ in 0..600 {
+    news = workshop.beat()
+    events.extend(news.events)
+    expect news.verdicts.is_empty()
+  }
+
+  painted = events.filter_map(event => if event is :painted(horse) { some(horse) } else { none })
+  saddled = events.filter_map(event => if event is :saddled(horse) { some(horse) } else { none })
+  for finished in [painted, saddled] {
+    expect finished
+        .sorted_by(horse => horse.serial)
+        .map(horse => (horse.serial, horse.coat, horse.tack))
+      == commission.horses().map(horse => (horse.serial, some(horse.ordered), horse.tack))
+  }
+
+  attempt = workshop.outcome() else panic("it didn't end")
+  expect attempt.washes == events.count(event => event is :washed(_, _))
+  expect attempt.teas == events.count(event => event is :stopped_for_tea(_))
+  expect workshop.timber == commission.timber
+  expect workshop.ledger.entries.map(entry => (entry.painter.goal, entry.saddlers.goal))
+    == [(commission.most_washes, commission.most_teas)]
+}
+
+test "the same banks give the same result, however they were built and whatever is tried mid-run" (
+  commission: Commission,
+  moves: List<Move>,
+  stop: u8,
+) {
+  var first = Workshop.take_on(commission)
+  for move in moves {
+    meddle(edit first, move)
+    _ = first.beat()
+  }
+
+  first.start()
+  for _ in 0..stop { _ = first.beat() }
+  var second = first.again() else panic("it's a commission")
+  expect second.plan() == first.plan() and second.line.received == 0
+  for move in moves {
+    meddle(edit first, move)
+    _ = first.beat()
+  }
+
+  expect run_out(edit first) == run_out(edit second)
 }

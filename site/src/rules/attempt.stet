@@ -1,0 +1,28 @@
+// A finished attempt at a commission, and how it's judged.
+import ./bank { Shop, lane_count }
+import ./commission { Commission }
+import ./herd { herd_size }
+import ./lane { Stalls }
+
+// The length of each lane of each bank.
+pub data Plan { painter: [Stalls; lane_count], saddlers: [Stalls; lane_count] }
+
+pub fn Plan.stalls(self) -> Int { @painter.sum() + @saddlers.sum() }
+
+// No horse causes more than one wash, or more than one tea break.
+type Stops = Int where 0 <= it <= herd_size
+
+pub data Attempt { commission: Commission, plan: Plan, washes: Stops, teas: Stops }
+
+pub fn Attempt.stops(self, shop: Shop) -> Int {
+  if shop == :painter { @washes } else { @teas }
+}
+
+// This is 0 if the shop met its goal.
+pub fn Attempt.missed_by(self, shop: Shop) -> Int { max(@stops(shop) - @commission.goal(shop), 0) }
+
+pub fn Attempt.is_win(self) -> Bool {
+  claim result == (@washes <= @commission.most_washes and @teas <= @commission.most_teas)
+
+  Shop.all.all(shop => @missed_by(shop) == 0)
+}
