@@ -35,6 +35,8 @@ p, h2 { margin: 0; white-space: nowrap; }
 @media (max-width: 640px) {
   .bar { gap: 0.4rem 0.75rem; padding-inline: 0.6rem; }
   .controls { display: contents; }
+  .controls button { padding-inline: 0.4rem; }
+  .next { flex-direction: column; gap: 0; font-size: 0.85rem; line-height: 1.1; }
   .score { flex-basis: 40%; min-width: 0; }
   .score h2 small, .score p small { display: block; margin: 0; }
 }

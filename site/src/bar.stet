@@ -1,5 +1,6 @@
 // The bar of figures and controls under the picture.
 import icons { Icon }
+import ./brief { Brief }
 import ./desk
 import ./rules/bank { Shop }
 import ./rules/herd { Breed, herd_size }
@@ -7,37 +8,55 @@ import ./session { Speed }
 import ./words
 
 pub view Bar() {
+  live commission = session.scene.workshop.commission()
+
   <footer class="bar">
+    if @commission is some(taken) { <Brief commission={taken}/> }
     for shop in Shop.all { <Score shop={shop}/> }
     <Timber/>
     <div class="controls">
-      <NextHerd/>
+      if @commission is none { <NextHerd/> }
+      <Opener paper={:commissions}/>
       <Speeds/>
       <div>
-        for paper in desk.Paper.all {
-          <button class="small ghost" on.click={desk.open(paper)}>{paper.title}</button>
-        }
+        for paper in [desk.Paper.plans, :ledger, :help] { <Opener paper={paper}/> }
       </div>
     </div>
   </footer>
 }
 
-// How a shop is doing with the herd that it's on.
+view Opener(paper: desk.Paper) {
+  <button class="small ghost" on.click={desk.open(paper)}>{paper.title}</button>
+}
+
+// How a shop is doing with the herd that it's on. A commission's stays up after it's done.
 view Score(shop: Shop) {
-  live current = session.scene.workshop.ledger.current(shop)
+  live is_day = session.scene.workshop.job is :day
+  live current = if @is_day {
+    session.scene.workshop.ledger.current(shop)
+  } else {
+    session.scene.workshop.ledger.entries.first()
+  }
+
   live rosettes = session.scene.workshop.ledger.rosettes(shop)
 
   entry = @current else return
   tally = entry.tally(shop)
 
   <section class="score {shop.name}" aria-label={words.worker(shop)}>
-    <h2>{words.worker(shop)} <small>{entry.breed.title}</small></h2>
-    <span class="rosettes" data-tip="Rosettes won" tabindex="0">
-      <Icon name={icons.award}/>"{@rosettes}"
-    </span>
+    <h2>
+      {words.worker(shop)} if @is_day { <small>{entry.breed.title}</small> }
+    </h2>
+    if @is_day {
+      <span class="rosettes" data-tip="Rosettes won" tabindex="0">
+        <Icon name={icons.award}/>"{@rosettes}"
+      </span>
+    }
     <p class.over={tally.stops > tally.goal}>
       <strong>{words.stops(shop, tally.stops)}</strong>
-      <small>{words.goal(shop, tally.goal)}</small>
+      <small>
+        if @is_day { {words.goal(shop, tally.goal)} } else { {words.commission_goal(tally.goal)} }
+      </small>
     </p>
     <progress aria-label="Horses finished" max={herd_size} value={tally.finished}></progress>
   </section>
@@ -45,11 +64,12 @@ view Score(shop: Shop) {
 
 view Timber() {
   live spare = session.scene.workshop.spare_timber()
+  live use = if session.scene.workshop.is_started() { "left over" } else { "to build" }
 
   <p class="timber">
     <strong>"{@spare}"</strong>
     <small>
-      if @spare == 1 { "stall to build" } else { "stalls to build" }
+      if @spare == 1 { "stall {@use}" } else { "stalls {@use}" }
     </small>
   </p>
 }

@@ -5,6 +5,7 @@ import widgets/dialog
 import widgets/shortcuts
 import ./art/marks
 import ./art/palette
+import ./commissions
 import ./rules/bank { LaneId, Shop, lane_count }
 import ./rules/horse { Color }
 import ./rules/lane { max_stalls }
@@ -12,10 +13,11 @@ import ./rules/ledger { Entry }
 import ./session
 import ./words
 
-pub table Paper | title: Str | keys: Str {
-  plans         | "Plans"    | "b"
-  ledger        | "Ledger"   | "l"
-  help          | "Help"     | "?"
+pub table Paper | title: Str    | keys: Str {
+  commissions   | "Commissions" | "c"
+  plans         | "Plans"       | "b"
+  ledger        | "Ledger"      | "l"
+  help          | "Help"        | "?"
 }
 
 type Command = open(Paper) | go(session.Speed)
@@ -52,6 +54,7 @@ pub view Desk() {
       <h2>{paper.title}</h2><button class="small" on.click={@opened = none}>"Close"</button>
     </header>
     match paper {
+      :commissions => <commissions.Offers on.taken={@opened = none}/>
       :plans => <Plans/>
       :ledger => <Accounts/>
       :help => <Help/>
@@ -62,7 +65,11 @@ pub view Desk() {
 // Another way to build and to hurry, for a keyboard or a small screen.
 view Plans() {
   <p>
-    "Set each lane’s length, or hurry its front horse. A bank keeps at least one stall, and there’s timber for {session.scene.workshop.spare_timber().with_noun("more stall", "more stalls")}."
+    if session.scene.workshop.is_started() {
+      {words.refusal(:started, session.scene.workshop.job)}
+    } else {
+      "Set each lane’s length, or hurry its front horse. A bank keeps at least one stall, and there’s timber for {session.scene.workshop.spare_timber().with_noun("more stall", "more stalls")}."
+    }
   </p>
   <div class="banks">
     for shop in Shop.all {
@@ -76,6 +83,7 @@ view Plans() {
 
 view LanePlan(shop: Shop, lane: LaneId) {
   live built = session.scene.workshop.line.bank(shop).lanes[lane]
+  live is_fixed = session.scene.workshop.is_started()
 
   name = "{words.bank_name(shop)}, lane {lane + 1}"
   stalls: Int = @built.stalls
@@ -86,6 +94,7 @@ view LanePlan(shop: Shop, lane: LaneId) {
       min="0"
       max={max_stalls}
       aria-label={name}
+      aria-disabled={@is_fixed}
       value={stalls}
       on.input={_ = session.build(shop, lane, value)}
     />
@@ -94,7 +103,7 @@ view LanePlan(shop: Shop, lane: LaneId) {
     <button
       class="small"
       aria-label="Hurry {name}"
-      aria-disabled={@built.horses.is_empty()}
+      aria-disabled={@is_fixed or @built.horses.is_empty()}
       on.click={if @built.horses.first() is some(horse) { session.nudge(horse.serial) }}
     >
       "Hurry"

@@ -43,7 +43,11 @@ pub fn move(event: PointerEvent) {
   }
 
   if @held is :knob(shop, lane) {
-    _ = session.build(shop, lane, target.length_at(shop, session.lens.to_world(position_of(event))))
+    wanted = target.length_at(shop, session.lens.to_world(position_of(event)))
+    if session.build(shop, lane, wanted) == :started {
+      session.explain(:started)
+      let_go()
+    }
   } else {
     session.pan(motion)
   }
@@ -66,6 +70,8 @@ pub fn cancel(event: PointerEvent) {
   @pointers.cancel(event)
   @held = :nothing
 }
+
+pub fn let_go() { @held = :nothing }
 
 pub fn leave() { @position = none }
 

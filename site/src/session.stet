@@ -3,10 +3,12 @@ import shading { Vec2 }
 import extra/gestures { Motion }
 import widgets/toasts
 import ./camera { Camera }
+import ./hand
 import ./rules/bank { LaneId, Shop }
+import ./rules/commission { Commission }
 import ./rules/herd { Breed }
 import ./rules/lane { Stalls }
-import ./rules/workshop { Refusal }
+import ./rules/workshop { Refusal, Workshop }
 import ./words
 import ./world/world { World }
 
@@ -27,6 +29,11 @@ pub var speed: Speed = if Window.matches_media("(prefers-reduced-motion: reduce)
 } else {
   :walk
 }
+
+// The day as it stood when it was set aside for a commission.
+data Day { scene: World, lens: Camera, speed: Speed }
+
+var day: Day? = none
 
 pub fn set_speed(chosen: Speed) { @speed = chosen }
 
@@ -62,15 +69,41 @@ pub fn build(shop: Shop, lane: LaneId, wanted: Stalls) -> Refusal? {
 }
 
 pub fn build_or_explain(shop: Shop, lane: LaneId, wanted: Stalls) {
-  refusal = build(shop, lane, wanted) else return
-  match refusal {
-    :no_timber =>
-      toasts.show("You're out of timber. Shorten another lane, or finish a herd to earn more.")
-    :last_stall => toasts.show("A bank needs at least one stall, or no horse could get through.")
-    :started => toasts.show("The commission has started, so its banks are fixed.")
-  }
+  if build(shop, lane, wanted) is some(refusal) { explain(refusal) }
 }
 
-pub fn nudge(serial: Int) { @scene.nudge(serial) }
+pub fn nudge(serial: Int) {
+  if @scene.nudge(serial) is some(refusal) { explain(refusal) }
+}
+
+pub fn explain(refusal: Refusal) { toasts.show(words.refusal(refusal, @scene.workshop.job)) }
 
 pub fn order_next(breed: Breed) { @scene.workshop.order_next(breed) }
+
+// ## Commissions
+
+pub fn take_on(commission: Commission) {
+  left = change_scene(World.of(Workshop.take_on(commission)))
+  if @day is none { @day = Day { scene: left, lens: @lens, speed: @speed } }
+}
+
+pub fn start() {
+  @scene.workshop.start()
+  if @speed == :paused { @speed = :walk }
+}
+
+pub fn try_again() {
+  if @scene.workshop.again() is some(workshop) { _ = change_scene(World.of(workshop)) }
+}
+
+pub fn resume_day() {
+  kept = @day.take() else return
+  (@lens, @speed) = (kept.lens, kept.speed)
+  _ = change_scene(kept.scene)
+}
+
+// Returns the scene that was showing. A press that came down on it mustn't act on the next.
+fn change_scene(take next: World) -> World {
+  hand.let_go()
+  replace(edit @scene, next)
+}

@@ -3,6 +3,7 @@ import shading { Vec2, direction, vec2 }
 import test_tabs { BrowserTab, TestColor, css, open_blank_tab, wait }
 import ./art/horses { Figure }
 import ./rules/bank { Shop }
+import ./words
 import ./world/target { Target }
 import ./world/world { World }
 
@@ -80,6 +81,27 @@ pub fn read_plans(tab: BrowserTab) -> Text {
   List
     .filled_by(10, k => "{lengths[k]}{if rows[k].contains("overdue") { "!" } else { "" }}")
     .join(" ")
+}
+
+pub fn take_commission(tab: BrowserTab, title: Str) {
+  tab.click("Commissions")
+  tab.click("Take {title}")
+}
+
+// Sets the sliders to a plan such as "33200/33000". The first round may run short of timber.
+pub fn set_plan(tab: BrowserTab, plan: Str) {
+  tab.click("Plans")
+  for _ in 0..2 {
+    for shop in Shop.all {
+      for lane in 0..5 {
+        (label, length) = ("{words.bank_name(shop)}, lane {lane + 1}", "{Char(plan[Int(shop) * 6 + lane])}")
+        if tab.value(label) != length { tab.type(label, length) }
+      }
+    }
+  }
+
+  expect tab.texts(css("output")).join("") == plan.replace("/", "")
+  tab.click("Close")
 }
 
 // What `read_plans` should give for this world.

@@ -5,6 +5,7 @@ import ./rules/lane { Lane }
 import ./rules/ledger { Verdict }
 import ./rules/line { Line }
 import ./rules/painter { Painter }
+import ./rules/workshop { Job, Refusal }
 
 pub table worker(shop: Shop) -> Str {
   :painter  => "Painter"
@@ -29,6 +30,18 @@ pub fn goal(shop: Shop, most: Int) -> Text {
     (:saddlers, 0) => "rosette for no tea breaks"
     else => "rosette for {most} or fewer"
   }
+}
+
+// A commission's rosette takes both goals, so neither promises it.
+pub fn commission_goal(most: Int) -> Text {
+  if most == 0 { "goal: none" } else { "goal: {most} or fewer" }
+}
+
+pub table refusal(reason: Refusal, job: Job) -> Str {
+  :no_timber  | :day => "You're out of timber. Shorten another lane, or finish a herd to earn more."
+  :no_timber  | _    => "You're out of timber, and a commission earns no more. Shorten another lane."
+  :last_stall | _    => "A bank needs at least one stall, or no horse could get through."
+  :started    | _    => "There's no building or hurrying once a commission has started. Choose Try again to change the banks."
 }
 
 pub fn verdict(given: Verdict) -> Text {

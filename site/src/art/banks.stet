@@ -53,12 +53,12 @@ fn chalk_marks() -> List<Shape> {
   ]
 }
 
-// The stalls that a press would build. Those that there's no timber for are red.
+// The stalls that a press would build. Those that would be refused are red.
 fn preview(workshop: Workshop, pointed: Target) -> List<Shape> {
   :plot(shop, lane, wanted) = pointed else return []
   built = workshop.line.bank(shop).lanes[lane].stalls
   List.filled_by(max(wanted - built, 0), k => {
-    color = if k < workshop.spare_timber() { gold } else { alarm }
+    color = if k < workshop.spare_timber() and not workshop.is_started() { gold } else { alarm }
     box(stall_place(shop, lane, built + k), layout.spacing - 0.1, 0.96, color, 0.12).faded(0.5)
   })
 }

@@ -14,7 +14,7 @@ pub fn bare(
 }
 
 // Lane 3 comes early, since a plan may need the timber of its first stall elsewhere.
-pub const building_order: [LaneId; 5] = [0, 2, 1, 3, 4]
+const building_order: [LaneId; 5] = [0, 2, 1, 3, 4]
 
 // Builds the banks of a plan such as "33200/33000".
 pub fn planned(commission: Commission, plan: Str) -> Workshop {

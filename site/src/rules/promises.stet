@@ -102,11 +102,17 @@ pub spec fn reports_release(was: Line, now: Line, events: [Event], shop: Shop) -
 // back. That stops once a closed line has no horse left to send it.
 pub spec fn feeds_shops(was: Line, now: Line) -> Bool {
   stock = was.saddlers_bank
-  expects_more = not was.is_closed or was.received > paraded(was) + stock.held() + Int(was.saddlers.horse is not none)
-  holds_back = expects_more and stock.held() * 3 < stock.stalls() * 2
+  expects_more = not was.is_closed
+    or was.received > paraded(was) + stock.held() + Int(was.saddlers.horse is not none)
+  holds_back = expects_more
+    and stock.held() * 3 < stock.stalls() * 2
     and every lane in stock.lanes { not lane.is_overdue() }
   (now.painter.horse is not none or was.painter_bank.held() == 0)
-    and if holds_back { not has_new_horse(now, :saddlers) } else { now.saddlers.horse is not none or stock.held() == 0 }
+    and if holds_back {
+      not has_new_horse(now, :saddlers)
+    } else {
+      now.saddlers.horse is not none or stock.held() == 0
+    }
 }
 
 // The shop has a horse that it hasn't started on.

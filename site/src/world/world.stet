@@ -3,7 +3,7 @@ import ../rules/bank { Reason, Shop }
 import ../rules/horse { Horse }
 import ../rules/ledger { Verdict }
 import ../rules/promises { stops_in }
-import ../rules/workshop { Workshop }
+import ../rules/workshop { Refusal, Workshop }
 import ./apprentice { Apprentice }
 import ./bunting { Bunting }
 import ./cat { Cat }
@@ -37,19 +37,23 @@ pub fn World.new(seed: Int) -> World {
   world
 }
 
+// A workshop that has yet to carve a horse, with a clean floor.
+pub fn World.of(take workshop: Workshop) -> World { World { workshop } }
+
 // The time for animations. It starts again each hour, since an F32 would grow too coarse.
 pub fn World.time(self) -> F32 { F32(@seconds % 3600.0) }
 
 // Sets a horse rocking. If it's in a lane, the nudge passes up to the front horse and hurries it.
-pub fn World.nudge(edit self, serial: Int) {
+pub fn World.nudge(edit self, serial: Int) -> ignorable Refusal? {
   @troop.rock(serial)
   for shop in Shop.all {
     lanes = @workshop.line.bank(shop).lanes
     lane = lanes.find_where(lane => lane.horses.any(horse => horse.serial == serial)) else continue
-    @workshop.hurry(shop, lane)
+    if @workshop.hurry(shop, lane) is some(refusal) { return refusal }
   }
 
   @troop.follow(@workshop.line)
+  none
 }
 
 // Returns a verdict for each herd that a shop has just finished.

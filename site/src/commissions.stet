@@ -1,0 +1,48 @@
+// The paper that lists the commissions.
+import fields
+import extra/data_table
+import ./rules/commission { Commission }
+import ./session
+
+data Offer { name: Text, title: Text, timber: Int, washes: Int, teas: Int }
+Offer is fields.Fields
+
+const offer_columns = [
+  data_table.column("title", "Commission", sortable: false),
+  data_table.column("timber", "Timber", sortable: false, numeric: true),
+  data_table.column("washes", "Most washes", sortable: false, numeric: true),
+  data_table.column("teas", "Most tea breaks", sortable: false, numeric: true),
+  data_table.actions_column("Take", width: 84),
+]
+
+pub view Offers(on.taken) {
+  live rows = Commission.all.map(commission => Offer {
+    name: commission.name,
+    title: commission.breed.title,
+    timber: commission.timber,
+    washes: commission.most_washes,
+    teas: commission.most_teas,
+  })
+
+  live table = data_table.table(@rows, offer => offer.name, offer_columns, is_paged: false)
+
+  <p>"Each has 48 horses in a fixed order. Meet both of its goals to win. The day will wait."</p>
+  <data_table.Table table={@table} label="The six commissions">
+    view cell(offer, field) {
+      commission = Commission.from_name(offer.name) else return
+      match field {
+        "title" | "timber" | "washes" | "teas" => "{@table.cell_text(offer, field)}"
+        else => <button
+          class="small"
+          aria-label="Take {offer.title}"
+          on.click={
+            session.take_on(commission)
+            on.taken()
+          }
+        >
+          "Take"
+        </button>
+      }
+    }
+  </data_table.Table>
+}

@@ -1,0 +1,110 @@
+import shading { vec2 }
+import test_tabs { BrowserTab, becomes_true, css, role, wait }
+import ./rules/helpers { planned }
+import ./viewing {
+  color_at, look, open_workshop, play_until, point, read_plans, set_plan, take_commission, tap,
+}
+import ./world/target
+
+with test_tabs
+
+const fixed = "There's no building or hurrying once a commission has started. Choose Try again to change the banks."
+
+// The colors of the floor where the paint lands, and of the route where the horses stand.
+fn floor_and_route(tab: BrowserTab) -> List<test_tabs.TestColor> {
+  look(tab)
+  floor = List.filled_by(60, k => vec2(26 + F32(k % 12) * 0.6, 9.6 + F32(k / 12) * 0.5))
+  route = List.filled_by(8, k => vec2(3.4 + F32(k) * 2.5, 7.3))
+  (floor + route).map(at => color_at(tab, at))
+}
+
+test "a commission opens empty, with a stall in each bank, and no horse comes before the start" {
+  set_time_limit(8m)
+  tab = open_workshop()
+  expect tab.count("Next herd") == 1 and not tab.is_visible("Back to the day")
+  take_commission(tab, "Village fair")
+  expect tab.count("Next herd") == 0 and tab.is_visible("Back to the day")
+  tab.click("Gallop")
+  wait(10s)
+  expect tab.texts(css(".slate")) == ["0 washes", "0 tea breaks"]
+  expect tab.texts(css(".score p small")) == ["goal: 10 or fewer", "goal: 1 or fewer"]
+  expect tab.texts(css(".timber > *")) == ["12", "stalls to build"]
+  expect read_plans(tab) == "0 0 1 0 0 0 0 1 0 0"
+  tab.click("Plans")
+  expect tab.texts(css(".lane small")).all(front => front == "Empty")
+}
+
+test "a commission is built within its timber, and once started refuses every change, and says why" {
+  set_time_limit(8m)
+  tab = open_workshop()
+  take_commission(tab, "Village fair")
+  set_plan(tab, "33200/33000")
+  (chalk, knob, horse) = (vec2(20.97, 10.6), vec2(17.2, 5.72), vec2(20.97, 5))
+  var twin = World.of(planned(:fair, "33200/33000"))
+  tap(tab, chalk)
+  expect tab.has_text(css(".toast"), "You're out of timber, and a commission earns no more.")
+
+  tab.click("Start")
+  expect tab.attribute("Walk", "aria-pressed") == "true"
+  tab.click("Pause")
+  twin.workshop.start()
+  play_until(tab, edit twin, world => target.find(world, horse) is :horse(_))
+  plans = read_plans(tab)
+  expect plans == "3 3 2 0 0 3 3 0 0 0"
+  for meddling in 0..5 {
+    wait(6s)
+    expect tab.count(css(".toast")) == 0
+    match meddling {
+      0 => tap(tab, chalk)
+      1 => tap(tab, knob)
+      2 => tap(tab, horse)
+      3 => {
+        point(tab, knob)
+        tab.pointer_down()
+        for x in [18.6, 20.0] { point(tab, vec2(F32(x), 5.72)) }
+        tab.pointer_up()
+      }
+      else => {
+        tab.click("Plans")
+        expect tab.has_text(role(:dialog), fixed)
+        tab.press_in("Painter’s bank, lane 1", "left")
+        expect tab.value("Painter’s bank, lane 1") == "3"
+        tab.press_in("Hurry Painter’s bank, lane 1", "enter")
+        tab.click("Close")
+      }
+    }
+
+    expect tab.count(css(".toast")) == 1 and tab.has_text(css(".toast"), fixed)
+    expect read_plans(tab) == plans
+  }
+}
+
+test "trying again keeps the banks, and clears the horses, the splashes and the counts" {
+  set_time_limit(8m)
+  tab = open_workshop()
+  take_commission(tab, "Village fair")
+  set_plan(tab, "33200/33000")
+  clean = floor_and_route(tab)
+  tab.click("Gallop")
+  tab.click("Start")
+  expect becomes_true(30s, () => tab.texts(css(".washes")) == ["3 washes"])
+  tab.click("Pause")
+  soiled = floor_and_route(tab)
+  expect soiled[..60] != clean[..60] and soiled[60..] != clean[60..]
+
+  tab.click("Try again")
+  expect floor_and_route(tab) == clean
+  expect tab.texts(css(".slate")) == ["0 washes", "0 tea breaks"]
+  expect read_plans(tab) == "3 3 2 0 0 3 3 0 0 0" and tab.is_visible("Start")
+}
+
+test "a press that came down in a commission does nothing to the day" {
+  set_time_limit(8m)
+  tab = open_workshop()
+  take_commission(tab, "Village fair")
+  point(tab, vec2(14.5, 5.5))
+  tab.pointer_down()
+  tab.press_in("Back to the day", "enter")
+  tab.pointer_up()
+  expect read_plans(tab) == "0 4 4 4 0 0 3 3 0 0"
+}
