@@ -1,4 +1,5 @@
 // The part of the bar that's there only in a commission.
+import ./roundel { Token }
 import ./rules/commission { Commission }
 import ./session
 
@@ -17,5 +18,18 @@ pub view Brief(commission: Commission) {
       </button>
       <button class="small" on.click={session.resume_day()}>"Back to the day"</button>
     </div>
+    <Order commission={commission}/>
   </section>
+}
+
+// The horses in the order that they're carved. Those that have been are dimmed.
+view Order(commission: Commission) {
+  live horses = commission.horses()
+  live carved = session.scene.workshop.line.received
+
+  <ol class="order" aria-label="Horses, in the order that they’re carved">
+    for horse in @horses key horse.serial {
+      <li class.carved={horse.serial < @carved}><Token horse={horse}/></li>
+    }
+  </ol>
 }

@@ -8,5 +8,4 @@ fieldset { display: grid; flex: 1 1 16rem; gap: 0.5rem; }
 .lane small { grid-column: 1 / -1; }
 .key { display: grid; grid-template-columns: repeat(auto-fit, minmax(7.25rem, 1fr)); gap: 0.5rem; margin-block: 0 1rem; padding: 0; list-style: none; }
 .key li { display: flex; align-items: center; gap: 0.5rem; margin: 0; }
-.key svg { width: 2.5rem; height: 2.5rem; fill: var(--ink); }
-.key circle { fill: var(--cream); stroke-width: 0.34; }
+.key :global(svg) { width: 2.5rem; height: 2.5rem; }

@@ -3,9 +3,8 @@ import fields
 import extra/data_table
 import widgets/dialog
 import widgets/shortcuts
-import ./art/marks
-import ./art/palette
 import ./commissions
+import ./roundel { Roundel }
 import ./rules/bank { LaneId, Shop, lane_count }
 import ./rules/horse { Color }
 import ./rules/lane { max_stalls }
@@ -177,14 +176,4 @@ view Help() {
     <li>"Nothing is saved, so a reload starts a new day."</li>
   </ul>
   <shortcuts.Sheet commands={@commands}/>
-}
-
-// A color's mark, in a ring of its paint.
-view Roundel(color: Color) {
-  (mark, paint) = (marks.of(color), palette.paint(color).to_srgb() * 255)
-
-  <svg viewBox="-1.7 -1.7 3.4 3.4" role="img" aria-label={mark.name}>
-    <circle r="1.52" stroke="rgb({paint.r.round()} {paint.g.round()} {paint.b.round()})"/>
-    <polygon points={mark.outline().map(at => "{at.x.to_fixed(2)},{at.y.to_fixed(2)}").join(" ")}/>
-  </svg>
 }
