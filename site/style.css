@@ -27,6 +27,9 @@ canvas:focus-visible ~ .focus-frame { display: grid; }
 
 .toasts { --toasts-inset: auto 1rem 7rem auto; }
 
+/* They keep clear of a commission's buttons. */
+main:has(.brief) .toasts { --toasts-inset: 0.5rem auto auto 1rem; }
+
 @media (max-width: 640px) {
   .toasts { --toasts-inset: 0.5rem 1rem auto auto; }
 }

@@ -55,7 +55,11 @@ view Score(shop: Shop) {
     <p class.over={tally.stops > tally.goal}>
       <strong>{words.stops(shop, tally.stops)}</strong>
       <small>
-        if @is_day { {words.goal(shop, tally.goal)} } else { {words.commission_goal(tally.goal)} }
+        if @is_day {
+          {words.goal(shop, tally.goal)}
+        } else {
+          {words.commission_goal(shop, tally.goal)}
+        }
       </small>
     </p>
     <progress aria-label="Horses finished" max={herd_size} value={tally.finished}></progress>

@@ -1,10 +1,15 @@
 // The part of the bar that's there only in a commission.
+import icons { Icon }
 import ./roundel { Token }
+import ./rules/attempt { Attempt }
+import ./rules/bank { Shop }
 import ./rules/commission { Commission }
 import ./session
+import ./words
 
 pub view Brief(commission: Commission) {
   live is_started = session.scene.workshop.is_started()
+  live outcome = session.scene.workshop.outcome()
 
   <section class="brief" aria-label="Commission">
     <h2>{commission.breed.title}</h2>
@@ -18,8 +23,27 @@ pub view Brief(commission: Commission) {
       </button>
       <button class="small" on.click={session.resume_day()}>"Back to the day"</button>
     </div>
-    <Order commission={commission}/>
+    <div class="progress">
+      if @outcome is none { <Order commission={commission}/> }
+      <div role="status">
+        if @outcome is some(attempt) { <Result attempt={attempt}/> }
+      </div>
+    </div>
   </section>
+}
+
+view Result(attempt: Attempt) {
+  <div class="result" class.won={attempt.is_win()}>
+    <h3>
+      if attempt.is_win() { <Icon name={icons.award}/> }{words.result(attempt)}
+    </h3>
+    for shop in Shop.all {
+      <p class.missed={attempt.missed_by(shop) > 0}>
+        <strong>{words.stops(shop, attempt.stops(shop))}</strong>
+        " ({words.commission_goal(shop, attempt.commission.goal(shop))})"
+      </p>
+    }
+  </div>
 }
 
 // The horses in the order that they're carved. Those that have been are dimmed.

@@ -55,7 +55,11 @@ pub view Desk() {
     match paper {
       :commissions => <commissions.Offers on.taken={@opened = none}/>
       :plans => <Plans/>
-      :ledger => <Accounts/>
+      :ledger => if session.scene.workshop.commission() is some(commission) {
+        <commissions.Attempts commission={commission}/>
+      } else {
+        <Accounts/>
+      }
       :help => <Help/>
     }
   </dialog.Dialog>

@@ -4,6 +4,7 @@ import extra/gestures { Motion }
 import widgets/toasts
 import ./camera { Camera }
 import ./hand
+import ./rules/attempt { Attempt }
 import ./rules/bank { LaneId, Shop }
 import ./rules/commission { Commission }
 import ./rules/herd { Breed }
@@ -35,9 +36,13 @@ data Day { scene: World, lens: Camera, speed: Speed }
 
 var day: Day? = none
 
+// This visit's finished attempts at all the commissions, with the earliest first.
+pub var attempts: List<Attempt> = []
+
 pub fn set_speed(chosen: Speed) { @speed = chosen }
 
 pub fn advance(seconds: F32) {
+  had_ended = @scene.workshop.outcome() is not none
   for _ in 0..@speed.steps {
     for verdict in @scene.step(seconds) {
       toasts.show(
@@ -46,6 +51,8 @@ pub fn advance(seconds: F32) {
       )
     }
   }
+
+  if not had_ended and @scene.workshop.outcome() is some(attempt) { @attempts.push(attempt) }
 }
 
 pub fn resize(window: Vec2) { @lens.resize(window) }

@@ -2,13 +2,16 @@ import shading { vec2 }
 import test_tabs { BrowserTab, becomes_true, css, role, wait }
 import ./rules/helpers { planned }
 import ./viewing {
-  color_at, look, open_workshop, play_until, point, read_plans, set_plan, take_commission, tap,
+  await_result, color_at, gallop_through, look, plans_of, play, read_ledger, open_workshop,
+  play_until, point, read_plans, set_plan, take_commission, tap,
 }
 import ./world/target
 
 with test_tabs
 
 const fixed = "There's no building or hurrying once a commission has started. Choose Try again to change the banks."
+
+const won: List<Text> = ["Won", "10 washes (goal: 10 or fewer)", "0 tea breaks (goal: 1 or fewer)"]
 
 // The colors of the floor where the paint lands, and of the route where the horses stand.
 fn floor_and_route(tab: BrowserTab) -> List<test_tabs.TestColor> {
@@ -77,6 +80,9 @@ test "a commission is built within its timber, and once started refuses every ch
     expect tab.count(css(".toast")) == 1 and tab.has_text(css(".toast"), fixed)
     expect read_plans(tab) == plans
   }
+
+  tab.click("Walk")
+  expect await_result(tab) == won
 }
 
 test "trying again keeps the banks, and clears the horses, the splashes and the counts" {
@@ -95,7 +101,11 @@ test "trying again keeps the banks, and clears the horses, the splashes and the 
   tab.click("Try again")
   expect floor_and_route(tab) == clean
   expect tab.texts(css(".slate")) == ["0 washes", "0 tea breaks"]
-  expect read_plans(tab) == "3 3 2 0 0 3 3 0 0 0" and tab.is_visible("Start")
+  expect read_plans(tab) == "3 3 2 0 0 3 3 0 0 0" and read_ledger(tab).is_empty()
+
+  tab.click("Start")
+  tab.click("Gallop")
+  expect await_result(tab) == won and read_ledger(tab) == ["1 | 33200/33000 | 10 | 0 | Won"]
 }
 
 test "a press that came down in a commission does nothing to the day" {
@@ -107,4 +117,58 @@ test "a press that came down in a commission does nothing to the day" {
   tab.press_in("Back to the day", "enter")
   tab.pointer_up()
   expect read_plans(tab) == "0 4 4 4 0 0 3 3 0 0"
+}
+
+test "an untouched commission is lost, and the page says by how much" {
+  set_time_limit(8m)
+  tab = open_workshop()
+  take_commission(tab, "Village fair")
+  expect gallop_through(tab, "00100/00100") == [
+    "Missed by 24 washes and 5 tea breaks",
+    "34 washes (goal: 10 or fewer)",
+    "6 tea breaks (goal: 1 or fewer)",
+  ]
+  wait(3s)
+  expect tab.texts(css(".score strong")) == ["34 washes", "6 tea breaks"]
+  expect tab.count(css(".speech.saddlers, .toast")) == 0
+
+  // The attempt is listed once, and only for its own commission.
+  for (title, count) in [("Rainbow", 0), ("Village fair", 1)] {
+    tab.click("Back to the day")
+    take_commission(tab, title)
+    expect read_ledger(tab).size == count
+  }
+}
+
+// All that the page says, and the picture's colors at 190 places.
+fn snapshot(tab: BrowserTab) -> (Text, Text, List<test_tabs.TestColor>) {
+  look(tab)
+  places = List.filled_by(190, k => vec2(1.3 + F32(k % 19) * 1.95, 0.6 + F32(k / 19) * 2.25))
+  (tab.screen(), read_plans(tab), places.map(at => color_at(tab, at)))
+}
+
+test "the day comes back just as it stood, and plays on as it would have" {
+  set_time_limit(8m)
+  tab = open_workshop()
+  before = snapshot(tab)
+  take_commission(tab, "Village fair")
+  expect gallop_through(tab, "33200/33000") == won
+  take_commission(tab, "Rainbow")
+  tab.click("Start")
+  wait(10s)
+  tab.scroll_by(css("canvas"), 0.0, -300.0)
+  tab.click("Back to the day")
+  wait(1s)
+  expect tab.attribute("Pause", "aria-pressed") == "true"
+  expect tab.texts(css(".slate, .timber strong")) == ["13 washes", "1 tea break", "15"]
+  expect snapshot(tab) == before
+
+  var twin = World(1)
+  play(tab, edit twin, 300)
+  resumed = snapshot(tab)
+  expect resumed != before and resumed.1 == plans_of(twin)
+  tab.reload()
+  wait(200ms)
+  play(tab, edit twin, 300)
+  expect snapshot(tab) == resumed
 }

@@ -1,6 +1,6 @@
 // Helpers for the tests that open the page and look at its picture.
 import shading { Vec2, direction, vec2 }
-import test_tabs { BrowserTab, TestColor, css, open_blank_tab, wait }
+import test_tabs { BrowserTab, TestColor, css, open_blank_tab, role, wait }
 import ./art/horses { Figure }
 import ./rules/bank { Shop }
 import ./words
@@ -94,7 +94,8 @@ pub fn set_plan(tab: BrowserTab, plan: Str) {
   for _ in 0..2 {
     for shop in Shop.all {
       for lane in 0..5 {
-        (label, length) = ("{words.bank_name(shop)}, lane {lane + 1}", "{Char(plan[Int(shop) * 6 + lane])}")
+        (label, length) =
+          ("{words.bank_name(shop)}, lane {lane + 1}", "{Char(plan[Int(shop) * 6 + lane])}")
         if tab.value(label) != length { tab.type(label, length) }
       }
     }
@@ -102,6 +103,36 @@ pub fn set_plan(tab: BrowserTab, plan: Str) {
 
   expect tab.texts(css("output")).join("") == plan.replace("/", "")
   tab.click("Close")
+}
+
+// Waits for a commission to end, and returns what the page says of it.
+pub fn await_result(tab: BrowserTab) -> List<Text> {
+  for _ in 0..300 {
+    if tab.count(css(".result")) == 1 { return tab.texts(css(".result > *")) }
+    wait(1s)
+  }
+
+  panic("it didn't end")
+}
+
+pub fn gallop_through(tab: BrowserTab, plan: Str) -> List<Text> {
+  set_plan(tab, plan)
+  tab.click("Gallop")
+  tab.click("Start")
+  await_result(tab)
+}
+
+// Each row of the ledger, with its cells joined.
+pub fn read_ledger(tab: BrowserTab) -> List<Text> {
+  tab.click("Ledger")
+  rows = if tab.has_text(role(:dialog), "has been finished") {
+    []
+  } else {
+    tab.texts(css("tbody td")).chunks(5).map(cells => cells.join(" | "))
+  }
+
+  tab.click("Close")
+  rows
 }
 
 // What `read_plans` should give for this world.

@@ -1,4 +1,5 @@
 // The page's words for things.
+import ./rules/attempt { Attempt, Plan }
 import ./rules/bank { Reason, Shop }
 import ./rules/horse { Horse }
 import ./rules/lane { Lane }
@@ -25,16 +26,30 @@ pub fn stops(shop: Shop, count: Int) -> Text {
 }
 
 pub fn goal(shop: Shop, most: Int) -> Text {
-  match (shop, most) {
-    (:painter, 0) => "rosette for no washes"
-    (:saddlers, 0) => "rosette for no tea breaks"
-    else => "rosette for {most} or fewer"
-  }
+  if most == 0 { "rosette for {stops_or_none(shop, 0)}" } else { "rosette for {most} or fewer" }
 }
 
 // A commission's rosette takes both goals, so neither promises it.
-pub fn commission_goal(most: Int) -> Text {
-  if most == 0 { "goal: none" } else { "goal: {most} or fewer" }
+pub fn commission_goal(shop: Shop, most: Int) -> Text {
+  if most == 0 { "goal: {stops_or_none(shop, 0)}" } else { "goal: {most} or fewer" }
+}
+
+fn stops_or_none(shop: Shop, count: Int) -> Text {
+  match (shop, count) {
+    (:painter, 0) => "no washes"
+    (:saddlers, 0) => "no tea breaks"
+    else => stops(shop, count)
+  }
+}
+
+pub fn result(attempt: Attempt) -> Text {
+  if attempt.is_win() { return "Won" }
+  missed = Shop.all.filter(shop => attempt.missed_by(shop) > 0)
+  "Missed by {missed.map(shop => stops(shop, attempt.missed_by(shop))).join(" and ")}"
+}
+
+pub fn plan(lanes: Plan) -> Text {
+  [lanes.painter, lanes.saddlers].map(bank => bank.map(stalls => "{stalls}").join("")).join("/")
 }
 
 pub table refusal(reason: Refusal, job: Job) -> Str {

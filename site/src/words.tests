@@ -47,3 +47,21 @@ test "the saddlers only speak of letting the bank fill while there are horses to
 
   expect line.paraded() == 1
 }
+
+fn result_of(washes: Int, teas: Int) -> Text {
+  result(Attempt {
+    commission: :fair,
+    plan: Plan { painter: [1; 5], saddlers: [1; 5] },
+    washes,
+    teas,
+  })
+}
+
+test result_of {
+  10, 1 => "Won"
+  11, 0 => "Missed by 1 wash"
+  9, 5  => "Missed by 4 tea breaks"
+  12, 2 => "Missed by 2 washes and 1 tea break"
+}
+
+expect commission_goal(:saddlers, 0) == "goal: no tea breaks"
