@@ -2,7 +2,10 @@ import shading { Vec2, direction }
 import test_tabs { BrowserTab, css, open_tab, wait }
 import ./art/horses
 import ./rules/horse { Color }
-import ./viewing { color_at, look, open_workshop, play, play_until, point, shows, spot_on, tap }
+import ./viewing {
+  color_at, gallop_through, look, open_workshop, play, play_until, point, shows, spot_on,
+  take_commission, tap,
+}
 import ./world/world { World }
 
 with test_tabs
@@ -288,6 +291,21 @@ test "a rosette brings confetti, and is pinned to the wall" {
   look(tab)
   expect shows(tab, second_rosette, 0xffc93c)
   expect over_bench.any(at => Color.all.any(color => shows(tab, at, hex(color))))
+}
+
+test "a win is celebrated with a great rosette, and meeting one goal isn't" {
+  set_time_limit(8m)
+  (plan, is_win) = each(("33200/33000", true), ("44400/11000", false))
+  tab = open_workshop()
+  take_commission(tab, "Village fair")
+  _ = gallop_through(tab, plan)
+  wait(300ms)
+  tab.click("Pause")
+  look(tab)
+
+  // Confetti may be in front of a part of it. The day's first rosette would be on the wall.
+  expect [vec2(19.6, 10.4), vec2(20.4, 10.4)].any(at => shows(tab, at, 0xffc93c)) == is_win
+  expect not shows(tab, vec2(7.6, 3.48), 0xffc93c)
 }
 
 test "night falls, and the lanterns are lit" {

@@ -64,13 +64,14 @@ fn before_horses(world: World, pointed: Target, light: Daylight) -> List<Shape> 
     + workers.chips(world.crew, world.time())
     + sparkle.fireflies(light, world.time())
   for shop, age in world.cheers { drawn.append(sparkle.confetti(shop, age)) }
+  if world.since_win is some(age) { drawn.append(sparkle.celebration(age)) }
   drawn
 }
 
 fn hangings(world: World, light: Daylight) -> List<Shape> {
-  wall.windows(light)
-    + wall.flags(world.bunting, world.time())
-    + wall.rosettes(world.workshop.ledger)
+  // In a commission, one shop's goal isn't enough for a rosette.
+  rosettes = if world.workshop.job is :day { wall.rosettes(world.workshop.ledger) } else { [] }
+  wall.windows(light) + wall.flags(world.bunting, world.time()) + rosettes
 }
 
 fn people(world: World) -> List<Shape> {

@@ -66,3 +66,11 @@ test "the bunting's oldest flag has dwindled away before it's taken down" {
   bunting.hoist(:fern)
   expect wall.flags(bunting, 0).count(shape => shape.center.x < 0) == flags_on_left
 }
+
+test "a win's confetti lasts three seconds at a gallop, and then only the rosette is left" {
+  rosette = sparkle.celebration(60).size
+  expect rosette > 0
+    and List
+      .filled_by(18, k => sparkle.celebration(F32(k) + 0.1))
+      .all(drawn => drawn.size > rosette + 100)
+}

@@ -14,7 +14,7 @@ import ./troop { Troop }
 const beat_seconds: F32 = 0.55
 
 // `choices` has the latest horse that each bank let go, and why. `cheers` has the seconds since
-// each shop last won a rosette.
+// each shop last won a rosette, and `since_win` those since the commission was won.
 pub type World {
   pub workshop: Workshop,
   pub readonly troop: Troop = Troop(),
@@ -25,6 +25,7 @@ pub type World {
   pub readonly cat: Cat = Cat(),
   pub readonly choices: Map<Shop, (Reason, Horse)> = Map(),
   pub readonly cheers: Map<Shop, F32> = Map(),
+  pub readonly since_win: F32? = none,
   seconds: F64 = 0.0,
   since_beat: F32 = 0,
 }
@@ -77,6 +78,7 @@ pub fn World.step(edit self, seconds: F32) -> ignorable List<Verdict> {
   @cat.step(@spills, seconds)
   @bunting.step(seconds)
   for _, edit age in @cheers { age += seconds }
+  if @workshop.outcome()?.is_win() == true { @since_win = (@since_win else 0) + seconds }
   verdicts
 }
 

@@ -1,4 +1,5 @@
 import random
+import ../rules/helpers { planned }
 import ./layout
 
 // Rebuilds and hurries the banks at random, and looks at the world at each frame.
@@ -120,4 +121,18 @@ fn score_after_play(seed: Int) -> List<Int> {
 // A beat waits for the puppets, so a change to how they move could change the score.
 test "the same play always gives the same score" {
   expect [score_after_play(1), score_after_play(2)] == [[51, 4, 4, 4, 55], [64, 2, 1, 4, 48]]
+}
+
+test "a commission ends with 40 horses standing in the parade, and only a win is cheered" {
+  (plan, is_win) = each(("00100/00100", false), ("44400/11000", false), ("33200/33000", true))
+  var world = World.of(planned(:fair, plan))
+  world.workshop.start()
+  while world.workshop.outcome() is none {
+    expect world.since_win is none and world.step(0.1).is_empty()
+  }
+
+  for _ in 0..100 { world.step(0.1) }
+  expect (world.since_win is not none) == is_win and world.cheers.is_empty()
+  expect world.troop.puppets.size == 40
+  expect world.troop.puppets.all(it => layout.bench(:saddlers) < it.along < layout.wagon_door)
 }
