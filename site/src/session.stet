@@ -1,5 +1,6 @@
 // What the page knows: the world, how fast it's going, and which part of it is in view.
 import shading { Vec2 }
+import storage
 import extra/gestures { Motion }
 import widgets/toasts
 import ./camera { Camera }
@@ -9,6 +10,7 @@ import ./rules/bank { LaneId, Shop }
 import ./rules/commission { Commission }
 import ./rules/herd { Breed }
 import ./rules/lane { Stalls }
+import ./rules/records { Records }
 import ./rules/workshop { Refusal, Workshop }
 import ./words
 import ./world/world { World }
@@ -39,6 +41,11 @@ var day: Day? = none
 // This visit's finished attempts at all the commissions, with the earliest first.
 pub var attempts: List<Attempt> = []
 
+// The usual notice of a failed save would stay over the bar's buttons.
+live saved = storage.slot("records", Records(), shows_notice: false)
+pub live has_failed_to_save = @saved.has_failed
+pub live records = @saved.value
+
 pub fn set_speed(chosen: Speed) { @speed = chosen }
 
 pub fn advance(seconds: F32) {
@@ -52,7 +59,10 @@ pub fn advance(seconds: F32) {
     }
   }
 
-  if not had_ended and @scene.workshop.outcome() is some(attempt) { @attempts.push(attempt) }
+  if not had_ended and @scene.workshop.outcome() is some(attempt) {
+    @attempts.push(attempt)
+    @saved.change(it => it.enter(attempt))
+  }
 }
 
 pub fn resize(window: Vec2) { @lens.resize(window) }

@@ -48,6 +48,11 @@ pub fn result(attempt: Attempt) -> Text {
   "Missed by {missed.map(shop => stops(shop, attempt.missed_by(shop))).join(" and ")}"
 }
 
+pub fn best(attempt: Attempt) -> Text {
+  costs = Shop.all.map(shop => stops_or_none(shop, attempt.stops(shop)))
+  "{costs.join(" and ")}, by {plan(attempt.plan)}"
+}
+
 pub fn plan(lanes: Plan) -> Text {
   [lanes.painter, lanes.saddlers].map(bank => bank.map(stalls => "{stalls}").join("")).join("/")
 }

@@ -1,4 +1,5 @@
 // A finished attempt at a commission, and how it's judged.
+import json { Json }
 import ./bank { Shop, lane_count }
 import ./commission { Commission }
 import ./herd { herd_size }
@@ -6,6 +7,7 @@ import ./lane { Stalls }
 
 // The length of each lane of each bank.
 pub data Plan { painter: [Stalls; lane_count], saddlers: [Stalls; lane_count] }
+Plan is Json
 
 pub fn Plan.stalls(self) -> Int { @painter.sum() + @saddlers.sum() }
 
@@ -13,6 +15,7 @@ pub fn Plan.stalls(self) -> Int { @painter.sum() + @saddlers.sum() }
 type Stops = Int where 0 <= it <= herd_size
 
 pub data Attempt { commission: Commission, plan: Plan, washes: Stops, teas: Stops }
+Attempt is Json
 
 pub fn Attempt.stops(self, shop: Shop) -> Int {
   if shop == :painter { @washes } else { @teas }
