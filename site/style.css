@@ -7,6 +7,7 @@
   --ink: #2e1c18;
   --cream: #fff3d9;
   --gold: #ffc93c;
+  --plans-width: min(22rem, 50vw);
 }
 
 html, body { height: 100%; margin: 0; overflow: hidden; }
@@ -32,4 +33,22 @@ main:has(.brief) .toasts { --toasts-inset: 0.5rem auto auto 1rem; }
 
 @media (max-width: 640px) {
   .toasts { --toasts-inset: 0.5rem 1rem auto auto; }
+}
+
+/* The picture makes way for the plans, and in a small window takes the bar's place meanwhile. The
+   toasts keep off the banks, and the bar's controls show that they can't be used. */
+main:has(.plans) .bar :is(button, select) { opacity: 0.4; }
+
+@media (orientation: landscape) {
+  main:has(.plans) { padding-right: var(--plans-width); }
+  main:has(.plans) .toasts { --toasts-inset: auto 0.5rem 0.5rem auto; }
+}
+
+@media (orientation: landscape) and (max-height: 600px) {
+  main:has(.plans) { grid-template-rows: 100dvh 0; }
+}
+
+@media (orientation: portrait) {
+  main:has(.plans) { grid-template-rows: 50dvh 50dvh; }
+  main:has(.plans) .toasts { --toasts-inset: 40dvh 1rem auto auto; }
 }

@@ -6,6 +6,9 @@ import ./world/layout
 // The most of the page's pixels that one of the world's units can be zoomed to.
 const closest_scale: F32 = 150
 
+// Both banks fit in this many of the world's units, about the middle of the workshop.
+const banks_width: F32 = 20
+
 // `window` is the canvas's size in the page's pixels. A `zoom` of 1 shows the whole workshop, and
 // there's none until the player has chosen one.
 pub type Camera {
@@ -28,6 +31,12 @@ fn Camera.fitting_scale(self) -> F32 { min(@window.x / layout.size.x, @window.y 
 pub fn Camera.scale(self) -> F32 {
   if @zoom is some(zoom) { return zoom * @fitting_scale() }
   if @window.x < 600 { @window.y / layout.size.y } else { @fitting_scale() }
+}
+
+// A view of the same window that has both banks in it, wherever the player was looking.
+pub fn Camera.on_banks(self) -> Camera {
+  scale = min(@window.x / banks_width, @window.y / layout.size.y)
+  Camera { window: @window, center: layout.size / 2, zoom: scale / @fitting_scale() }
 }
 
 pub fn Camera.shown(self) -> Camera2d {

@@ -28,3 +28,17 @@ test "the workshop can't be lost" (moves: List<(i16, i16, u8)>) {
     expect top_left.x + size.x < 38.01 and top_left.y + size.y < 22.21
   }
 }
+
+test "the plans' view has every stall and knob of both banks, wherever the player was looking" (
+  width: u16,
+  height: u16,
+  dx: i16,
+) {
+  var camera = camera_for(F32(width), F32(height))
+  camera.follow(Motion { x: 9.0, y: 9.0, dx: F64(dx), scale: 4.0 })
+  Camera2d { top_left, size } = camera.on_banks().shown()
+
+  // These are the corners of the painter's bank and of the saddlers', with their knobs.
+  expect top_left.x < 9.6 and top_left.y < 4.9
+  expect top_left.x + size.x > 28.4 and top_left.y + size.y > 18.2
+}

@@ -48,7 +48,12 @@ pub fn press_key(event: KeyEvent) {
 pub view Desk() {
   paper = @opened else return
 
-  <dialog.Dialog class="paper" aria-label={paper.title} on.close={@opened = none}>
+  <dialog.Dialog
+    class="paper"
+    class.plans={paper == :plans}
+    aria-label={paper.title}
+    on.close={@opened = none}
+  >
     <header>
       <h2>{paper.title}</h2><button class="small" on.click={@opened = none}>"Close"</button>
     </header>

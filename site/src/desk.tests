@@ -1,6 +1,6 @@
 import shading { vec2 }
-import test_tabs { css, open_tab, role }
-import ./viewing { open_workshop, plans_of, play_until, read_plans, tap_twin }
+import test_tabs { BrowserTab, css, open_tab, role, wait }
+import ./viewing { look, open_workshop, plans_of, play_until, read_plans, tap_twin }
 import ./world/target
 import ./world/world { World }
 
@@ -18,6 +18,40 @@ test "the plans build lanes, as far as the timber goes, and leave a way through"
   tab.type("Painter’s bank, lane 3", "8")
   expect tab.texts(css("output"))[2] == "4" and tab.value("Painter’s bank, lane 3") == "4"
   expect tab.has_text(role(:dialog), "timber for 0 more stalls")
+}
+
+// Whether a stall's felt is at this place in the world, in a part of the picture that the plans
+// don't cover. They show the workshop's full height, about its middle.
+fn shows_stall(tab: BrowserTab, at: shading.Vec2) -> Bool {
+  canvas = tab.bounding_box(css("canvas"))
+  scale = canvas.height / 22.2
+  (x, y) = (canvas.width / 2.0 + (F64(at.x) - 19.0) * scale, F64(at.y) * scale)
+  expect scale > 17.0 and not canvas.overlaps(tab.bounding_box(css("dialog")))
+  seen = tab.color_at(css("canvas"), x, y)
+  [Int(seen.r) - 0x33, Int(seen.g) - 0x40, Int(seen.b) - 0x3f].all(gap => gap.abs() <= 16)
+}
+
+test "the plans leave both banks in view wherever the player had zoomed, and give that view back" {
+  set_time_limit(8m)
+  (width, height) = each((1280, 760), (390, 780), (844, 390))
+  tab = open_workshop(width, height)
+  tab.scroll_by(css("canvas"), 0.0, -600.0)
+  zoomed = tab.bounding_box(css(".washes"))
+  tab.click("Plans")
+  for (lane, stalls) in [
+    ("Painter’s bank, lane 1", [vec2(20.55, 5.25), vec2(19.1, 5.25), vec2(18.07, 5.25)]),
+    ("Saddlers’ bank, lane 5", [vec2(17.02, 17.3), vec2(18.47, 17.3), vec2(19.92, 17.3)]),
+  ] {
+    look(tab)
+    expect not stalls.any(at => shows_stall(tab, at))
+    tab.type(lane, "3")
+    look(tab)
+    expect stalls.all(at => shows_stall(tab, at))
+  }
+
+  tab.click("Close")
+  wait(200ms)
+  expect tab.bounding_box(css(".washes")) == zoomed and tab.is_focused("Plans")
 }
 
 test "the ledger lists a herd once it's finished" {

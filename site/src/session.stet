@@ -4,6 +4,7 @@ import storage
 import extra/gestures { Motion }
 import widgets/toasts
 import ./camera { Camera }
+import ./desk
 import ./hand
 import ./rules/attempt { Attempt }
 import ./rules/bank { LaneId, Shop }
@@ -24,7 +25,10 @@ pub table Speed | label: Str | steps: Int | keys: Str {
 }
 
 pub var scene = World(1)
-pub var lens = Camera()
+
+// The plans borrow the view for as long as they're open.
+var own_lens = Camera()
+pub live lens = if desk.opened == :plans { @own_lens.on_banks() } else { @own_lens }
 
 // Someone who has asked for less motion starts with a still picture.
 pub var speed: Speed = if Window.matches_media("(prefers-reduced-motion: reduce)") {
@@ -65,9 +69,9 @@ pub fn advance(seconds: F32) {
   }
 }
 
-pub fn resize(window: Vec2) { @lens.resize(window) }
+pub fn resize(window: Vec2) { @own_lens.resize(window) }
 
-pub fn pan(motion: Motion) { @lens.follow(motion) }
+pub fn pan(motion: Motion) { @own_lens.follow(motion) }
 
 // ## What the player can do
 
@@ -101,7 +105,7 @@ pub fn order_next(breed: Breed) { @scene.workshop.order_next(breed) }
 
 pub fn take_on(commission: Commission) {
   left = change_scene(World.of(Workshop.take_on(commission)))
-  if @day is none { @day = Day { scene: left, lens: @lens, speed: @speed } }
+  if @day is none { @day = Day { scene: left, lens: @own_lens, speed: @speed } }
 }
 
 pub fn start() {
@@ -115,7 +119,7 @@ pub fn try_again() {
 
 pub fn resume_day() {
   kept = @day.take() else return
-  (@lens, @speed) = (kept.lens, kept.speed)
+  (@own_lens, @speed) = (kept.lens, kept.speed)
   _ = change_scene(kept.scene)
 }
 
