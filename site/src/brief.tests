@@ -64,3 +64,56 @@ test "the horses that have been carved are dimmed" {
   wait(1.5s)
   expect tab.count(css(".carved")) == 2 and tab.count(css(".carved:nth-child(-n+2)")) == 2
 }
+
+// Presses Tab until this has the focus, and then presses the key.
+fn reach(tab: BrowserTab, target: Str, key: Str = "enter") {
+  for _ in 0..40 {
+    if tab.is_focused(target) { return tab.press(key) }
+    tab.press("tab")
+  }
+
+  panic("Tab doesn't reach {target}")
+}
+
+test "a commission can be taken, planned, started, tried again and left by the keyboard alone" {
+  tab = open_tab("/")
+  tab.press("c")
+  reach(tab, "Take Nursery")
+  tab.press("b")
+  reach(tab, "Painter’s bank, lane 1", "right")
+  tab.press("escape")
+  reach(tab, "Start")
+  expect tab.texts(css(".timber > *")) == ["17", "stalls left over"] and tab.is_focused("Try again")
+  tab.press("enter")
+  expect tab.texts(css(".timber > *")) == ["17", "stalls to build"]
+  reach(tab, "Back to the day")
+  expect tab.texts(css(".timber > *")) == ["15", "stalls to build"]
+  tab.press("c")
+  expect tab.is_visible("Take Nursery")
+}
+
+test "a commission can be played by a finger on a phone" {
+  set_time_limit(8m)
+  tab = open_workshop(390, 780)
+  for target in ["Commissions", "Take Village fair", "Gallop"] { tab.tap(target) }
+  wait(200ms)
+
+  // A phone shows the workshop's full height, about 22 units from its left. This is the third stall
+  // of the painter's first lane.
+  canvas = tab.bounding_box(css("canvas"))
+  scale = canvas.height / 22.2
+  tab.finger_down(css("canvas"), canvas.width / 2.0 - 3.9 * scale, 5.5 * scale)
+  tab.finger_up()
+  tab.tap("Start")
+  _ = viewing.await_result(tab)
+  expect not tab.overflows_horizontally(css(".bar"))
+  expect viewing.read_ledger(tab)[0].starts_with("1 | 30100/00100 |")
+  tab.tap("Back to the day")
+  expect tab.texts(css(".washes")) == ["13 washes"]
+}
+
+test "nothing that a person does in a commission breaks the page" {
+  tab = open_tab("/")
+  take_commission(tab, "Royal parade")
+  tab.run_random_steps(40)
+}

@@ -10,6 +10,7 @@
 
 header { display: flex; align-items: center; justify-content: space-between; }
 h2 { margin: 0; font: 700 1.5rem var(--font-heading); }
+h3 { font: 700 1.15rem var(--font-heading); }
 ul { display: grid; gap: 0.4rem; }
 /* Only the lanes scroll, so the timber, or the reason for a refusal, stays in view. */
 .banks { display: flex; flex-wrap: wrap; gap: 1rem 2rem; min-height: 4rem; margin-inline: -1rem; padding-inline: 1rem; overflow-y: auto; }

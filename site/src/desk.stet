@@ -182,7 +182,25 @@ view Help() {
       "Every herd earns timber, and a rosette earns more. It also makes that herd’s next goal harder."
     </li>
     <li>"Scroll or pinch to zoom, and drag the floor to look around."</li>
-    <li>"Nothing is saved, so a reload starts a new day."</li>
+    <li>"The day isn’t saved, so a reload starts a new one."</li>
+  </ul>
+  <h3>"Commissions"</h3>
+  <ul>
+    <li>
+      "A commission is a puzzle: 48 horses in a fixed order, and timber that never grows. Taking one sets the day aside, and Back to the day resumes it just as it stood."
+    </li>
+    <li>
+      "Read its horses in the bar, from left to right, build your banks, and press Start. After that there’s no building or hurrying, so the same banks always give the same result. Try again returns to planning with the banks that you had."
+    </li>
+    <li>
+      "It ends when the last horse joins the parade. To win its rosette, meet both goals. The Ledger lists this visit’s finished attempts, and one that you leave isn’t recorded."
+    </li>
+    <li>
+      "Your best attempt at each is saved. A win beats a loss, then fewer washes and tea breaks together are better, and then fewer stalls."
+    </li>
+    <li>
+      "A plan such as 33200/33000 gives the lengths of lanes 1 to 5, the painter’s and then the saddlers’."
+    </li>
   </ul>
   <shortcuts.Sheet commands={@commands}/>
 }

@@ -80,7 +80,8 @@ test "keys set the speed and open the help" {
   expect tab.attribute("Gallop", "aria-pressed") == "true"
   tab.press("?")
   expect tab.has_text(role(:dialog), "wash his gun at every change of color")
-  expect tab.has_text(role(:dialog), "Nothing is saved")
+  expect tab.has_text(role(:dialog), "The day isn’t saved")
+  expect tab.has_text(role(:dialog), "To win its rosette, meet both goals.")
   expect tab.has_text(
     role(:dialog),
     "More lanes put more horses in front, where they can fall overdue and force a wash.",
