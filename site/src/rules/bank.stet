@@ -45,10 +45,16 @@ pub fn Bank.new(shop: Shop) -> Bank {
 
 // The same lanes, with no horses in them.
 pub fn Bank.emptied(self) -> Bank {
+  claim every k in 0..lane_count { result.lanes[k] == Lane(@lanes[k].stalls) }
+
   Bank { shop: @shop, lanes: arrays.map(@lanes, lane => Lane(lane.stalls)) }
 }
 
-pub fn Bank.lengths(self) -> [Stalls; lane_count] { arrays.map(@lanes, lane => lane.stalls) }
+pub fn Bank.lengths(self) -> [Stalls; lane_count] {
+  claim every k in 0..lane_count { result[k] == @lanes[k].stalls }
+
+  arrays.map(@lanes, lane => lane.stalls)
+}
 
 pub fn Bank.stalls(self) -> Int { @lanes.sum(lane => lane.stalls) }
 

@@ -32,9 +32,19 @@ pub fn Commission.goal(self, shop: Shop) -> Int {
 
 // Its horses, in the order that they're carved.
 pub fn Commission.horses(self) -> List<Horse> {
+  claim result.size == herd_size
+  claim every k, horse in result {
+    horse.serial == k and horse.herd == 0 and horse.patience == @breed.patience
+  }
+
   (written, lower) = (letters(self), letters(self).lower_ascii())
   List.filled_by(herd_size, k => {
     color = Color.all[color_letters.find(lower[k]) else panic("no color has that letter")]
     Horse(k, 0, color, if written[k] == lower[k] { :plain } else { :elaborate }, @breed.patience)
   })
+}
+
+// Whether this is one of its horses, with that horse's number and order.
+pub spec fn Commission.has(self, horse: Horse) -> Bool {
+  0 <= horse.serial < herd_size and horse.is_same(@horses()[horse.serial])
 }

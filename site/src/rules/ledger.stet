@@ -35,13 +35,21 @@ pub fn Ledger.new() -> Ledger { Ledger {} }
 
 // A commission is a single herd, with goals of its own.
 pub fn Ledger.of(commission: Commission) -> Ledger {
+  claim result.entries.size == 1
+  claim every shop: Shop {
+    result.stops(shop) == 0 and result.first_goal(shop) == commission.goal(shop)
+  }
+
   var ledger = Ledger()
   ledger.open(commission.breed, commission.horses())
-  for shop in Shop.all { ledger.entries[0].tally(shop).goal = commission.goal(shop) }
+  ledger.entries[0].painter.goal = commission.most_washes
+  ledger.entries[0].saddlers.goal = commission.most_teas
   ledger
 }
 
 pub spec fn Ledger.stops(self, shop: Shop) -> Int { @entries.sum(entry => entry.tally(shop).stops) }
+
+pub spec fn Ledger.first_goal(self, shop: Shop) -> Int? { @entries.first()?.tally(shop).goal }
 
 // The horse that this event says the shop stopped for.
 pub spec fn stopped_for(event: Event, shop: Shop) -> Horse? {
@@ -87,6 +95,7 @@ pub fn Ledger.record(edit self, event: Event) -> Verdict? {
   }
 
   claim @entries.size == old @entries.size
+  claim every shop: Shop { @first_goal(shop) == (old self).first_goal(shop) }
   claim every herd in 0..@entries.size {
     every shop: Shop {
       (was, now) = ((old @entries)[herd].tally(shop), @entries[herd].tally(shop))

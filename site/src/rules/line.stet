@@ -35,7 +35,7 @@ pub type Line {
   pub readonly is_closed: Bool = false,
 }
   // As many horses have come in as are on the line or have been shipped.
-  claim @received == @shipped + @on_the_line()
+  claim @received == @shipped + @on_the_line() and @shipped >= 0
   // Every horse that's past the painter wears its ordered color, and is saddled before it parades.
   claim every horse in @drying { is_painted(horse) }
   claim every lane in @saddlers_bank.lanes {
@@ -158,7 +158,11 @@ pub fn Line.receive(edit self, horse: Horse) {
   @received += 1
 }
 
-pub fn Line.close(edit self) { @is_closed = true }
+pub fn Line.close(edit self) {
+  claim identical(self, Line { ..old self, is_closed: true })
+
+  @is_closed = true
+}
 
 // The far end moves first, which makes room for the horses behind.
 pub fn Line.beat(edit self) -> List<Event> {

@@ -102,9 +102,9 @@ pub spec fn reports_release(was: Line, now: Line, events: [Event], shop: Shop) -
 // back. That stops once a closed line has no horse left to send it.
 pub spec fn feeds_shops(was: Line, now: Line) -> Bool {
   stock = was.saddlers_bank
-  expects_more = not was.is_closed
-    or was.received > paraded(was) + stock.held() + Int(was.saddlers.horse is not none)
-  holds_back = expects_more
+  on_their_way =
+    was.queue.size + was.painter_bank.held() + Int(was.painter.horse is not none) + was.drying.size
+  holds_back = (not was.is_closed or on_their_way > 0)
     and stock.held() * 3 < stock.stalls() * 2
     and every lane in stock.lanes { not lane.is_overdue() }
   (now.painter.horse is not none or was.painter_bank.held() == 0)

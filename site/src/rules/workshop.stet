@@ -58,6 +58,37 @@ pub type Workshop {
   claim every pub method except [beat] {
     promises.longest_wait(@line) == promises.longest_wait(old @line)
   }
+  // The day never runs out of horses.
+  claim if @job is :day { not @line.is_closed }
+  // A commission earns no timber, its goals never tighten, and it has its own horses and no others.
+  claim if @commission() is some(taken) {
+    @timber == taken.timber
+      and @ledger.entries.size == 1
+      and every shop: Shop { @ledger.first_goal(shop) == taken.goal(shop) }
+  }
+  claim if @commission() is some(taken) {
+    @uncarved == taken.horses()[@line.received..] and @line.is_closed == @uncarved.is_empty()
+  }
+  claim if @commission() is some(taken) {
+    every horse: Horse {
+      if @line.copies_of(horse) > 0 { taken.has(horse) }
+    }
+  }
+  // Planning changes nothing but the lanes' lengths.
+  claim if @job is :planning(taken) {
+    @line == @line.emptied()
+      and @ledger == Ledger.of(taken)
+      and @next_breed == :fair
+      and identical(@dice, random.new(0))
+  }
+  // The carver never keeps a started commission waiting, and the player can change nothing in it.
+  claim if @is_started() {
+    @line.received == 0 or @line.is_closed or @line.queue.size > 0
+  }
+  claim every pub method except [start] { @job == old @job }
+  claim every pub method except [beat] {
+    if old @job is :started(_) { identical(self, old self) }
+  }
 
 // Each bank begins with a few short lanes, which is enough to show the idea and to be bettered.
 pub fn Workshop.new(seed: Int) -> Workshop {
@@ -67,12 +98,25 @@ pub fn Workshop.new(seed: Int) -> Workshop {
   workshop
 }
 
-pub fn Workshop.take_on(commission: Commission) -> Workshop { planning(commission, Line()) }
+pub fn Workshop.take_on(commission: Commission) -> Workshop {
+  claim result.job == :planning(commission)
+  claim result.plan() == Plan { painter: [0, 0, 1, 0, 0], saddlers: [0, 0, 1, 0, 0] }
+
+  planning(commission, Line())
+}
 
 // The same commission, back at its planning with the same banks.
-pub fn Workshop.again(self) -> Workshop? { planning(try @commission(), @line.emptied()) }
+pub fn Workshop.again(self) -> Workshop? {
+  claim if @commission() is some(taken) {
+    result is some(fresh) and fresh.job == :planning(taken) and fresh.plan() == @plan()
+  }
+
+  planning(try @commission(), @line.emptied())
+}
 
 fn planning(commission: Commission, take line: Line) -> Workshop {
+  proved require line == line.emptied() and line.stalls() <= commission.timber
+
   Workshop {
     job: :planning(commission),
     line,
@@ -100,6 +144,10 @@ pub fn Workshop.plan(self) -> Plan {
 
 // How the commission went, once its last horse has joined the parade.
 pub fn Workshop.outcome(self) -> Attempt? {
+  // It's over just when all 48 have come in, and are in the parade or have been shipped.
+  claim (result is not none)
+    == (@is_started() and @line.received == 48 and @line.shipped + @line.parade.size == 48)
+
   commission = try @commission()
   if @line.paraded() < herd_size { return none }
   Attempt { commission, plan: @plan(), washes: @line.painter.washes, teas: @line.saddlers.teas }
@@ -148,10 +196,25 @@ pub fn Workshop.order_next(edit self, breed: Breed) {
 }
 
 pub fn Workshop.start(edit self) {
+  claim if old @job is :planning(taken) { @job == :started(taken) } else { @job == old @job }
+  claim identical(@line, old @line)
+
   if @job is :planning(commission) { @job = :started(commission) }
 }
 
 // ## Running
+
+// Two plans with the same banks are the same workshop. Once it's started only a beat changes it,
+// and a beat depends on nothing else, so they give the same result.
+pub proof fn same_banks_same_workshop(first: Workshop, second: Workshop) {
+  require first.job is :planning(_) and second.job == first.job and second.plan() == first.plan()
+  claim identical(first, second)
+}
+
+// The most beats that a started commission can still take. The first only carves a horse.
+spec fn Workshop.beats_left(self) -> Int {
+  (herd_size - 1 - @line.paraded()) * 466 + promises.longest_wait(@line) + Int(@line.received == 0)
+}
 
 pub fn Workshop.beat(edit self) -> News {
   claim every shop: Shop {
@@ -175,33 +238,86 @@ pub fn Workshop.beat(edit self) -> News {
   claim if @job is :day { @line.queue.size > 0 }
   claim if promises.has_work(old @line) { promises.moves_on(old @line, @line) }
 
+  // Whatever the banks, a started commission ends.
+  claim if @is_started() and (old @line).paraded() < herd_size {
+    (old self).beats_left() > 0 and @beats_left() < (old self).beats_left()
+  }
+
+  claim if @job is not :day { result.verdicts.is_empty() }
+
+  if @job is :planning(_) { return News { events: [], verdicts: [] } }
   events = @line.beat()
-  if @line.wants_horse() and @job is not :planning(_) and not @line.is_closed {
+  prove every horse: Horse { @line.copies_of(horse) <= (old @line).copies_of(horse) }
+  prove @line.stalls() == (old @line).stalls()
+  prove if old @line.received == 0 {
+    @line.paraded() == 0
+      and promises.longest_wait(@line) == 466
+      and promises.longest_wait(old @line) == 466
+      and @line.queue.is_empty()
+  }
+
+  prove if @job is :started(_) and old @line.received > 0 and (old @line).paraded() < herd_size {
+    promises.has_work(old @line)
+  }
+
+  if @line.wants_horse() and not @line.is_closed {
     if @uncarved.is_empty() {
       @uncarved = begin_herd(edit @next_breed, edit @ledger, edit @dice)
     }
 
+    prove if @job is :started(taken) {
+      @uncarved[0] == taken.horses()[@line.received] and taken.has(@uncarved[0])
+    }
+
     @line.receive(@uncarved.remove(0))
-    if @is_started() and @uncarved.is_empty() { @line.close() }
+    if @job is :started(_) and @uncarved.is_empty() { @line.close() }
+  }
+
+  prove if @job is :started(_) { @line.is_closed == @uncarved.is_empty() }
+  prove if @job is :started(taken) {
+    every horse: Horse {
+      if @line.copies_of(horse) > 0 { taken.has(horse) }
+    }
+  }
+
+  // A commission is only judged as a whole, and pays nothing.
+  verdicts = settle(edit @ledger, edit @timber, events, @job is :day)
+  proof promises.stops_are_work(events, :painter)
+  proof promises.stops_are_work(events, :saddlers)
+  News { events, verdicts }
+}
+
+// Enters the events in the ledger, and pays for each herd that they finish.
+fn settle(
+  edit accounts: Ledger,
+  edit timber: Int,
+  events: [Event],
+  is_judged: Bool,
+) -> List<Verdict> {
+  proved require timber <= most_timber
+  claim old timber <= timber <= most_timber
+  claim is_judged or (timber == old timber and result.is_empty())
+  claim accounts.entries.size == old accounts.entries.size
+  claim every shop: Shop {
+    accounts.stops(shop) == (old accounts).stops(shop) + promises.stops_in(events, shop)
+      and accounts.first_goal(shop) == (old accounts).first_goal(shop)
   }
 
   var verdicts = List<Verdict>()
   for at, event in events {
     invariant every shop: Shop {
-      @ledger.stops(shop) == (old @ledger).stops(shop) + promises.stops_in(events[..at], shop)
+      accounts.stops(shop) == (old accounts).stops(shop) + promises.stops_in(events[..at], shop)
+        and accounts.first_goal(shop) == (old accounts).first_goal(shop)
     }
 
-    // A commission is only judged as a whole, and pays nothing.
-    if @ledger.record(event) is some(verdict) and @job is :day {
-      pay = min(pay_for(verdict), most_timber - @timber)
-      @timber += pay
+    if accounts.record(event) is some(verdict) and is_judged {
+      pay = min(pay_for(verdict), most_timber - timber)
+      timber += pay
       verdicts.push(Verdict { ..verdict, pay })
     }
   }
 
-  proof promises.stops_are_work(events, :painter)
-  proof promises.stops_are_work(events, :saddlers)
-  News { events, verdicts }
+  verdicts
 }
 
 // Even a poor herd pays something, so that nobody is stuck for good with banks that are too small.
