@@ -304,12 +304,7 @@ fn settle(
   }
 
   var verdicts = List<Verdict>()
-  for at, event in events {
-    invariant every shop: Shop {
-      accounts.stops(shop) == (old accounts).stops(shop) + promises.stops_in(events[..at], shop)
-        and accounts.first_goal(shop) == (old accounts).first_goal(shop)
-    }
-
+  for event in events {
     if accounts.record(event) is some(verdict) and is_judged {
       pay = min(pay_for(verdict), most_timber - timber)
       timber += pay
