@@ -104,7 +104,8 @@ does. That's part of the puzzle, and *Help* says so.
 
 ## The rules that it keeps
 
-These are proved, of the `Workshop` that the page plays, whatever the player does:
+These are proved, of the `Workshop` that the page plays, in the day or a commission and whatever the
+player does:
 
 - **Horses leave each lane in the order they entered.** In a beat, a lane loses only its front
   horse, which goes to the shop, and gains only the horse at the gate, at its back. Building,
@@ -114,7 +115,8 @@ These are proved, of the `Workshop` that the page plays, whatever the player doe
 - **The painter's bank continues the current color** whenever a front horse matches and none is
   overdue.
 - **Each bank lets go the horse that's described above, and reports the true reason.** A shop is
-  left idle only if its bank is empty, or is the saddlers' and is holding back.
+  left idle only if its bank is empty, or is the saddlers' and is holding back, which it does only
+  while more horses are to come.
 - **No front horse is passed over for ever.** It loses patience each time, nothing gives that back,
   and once it's overdue at most four others leave its bank before it.
 - **Every wash is counted.** The painter's count goes up by one whenever the gun changes color, and
@@ -124,11 +126,22 @@ These are proved, of the `Workshop` that the page plays, whatever the player doe
 - **No horse is lost, copied or swapped.** Each comes in once, and keeps its number and its order
   until it's shipped off the far end of the parade.
 - **The line never jams.** After the first beat, another horse joins the parade at least every 466
-  beats. That bound is loose: it rules out a standstill, but not a slow line.
+  beats, all day or until a started commission ends. That bound is loose: it rules out a standstill,
+  but not a slow line.
 - **There are never more stalls than timber,** and each bank always has at least one.
+- **A started commission ends,** whatever its banks, and has a result just when its own 48 horses,
+  and no others, have all joined the parade. By the rules above each is then painted as ordered and
+  saddled. That the horses, the timber and the goals are the ones in the ticket is only tested.
+- **The same commission with the same banks gives the same result.** Two such plans are the very same
+  workshop, however they were built, and once it's started nothing but a beat can change it. *Try
+  again* keeps the banks.
+- **A commission earns no timber, and its goals never change.**
 
 These are proved of one part each:
 
+- **A win takes both goals** (`Attempt.is_win`), **and the best attempt is the one described above**
+  (`Records.enter`). A rosette is never lost, and no other commission's best changes. That the page
+  enters each finished attempt once, with the right counts and lanes, and saves it, is only tested.
 - **Every wash splashes the floor.** `World.step` flings paint once for each wash, in the color that
   was rinsed out, and a fling adds seven splashes. Nothing else on the page runs the workshop's beat
   or flings paint. That the splashes land and are drawn is only tested.
@@ -151,6 +164,14 @@ these:
 
 - Each horse is reported as painted once and as saddled once. The pay, and the washes that a
   herd would have taken unsorted.
+- Nothing done in a commission changes the day. It comes back with the same text and the same picture,
+  and plays on as a fresh page's does.
+- What eleven plans cost, which shows that each commission can be won. When the drying track passes
+  its last horses on.
+- The list of commissions, the horses in the bar, the result, the ledger of attempts and the
+  celebration. Records after a reload, from two tabs at once, and when they can't be read or saved.
+- With *Plans* open, new stalls show in a part of the picture that it doesn't cover, at 1280 by 760,
+  390 by 780 and 844 by 390. That they're undimmed has only been checked by eye.
 - What some sizes of bank cost each herd, on one seed, and the score of two fixed games.
 - No horse is seen to pass through another, a horse is at the bench while it's worked on, and a beat
   never waits long for one to get there.
@@ -173,12 +194,17 @@ It has only been run on Chromium's software GPU, so its frame rate on a real one
 It's all in site/src.
 
 - rules/ is the workshop in whole numbers, a beat at a time. Start with bank.stet and line.stet.
-  promises.stet has the rules that the line and the workshop both claim.
+  promises.stet has the rules that the line and the workshop both claim. commission.stet, attempt.stet
+  and records.stet have the commissions, and how they're judged.
 - world/ turns the beats into motion, and art/ draws that. There are no images, since shaders cut
   every shape out of a quad.
 - app.stet is the page, session.stet its state and hand.stet the pointer. signs.stet, bar.stet and
-  desk.stet have its text and controls.
+  desk.stet have its text and controls, with brief.stet and commissions.stet for a commission's.
+
+saved/, at the project's top, records the layout of the saved attempts.
 
 The page uses Stet's look, dialog, toasts, tooltips, shortcuts, icons, data_table and gestures. It
 leaves extra/zoomable, which enlarges a finished picture, since this one is drawn afresh at each
-zoom. It leaves the tabs too, since each paper opens by itself from the bar.
+zoom. It leaves the tabs too, since each paper opens by itself from the bar. *Plans* is a plain
+dialog and not a `Sheet`, which keeps to the edge that it's given, or extra/panes, since it has no
+divider to drag.
