@@ -4,7 +4,6 @@
 // It sorts as a merge does. Each lane is kept as nearly as possible in the order of the color
 // wheel, and the colors are called out in that order too, so the lanes' short runs join into long
 // ones.
-import arrays
 import ./horse { Horse, Kind }
 import ./lane { Lane, Stalls }
 
@@ -47,13 +46,15 @@ pub fn Bank.new(shop: Shop) -> Bank {
 pub fn Bank.emptied(self) -> Bank {
   claim every k in 0..lane_count { result.lanes[k] == Lane(@lanes[k].stalls) }
 
-  Bank { shop: @shop, lanes: arrays.map(@lanes, lane => Lane(lane.stalls)) }
+  var lanes = copy @lanes
+  for edit lane in lanes { lane = Lane(lane.stalls) }
+  Bank { shop: @shop, lanes }
 }
 
 pub fn Bank.lengths(self) -> [Stalls; lane_count] {
   claim every k in 0..lane_count { result[k] == @lanes[k].stalls }
 
-  arrays.map(@lanes, lane => lane.stalls)
+  [@lanes[0].stalls, @lanes[1].stalls, @lanes[2].stalls, @lanes[3].stalls, @lanes[4].stalls]
 }
 
 pub fn Bank.stalls(self) -> Int { @lanes.sum(lane => lane.stalls) }
