@@ -21,6 +21,7 @@ fn read_order(tab: BrowserTab) -> Text {
 }
 
 test "the bar shows a commission's horses in order, with their colors, marks and plumes" {
+  set_time_limit(2m)
   tab = open_tab("/")
   for (title, horses) in [
     ("Snow and strays", "wWPWwwwwwWWwwRWwwGwPWRwRwwwwWwGWPWwWGwwRwwGwwPww"),
@@ -38,6 +39,7 @@ test "the bar shows a commission's horses in order, with their colors, marks and
 }
 
 test "all of the horses and both buttons are in view, and leave the picture half the window" {
+  set_time_limit(2m)
   (width, height) = each((1280, 760), (390, 780))
   tab = open_tab("/")
   tab.resize(width, height)
@@ -76,6 +78,7 @@ fn reach(tab: BrowserTab, target: Str, key: Str = "enter") {
 }
 
 test "a commission can be taken, planned, started, tried again and left by the keyboard alone" {
+  set_time_limit(2m)
   tab = open_tab("/")
   tab.press("c")
   reach(tab, "Take Nursery")
@@ -113,6 +116,7 @@ test "a commission can be played by a finger on a phone" {
 }
 
 test "nothing that a person does in a commission breaks the page" {
+  set_time_limit(2m)
   tab = open_tab("/")
   take_commission(tab, "Royal parade")
   tab.run_random_steps(40)

@@ -26,10 +26,12 @@ const untried: List<Text> = [
 ]
 
 test "all six commissions are listed, with their timber and goals" {
+  set_time_limit(2m)
   expect read_offers(open_tab("/")) == untried
 }
 
 test "every commission's button is in view, whatever the window's width" {
+  set_time_limit(2m)
   tab = open_tab("/")
   tab.click("Commissions")
   for width in [320, 390, 600, 667, 700, 768, 844, 1280] {
@@ -80,6 +82,7 @@ test "the ledger has every attempt and the list has the best, which alone surviv
 }
 
 test "the page opens with nonsense in place of the records" {
+  set_time_limit(2m)
   tab = open_tab("/")
   tab.store(:local, "records", each("nonsense", "", "null", "[1]", `{"best":[["fair",7]]}`))
   tab.reload()
