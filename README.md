@@ -16,6 +16,7 @@ mostly goes with certain colors, so the second has to break those runs up again.
   longer ones mostly save washes, but a fifth lane can cost more: the fair and the nursery do worse
   in five lanes of eight than in four of six. A single lane saves none. A lane that's shortened
   keeps its horses until they leave.
+- **Type a plan** into the field at the top of *Plans*, to build both banks at once (see below).
 - **Earn timber.** Each shop earns a stall for each herd of 48, or three and a rosette if it meets
   the herd's goal, up to 60 stalls in all. A rosette makes that herd's next goal harder. The *Ledger*
   shows what each herd cost, beside the washes that it would have taken unsorted.
@@ -38,15 +39,30 @@ In a very short window it pushes the picture down, and the bar scrolls.
 
 *Plans* opens beside the picture, or under it in an upright window. While it's open, the picture is
 undimmed and shows both banks, however you had panned or zoomed, and your view comes back afterward.
+On a phone it covers a commission's row of horses.
 
 The day isn't saved, so a reload starts a new one, on the same seed. It opens paused if you've asked
 for reduced motion.
 
+## Typing a plan
+
+A plan is written as the lengths of lanes 1 to 5, the painter's and then the saddlers', as in
+33200/33000. That's five digits from 0 to 8, a slash, and five more. Blank space before and after it
+is ignored, including a tab or a no-break space that was pasted with it.
+
+- The *Plan* field shows the banks as they stand, and is refreshed whenever a lane's length changes.
+  Closing *Plans* discards text that wasn't entered.
+- Enter or *Build* gives both banks exactly those lengths at once, whatever they were before. That
+  moves no horse and changes no horse's patience.
+- A plan is built whole or not at all. It's refused if a commission has started, if it takes more
+  stalls than there's timber for, or if it leaves a bank with no stall.
+- Text that isn't a plan stays in the field, beside a message that gives the form. A refused plan
+  stays too, beside the reason. The message goes when a plan is built or the field is refreshed.
+
 ## Commissions
 
 A commission is a puzzle: 48 horses in a fixed order, tight timber, and an end. The same banks
-always give the same result. A plan is written as the lengths of lanes 1 to 5, the painter's and then
-the saddlers', as in 33200/33000.
+always give the same result.
 
 | Commission | Timber | Most washes | Most tea breaks |
 |-|-|-|-|
@@ -66,10 +82,12 @@ the saddlers', as in 33200/33000.
   until *Try again* returns to planning with the same banks. It earns no timber, and its goals never
   tighten.
 - **It ends** when the last horse joins the parade. A win needs both goals, and only a win brings
-  confetti or a rosette. The *Ledger* lists this visit's finished attempts at the commission.
+  confetti or a rosette. The empty banks are then captioned with only their names. The *Ledger* lists
+  this visit's finished attempts at the commission.
 - **The best attempt** at each is saved in the browser. A win beats a loss, then fewer washes and tea
   breaks together are better, and then fewer stalls. A tie keeps the earlier. If the records can't be
-  read or saved, play goes on without them.
+  read or saved, play goes on without them. Saved records are trusted without being replayed, so one
+  that was edited by hand to believable numbers counts as it stands.
 
 ## The marks
 
