@@ -30,7 +30,7 @@ pub type Bank { pub readonly shop: Shop, pub readonly lanes: [Lane; lane_count] 
   claim every turns in 1..=4 { @overdue_by(turns) <= lane_count - turns }
   claim every method { @shop == old @shop }
   // Only the player builds.
-  claim every method except [resize] {
+  claim every method except [resize, rebuild] {
     every k in 0..lane_count { @lanes[k].stalls == old @lanes[k].stalls }
   }
 
@@ -82,6 +82,15 @@ pub fn Bank.resize(edit self, id: LaneId, stalls: Stalls) -> Bool {
   if @stalls() - @lanes[id].stalls + stalls < 1 { return false }
   @lanes[id].resize(stalls)
   true
+}
+
+pub fn Bank.rebuild(edit self, lengths: [Stalls; lane_count]) {
+  proved require lengths.sum() >= 1
+  claim every k in 0..lane_count { @lanes[k].stalls == lengths[k] }
+  claim every k in 0..lane_count { @lanes[k].horses == old @lanes[k].horses }
+  claim every k in 0..lane_count { @lanes[k].patience == old @lanes[k].patience }
+
+  for id in 0..lane_count { @lanes[id].resize(lengths[id]) }
 }
 
 pub fn Bank.hurry(edit self, id: LaneId) {

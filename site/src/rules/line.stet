@@ -1,6 +1,7 @@
 // The whole production line, which moves a beat at a time:
 //
 //     queue → painter's bank → painter → drying track → saddlers' bank → saddlers → parade
+import ./attempt { Plan }
 import ./bank { Bank, LaneId, Reason, Shop }
 import ./horse { Color, Horse }
 import ./lane { Stalls }
@@ -131,6 +132,16 @@ pub fn Line.resize(edit self, shop: Shop, lane: LaneId, stalls: Stalls) -> Bool 
     :painter => @painter_bank.resize(lane, stalls)
     :saddlers => @saddlers_bank.resize(lane, stalls)
   }
+}
+
+// Returns false, and changes neither bank, if one of them would have no stall.
+pub fn Line.rebuild(edit self, plan: Plan) -> Bool {
+  claim promises.moves_no_horse(old self, self) and promises.keeps_patience(old self, self)
+
+  if plan.painter.sum() < 1 or plan.saddlers.sum() < 1 { return false }
+  @painter_bank.rebuild(plan.painter)
+  @saddlers_bank.rebuild(plan.saddlers)
+  true
 }
 
 pub fn Line.hurry(edit self, shop: Shop, lane: LaneId) {

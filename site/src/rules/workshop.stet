@@ -176,6 +176,22 @@ pub fn Workshop.resize(edit self, shop: Shop, lane: LaneId, stalls: Stalls) -> R
   if @line.resize(shop, lane, stalls) { none } else { :last_stall }
 }
 
+// Gives both banks these lengths at once, so it doesn't matter what they were before.
+pub fn Workshop.rebuild(edit self, plan: Plan) -> Refusal? {
+  spec stalls = plan.painter.sum() + plan.saddlers.sum()
+  spec has_way_through = plan.painter.any(it => it > 0) and plan.saddlers.any(it => it > 0)
+  claim (result is none) == (not @is_started() and stalls <= @timber and has_way_through)
+  claim (result == :started) == @is_started()
+  claim (result == :no_timber) == (not @is_started() and stalls > @timber)
+
+  // A plan is built whole or not at all.
+  claim if result is none { @plan() == plan } else { identical(self, old self) }
+
+  if @is_started() { return :started }
+  if plan.stalls() > @timber { return :no_timber }
+  if @line.rebuild(plan) { none } else { :last_stall }
+}
+
 // A commission that's being planned has no horse to hurry.
 pub fn Workshop.hurry(edit self, shop: Shop, lane: LaneId) -> ignorable Refusal? {
   claim if @job is :day {

@@ -102,11 +102,12 @@ test "every wash and every tea is in the ledger" (seed: u8) {
   expect workshop.ledger.entries.sum(entry => entry.saddlers.stops) == workshop.line.saddlers.teas
 }
 
-type Move = resize(Shop, LaneId, Stalls) | hurry(Shop, LaneId) | order(Breed)
+type Move = resize(Shop, LaneId, Stalls) | rebuild(Plan) | hurry(Shop, LaneId) | order(Breed)
 
 fn meddle(edit workshop: Workshop, move: Move) {
   match move {
     :resize(shop, lane, stalls) => _ = workshop.resize(shop, lane, stalls)
+    :rebuild(plan) => _ = workshop.rebuild(plan)
     :hurry(shop, lane) => workshop.hurry(shop, lane)
     :order(breed) => workshop.order_next(breed)
   }
@@ -298,4 +299,63 @@ test "the same banks give the same result, however they were built and whatever 
   }
 
   expect run_out(edit first) == run_out(edit second)
+}
+
+// ## Whole plans
+
+// Village fair has timber for 14 stalls, and these banks use 13.
+fn rebuilt_fair(painter: [Stalls; 5], saddlers: [Stalls; 5]) -> Refusal? {
+  before = planned(:fair, "33330/10000")
+  var workshop = copy before
+  refusal = workshop.rebuild(Plan { painter, saddlers })
+  expect workshop.plan() == if refusal is none { Plan { painter, saddlers } } else { before.plan() }
+  refusal
+}
+
+test rebuilt_fair {
+  [3, 3, 3, 3, 0], [1, 0, 0, 0, 0] => none
+  [1, 1, 0, 0, 0], [4, 4, 4, 0, 0] => none
+  [3, 3, 3, 3, 1], [0, 0, 0, 0, 1] => none
+  [3, 3, 3, 3, 1], [0, 0, 0, 0, 2] => some(:no_timber)
+  [8, 8, 8, 8, 8], [8, 8, 8, 8, 8] => some(:no_timber)
+  [2, 2, 0, 0, 0], [0, 0, 0, 0, 0] => some(:last_stall)
+  [0, 0, 0, 0, 0], [2, 2, 0, 0, 0] => some(:last_stall)
+}
+
+test "a started commission takes no plan" (plan: Plan) {
+  var workshop = planned(:fair, "33200/33000")
+  workshop.start()
+  expect workshop.rebuild(plan) == :started
+}
+
+// Takes each bank down to one stall, in a lane that the plan has, and then builds the lanes up.
+fn build_by_hand(edit workshop: Workshop, plan: Plan) {
+  banks = [(Shop.painter, plan.painter), (Shop.saddlers, plan.saddlers)]
+  for (shop, lengths) in banks {
+    kept = lengths.find_where(stalls => stalls > 0) else panic("the bank has no stall")
+    for lane in 0..5 { _ = workshop.resize(shop, lane, 0) }
+    expect workshop.resize(shop, kept, 1) is none
+    for lane in 0..5 {
+      expect workshop.resize(shop, lane, Int(lane == kept)) is none
+    }
+  }
+
+  for (shop, lengths) in banks {
+    for lane in 0..5 { expect workshop.resize(shop, lane, lengths[lane]) is none }
+  }
+}
+
+test "in the middle of a day, a whole plan plays just as the same banks built by hand" (
+  seed: u8,
+  beats: u8,
+  plan: Plan,
+) {
+  var typed = Workshop(seed)
+  for _ in 0..Int(beats) * 8 { _ = typed.beat() }
+  var by_hand = copy typed
+  if typed.rebuild(plan) is none { build_by_hand(edit by_hand, plan) }
+  for _ in 0..200 {
+    expect typed.line == by_hand.line
+    expect typed.beat() == by_hand.beat()
+  }
 }
