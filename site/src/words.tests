@@ -65,3 +65,7 @@ test result_of {
 }
 
 expect commission_goal(:saddlers, 0) == "goal: no tea breaks"
+
+test "a plan that the page writes reads back as that plan" (lanes: Plan) {
+  expect Plan.parse(plan(lanes)) == lanes
+}
