@@ -4,6 +4,7 @@ import extra/data_table
 import widgets/dialog
 import widgets/shortcuts
 import ./commissions
+import ./plan_field { PlanField }
 import ./roundel { Roundel }
 import ./rules/bank { LaneId, Shop, lane_count }
 import ./rules/horse { Color }
@@ -72,6 +73,7 @@ pub view Desk() {
 
 // Another way to build and to hurry, for a keyboard or a small screen.
 view Plans() {
+  <PlanField/>
   <p>
     if session.scene.workshop.is_started() {
       {words.refusal(:started, session.scene.workshop.job)}

@@ -6,7 +6,7 @@ import widgets/toasts
 import ./camera { Camera }
 import ./desk
 import ./hand
-import ./rules/attempt { Attempt }
+import ./rules/attempt { Attempt, Plan }
 import ./rules/bank { LaneId, Shop }
 import ./rules/commission { Commission }
 import ./rules/herd { Breed }
@@ -92,6 +92,8 @@ pub fn build(shop: Shop, lane: LaneId, wanted: Stalls) -> Refusal? {
 pub fn build_or_explain(shop: Shop, lane: LaneId, wanted: Stalls) {
   if build(shop, lane, wanted) is some(refusal) { explain(refusal) }
 }
+
+pub fn rebuild(plan: Plan) -> Refusal? { @scene.workshop.rebuild(plan) }
 
 pub fn nudge(serial: Int) {
   if @scene.nudge(serial) is some(refusal) { explain(refusal) }

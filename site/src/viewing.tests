@@ -105,6 +105,12 @@ pub fn set_plan(tab: BrowserTab, plan: Str) {
   tab.click("Close")
 }
 
+// Types into the field of the plans, which are open, and presses Enter.
+pub fn enter_plan(tab: BrowserTab, text: Str) {
+  tab.type("Plan", text)
+  tab.press_in("Plan", "enter")
+}
+
 // Waits for a commission to end, and returns what the page says of it.
 pub fn await_result(tab: BrowserTab) -> List<Text> {
   for _ in 0..300 {

@@ -64,6 +64,18 @@ pub table refusal(reason: Refusal, job: Job) -> Str {
   :started    | _    => "There's no building or hurrying once a commission has started. Choose Try again to change the banks."
 }
 
+pub const plan_form =
+  "A plan is five digits from 0 to 8, a slash, and five more, as in 33200/33000."
+
+// Why a whole plan wasn't built. The day may earn more timber while this is still showing.
+pub fn unbuilt(lanes: Plan, reason: Refusal, timber: Int) -> Text {
+  match reason {
+    :no_timber => "That plan takes {lanes.stalls()} stalls, and there was only timber for {timber}."
+    :last_stall => "That plan leaves a bank with no stall, so no horse could get through."
+    :started => "That plan wasn’t built, since the commission has started."
+  }
+}
+
 pub fn verdict(given: Verdict) -> Text {
   rosette = if given.tally.has_rosette() { " A rosette!" } else { "" }
   pay = if given.pay > 0 { " That earns {given.pay.with_noun("stall", "stalls")}." } else { "" }
