@@ -175,6 +175,9 @@ view Help() {
       "Tap a chalk + to build a lane out to there. Drag its brass knob to change its length, or tap the knob to take a stall down."
     </li>
     <li>
+      "To build both banks at once, type or paste a plan such as 33200/33000 into the Plan field at the top of the Plans, and press Enter or Build. It’s built whole or not at all."
+    </li>
+    <li>
       "Each bank does its own sorting. A horse that’s passed over too often is overdue, and goes next whatever it costs. Tap a lane’s horse to hurry that lane, or use the Plans."
     </li>
     <li>
@@ -201,7 +204,7 @@ view Help() {
       "Your best attempt at each is saved. A win beats a loss, then fewer washes and tea breaks together are better, and then fewer stalls."
     </li>
     <li>
-      "A plan such as 33200/33000 gives the lengths of lanes 1 to 5, the painter’s and then the saddlers’."
+      "A plan such as 33200/33000 gives the lengths of lanes 1 to 5, the painter’s and then the saddlers’. Enter one in the Plans to go back to your best attempt, or to try a friend’s."
     </li>
   </ul>
   <shortcuts.Sheet commands={@commands}/>

@@ -1,6 +1,6 @@
 import shading { vec2 }
-import test_tabs { BrowserTab, css, open_tab, role, wait }
-import ./viewing { look, open_workshop, plans_of, play_until, read_plans, tap_twin }
+import test_tabs { css, open_tab, role, wait }
+import ./viewing { look, open_workshop, plans_of, play_until, read_plans, shows_stall, tap_twin }
 import ./world/target
 import ./world/world { World }
 
@@ -18,17 +18,6 @@ test "the plans build lanes, as far as the timber goes, and leave a way through"
   tab.type("Painter’s bank, lane 3", "8")
   expect tab.texts(css("output"))[2] == "4" and tab.value("Painter’s bank, lane 3") == "4"
   expect tab.has_text(role(:dialog), "timber for 0 more stalls")
-}
-
-// Whether a stall's felt is at this place in the world, in a part of the picture that the plans
-// don't cover. They show the workshop's full height, about its middle.
-fn shows_stall(tab: BrowserTab, at: shading.Vec2) -> Bool {
-  canvas = tab.bounding_box(css("canvas"))
-  scale = canvas.height / 22.2
-  (x, y) = (canvas.width / 2.0 + (F64(at.x) - 19.0) * scale, F64(at.y) * scale)
-  expect scale > 17.0 and not canvas.overlaps(tab.bounding_box(css("dialog")))
-  seen = tab.color_at(css("canvas"), x, y)
-  [Int(seen.r) - 0x33, Int(seen.g) - 0x40, Int(seen.b) - 0x3f].all(gap => gap.abs() <= 16)
 }
 
 test "the plans leave both banks in view wherever the player had zoomed, and give that view back" {
@@ -81,6 +70,7 @@ test "keys set the speed and open the help" {
   tab.press("?")
   expect tab.has_text(role(:dialog), "wash his gun at every change of color")
   expect tab.has_text(role(:dialog), "The day isn’t saved")
+  expect tab.has_text(role(:dialog), "type or paste a plan such as 33200/33000 into the Plan field")
   expect tab.has_text(role(:dialog), "To win its rosette, meet both goals.")
   expect tab.has_text(
     role(:dialog),

@@ -1,5 +1,8 @@
-import test_tabs { BrowserTab, becomes_true, css, open_tab, role, wait }
-import ./viewing { await_result, enter_plan, open_workshop, read_ledger, take_commission }
+import shading { vec2 }
+import test_tabs { BrowserTab, becomes_true, css, open_tab, wait }
+import ./viewing {
+  await_result, enter_plan, look, open_workshop, read_ledger, shows_stall, take_commission,
+}
 
 with test_tabs
 
@@ -169,4 +172,62 @@ test "half a plan stays in the field while the day runs and earns timber" {
   tab.paste("Plan", "/00330")
   tab.press("enter")
   expect read_field(tab) == ("55500/00330", "55500/00330", "")
+}
+
+test "the keyboard alone can reach the field and Build, and Escape discards what wasn't entered" {
+  tab = open_tab("/")
+  tab.press("b")
+
+  // A phone's keyboard would cover the plans if they opened with the focus in the field.
+  expect tab.is_focused("Close")
+  tab.press("tab")
+  expect tab.is_focused("Plan")
+  tab.type("Plan", "55500/00330")
+  tab.press("tab")
+  expect tab.is_focused("Build") and read_field(tab) == ("55500/00330", "04440/03300", "")
+  tab.press("enter")
+  tab.type("Plan", "11111/11111")
+  tab.press("escape")
+  tab.press("b")
+  expect read_field(tab) == ("55500/00330", "55500/00330", "")
+}
+
+fn is_in_view(tab: BrowserTab, target: Str, width: Int, height: Int) -> Bool {
+  box = tab.bounding_box(target)
+  box.x >= 0.0
+    and box.y >= 0.0
+    and box.x + box.width <= F64(width)
+    and box.y + box.height <= F64(height)
+}
+
+test "a plan is built by a finger on a phone, in view of both banks, and the day keeps its own" {
+  set_time_limit(8m)
+  tab = open_workshop(390, 780)
+  for target in ["Commissions", "Take Rainbow", "Plans"] { tab.tap(target) }
+  expect is_in_view(tab, "Plan", 390, 780) and is_in_view(tab, "Build", 390, 780)
+
+  // These are in the first lane of each bank.
+  stalls = [vec2(20.55, 5.25), vec2(19.1, 5.25), vec2(17.02, 12.3), vec2(18.47, 12.3)]
+  look(tab)
+  expect not stalls.any(at => shows_stall(tab, at))
+  tab.type("Plan", "44444/22220")
+  tab.tap("Build")
+  look(tab)
+  expect stalls.all(at => shows_stall(tab, at))
+  expect run_plan(tab) == "1 | 44444/22220 | 13 | 0 | Won"
+
+  for target in ["Back to the day", "Plans"] { tab.tap(target) }
+  expect read_field(tab) == ("04440/03300", "04440/03300", "")
+}
+
+test "a small phone has room for the field, its message and a slider" {
+  set_time_limit(2m)
+  (width, height) = each((320, 568), (568, 320))
+  tab = open_tab("/")
+  tab.resize(width, height)
+  tab.click("Plans")
+  enter_plan(tab, "4")
+  for target in ["Plan", "Build", css(".plan [role=alert]"), "Painter’s bank, lane 1"] {
+    expect is_in_view(tab, target, width, height)
+  }
 }

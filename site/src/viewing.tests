@@ -174,3 +174,14 @@ pub fn shows(tab: BrowserTab, at: Vec2, hex: Int) -> Bool {
   gaps = [Int(seen.r) - (hex >> 16), Int(seen.g) - ((hex >> 8) & 255), Int(seen.b) - (hex & 255)]
   gaps.all(gap => gap.abs() <= 32)
 }
+
+// Whether a stall's felt is at this place in the world, in a part of the picture that the plans
+// don't cover. They show the workshop's full height, about its middle.
+pub fn shows_stall(tab: BrowserTab, at: Vec2) -> Bool {
+  canvas = tab.bounding_box(css("canvas"))
+  scale = canvas.height / 22.2
+  (x, y) = (canvas.width / 2.0 + (F64(at.x) - 19.0) * scale, F64(at.y) * scale)
+  expect scale > 17.0 and not canvas.overlaps(tab.bounding_box(css("dialog")))
+  seen = tab.color_at(css("canvas"), x, y)
+  [Int(seen.r) - 0x33, Int(seen.g) - 0x40, Int(seen.b) - 0x3f].all(gap => gap.abs() <= 16)
+}
