@@ -93,10 +93,13 @@ view Sign(at: Vec2, children: view()) {
 
 view BankSign(shop: Shop) {
   live latest = session.scene.choices.get(shop)
+  live has_ended = session.scene.workshop.outcome() is not none
 
   <div class="stencil {shop.name}">
     <h2>{words.bank_name(shop)}</h2>
-    if @latest is some((reason, horse)) { <p>{words.choice(shop, reason, horse)}</p> }
+    if not @has_ended and @latest is some((reason, horse)) {
+      <p>{words.choice(shop, reason, horse)}</p>
+    }
   </div>
 }
 

@@ -1,5 +1,7 @@
-import test_tabs { BoundingBox, css, wait }
-import ./viewing { look, open_workshop, play_until, point, shows, tap }
+import test_tabs { BoundingBox, becomes_true, css, wait }
+import ./viewing {
+  gallop_through, look, open_workshop, play_until, point, shows, take_commission, tap,
+}
 import ./world/world { World }
 
 with test_tabs
@@ -33,6 +35,25 @@ test "a tea break is counted, and the saddlers say why they've stopped" {
   expect words_of(tab, ".teas") == "{max(teas, 1) + 1} tea breaks"
   expect words_of(tab, ".speech.saddlers") == "A third fancy one? Tea first!"
   expect words_of(tab, ".stencil.saddlers p") == "only elaborate ones in front"
+}
+
+test "the banks show only their names once a commission has ended, and their reasons in the next run" {
+  set_time_limit(8m)
+  tab = open_workshop()
+  names = "Painter’s bank|Saddlers’ bank"
+  take_commission(tab, "Village fair")
+  expect gallop_through(tab, "22220/33000")[0] == "Won" and words_of(tab, ".stencil > *") == names
+
+  tab.click("Try again")
+  expect words_of(tab, ".stencil > *") == names
+  tab.click("Start")
+  for shop in ["painter", "saddlers"] {
+    expect tab.count(css(".stencil.{shop} p")) == 0
+    expect becomes_true(30s, () => tab.count(css(".stencil.{shop} p")) == 1)
+  }
+
+  tab.click("Back to the day")
+  expect words_of(tab, ".stencil p") == "no match, so on to buttercup|only plain ones in front"
 }
 
 test "pointing at a horse shows its order, and a tap makes it overdue" {
