@@ -165,6 +165,7 @@ pub fn Workshop.resize(edit self, shop: Shop, lane: LaneId, stalls: Stalls) -> R
   claim @spare_timber() == old @spare_timber() - (if result is none { added } else { 0 })
   claim (result == :started) == @is_started()
   claim (result == :no_timber) == (not @is_started() and added > old @spare_timber())
+  claim differ_only_in_lengths(old self, self)
   claim if result is none {
     @line.bank(shop).lanes[lane].stalls == stalls
   } else {
@@ -183,6 +184,7 @@ pub fn Workshop.rebuild(edit self, plan: Plan) -> Refusal? {
   claim (result is none) == (not @is_started() and stalls <= @timber and has_way_through)
   claim (result == :started) == @is_started()
   claim (result == :no_timber) == (not @is_started() and stalls > @timber)
+  claim differ_only_in_lengths(old self, self)
 
   // A plan is built whole or not at all.
   claim if result is none { @plan() == plan } else { identical(self, old self) }
@@ -190,6 +192,21 @@ pub fn Workshop.rebuild(edit self, plan: Plan) -> Refusal? {
   if @is_started() { return :started }
   if plan.stalls() > @timber { return :no_timber }
   if @line.rebuild(plan) { none } else { :last_stall }
+}
+
+spec fn differ_only_in_lengths(was: Workshop, now: Workshop) -> Bool {
+  identical(now, Workshop { ..was, line: now.line })
+    and now.line.is_closed == was.line.is_closed
+    and promises.moves_no_horse(was.line, now.line)
+    and promises.keeps_patience(was.line, now.line)
+}
+
+// Building changes only the lengths, however many steps it takes. So the same banks are the very
+// same workshop whether they were typed or built by hand, even in the middle of a day.
+pub proof fn typed_is_as_by_hand(before: Workshop, typed: Workshop, by_hand: Workshop) {
+  require differ_only_in_lengths(before, typed) and differ_only_in_lengths(before, by_hand)
+  require typed.plan() == by_hand.plan()
+  claim identical(typed, by_hand)
 }
 
 // A commission that's being planned has no horse to hurry.
