@@ -147,6 +147,11 @@ player does:
   beats, all day or until a started commission ends. That bound is loose: it rules out a standstill,
   but not a slow line.
 - **There are never more stalls than timber,** and each bank always has at least one.
+- **A plan is built whole or not at all.** It's built just when no commission has started, it fits
+  the timber and each bank has a stall. Otherwise nothing changes, and the reason is a true one.
+- **Entering a plan moves no horse, and changes no horse's patience.**
+- **Typed banks play just as the same banks built by hand.** Both ways change only the lanes' lengths,
+  so they leave the very same workshop, even in the middle of a day.
 - **A started commission ends,** whatever its banks, and has a result just when its own 48 horses,
   and no others, have all joined the parade. By the rules above each is then painted as ordered and
   saddled. That the horses, the timber and the goals are the ones in the ticket is only tested.
@@ -160,6 +165,9 @@ These are proved of one part each:
 - **A win takes both goals** (`Attempt.is_win`), **and the best attempt is the one described above**
   (`Records.enter`). A rosette is never lost, and no other commission's best changes. That the page
   enters each finished attempt once, with the right counts and lanes, and saves it, is only tested.
+- **Text is a plan just when it has the form above, and each digit goes to its own lane**
+  (`Plan.parse`). What counts as blank space around it, and that the field hands that plan to the
+  workshop, are only tested.
 - **Every wash splashes the floor.** `World.step` flings paint once for each wash, in the color that
   was rinsed out, and a fling adds seven splashes. Nothing else on the page runs the workshop's beat
   or flings paint. That the splashes land and are drawn is only tested.
@@ -188,6 +196,8 @@ these:
   its last horses on.
 - The list of commissions, the horses in the bar, the result, the ledger of attempts and the
   celebration. Records after a reload, from two tabs at once, and when they can't be read or saved.
+- What the *Plan* field holds, when it's refreshed, and its messages. That typing builds nothing and
+  sets off no shortcut. It hasn't been tried with a phone's on-screen keyboard.
 - With *Plans* open, new stalls show in a part of the picture that it doesn't cover, at 1280 by 760,
   390 by 780 and 844 by 390. That they're undimmed has only been checked by eye.
 - What some sizes of bank cost each herd, on one seed, and the score of two fixed games.
@@ -218,6 +228,7 @@ It's all in site/src.
   every shape out of a quad.
 - app.stet is the page, session.stet its state and hand.stet the pointer. signs.stet, bar.stet and
   desk.stet have its text and controls, with brief.stet and commissions.stet for a commission's.
+  plan_field.stet is the field that takes a typed plan.
 
 saved/, at the project's top, records the layout of the saved attempts.
 
