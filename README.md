@@ -122,8 +122,9 @@ does. That's part of the puzzle, and *Help* says so.
 
 ## The rules that it keeps
 
-These are proved, of the `Workshop` that the page plays, in the day or a commission and whatever the
-player does:
+The line moves in steps called beats, of about half a second each at Walk. These rules are proved of
+the game itself (`Workshop`), in the day or a commission and whatever the player does. That the page
+shows it truly, and passes on what the player does, is only tested.
 
 - **Horses leave each lane in the order they entered.** In a beat, a lane loses only its front
   horse, which goes to the shop, and gains only the horse at the gate, at its back. Building,
@@ -132,17 +133,19 @@ player does:
   its own, and every horse in the parade is saddled.
 - **The painter's bank continues the current color** whenever a front horse matches and none is
   overdue.
-- **Each bank lets go the horse that's described above, and reports the true reason.** A shop is
-  left idle only if its bank is empty, or is the saddlers' and is holding back, which it does only
-  while more horses are to come.
+- **Each bank picks the next horse as *How a bank decides* says, and gives the true reason.** A shop
+  is left without a horse only if its bank is empty, or if the saddlers' bank is holding back, which
+  it does only while more horses are to come.
 - **No front horse is passed over for ever.** It loses patience each time, nothing gives that back,
   and once it's overdue at most four others leave its bank before it.
 - **Every wash is counted.** The painter's count goes up by one whenever the gun changes color, and
-  at no other time. The ledger's washes add up to that count.
-- **The saddlers stop for tea** just when a third elaborate horse comes in a row. Each stop is
-  counted, and the ledger's teas add up to that count.
-- **No horse is lost, copied or swapped.** Each comes in once, and keeps its number and its order
-  until it's shipped off the far end of the parade.
+  at no other time.
+- **The saddlers stop for tea** just when a third elaborate horse comes in a row, and each stop is
+  counted. That horse is the first of a new row.
+- **The herds' washes and tea breaks add up to those two counts.** That includes unfinished herds,
+  which the *Ledger* doesn't list yet, so its rows can add up to less.
+- **No horse is lost, copied or swapped.** Each comes in once, and keeps its number and the color
+  and tack that were ordered for it, until it's shipped off the far end of the parade.
 - **The line never jams.** After the first beat, another horse joins the parade at least every 466
   beats, all day or until a started commission ends. That bound is loose: it rules out a standstill,
   but not a slow line.
@@ -150,43 +153,42 @@ player does:
 - **A plan is built whole or not at all.** It's built just when no commission has started, it fits
   the timber and each bank has a stall. Otherwise nothing changes, and the reason is a true one.
 - **Entering a plan moves no horse, and changes no horse's patience.**
-- **Typed banks play just as the same banks built by hand.** Both ways change only the lanes' lengths,
-  so they leave the very same workshop, even in the middle of a day.
+- **Typed banks play just as the same banks built by hand,** even in the middle of a day, so long as
+  the line doesn't move while you build. Both ways change only the lanes' lengths.
 - **A started commission ends,** whatever its banks, and has a result just when its own 48 horses,
   and no others, have all joined the parade. By the rules above each is then painted as ordered and
-  saddled. That the horses, the timber and the goals are the ones in the ticket is only tested.
-- **The same commission with the same banks gives the same result.** Two such plans are the very same
-  workshop, however they were built, and once it's started nothing but a beat can change it. *Try
-  again* keeps the banks.
+  saddled. That each commission has the intended horses, timber and goals is only tested.
+- **The same commission with the same banks gives the same result.** It starts out exactly the same,
+  however the banks were built, and the player can change nothing after *Start*. *Try again* keeps
+  the banks. That neither chance nor the clock affects the run is only tested.
 - **A commission earns no timber, and its goals never change.**
 
-These are proved of one part each:
+These are proved only of the part of the code that's named:
 
 - **A win takes both goals** (`Attempt.is_win`), **and the best attempt is the one described above**
-  (`Records.enter`). A rosette is never lost, and no other commission's best changes. That the page
-  enters each finished attempt once, with the right counts and lanes, and saves it, is only tested.
+  (`Records.enter`). Recording an attempt takes no rosette away, and changes no other commission's
+  best. That the page records each finished attempt once, with the right counts and lanes, and saves
+  it, is only tested. If any saved record can't be read, all are ignored, and the next finished
+  attempt overwrites them.
 - **Text is a plan just when it has the form above, and each digit goes to its own lane**
-  (`Plan.parse`). What counts as blank space around it, and that the field hands that plan to the
-  workshop, are only tested.
-- **Every wash splashes the floor.** `World.step` flings paint once for each wash, in the color that
-  was rinsed out, and a fling adds seven splashes. Nothing else on the page runs the workshop's beat
-  or flings paint. That the splashes land and are drawn is only tested.
+  (`Plan.parse`). What counts as blank space around it is only tested.
+- **Every wash throws seven splashes, in the color that was rinsed out,** and nothing else throws any
+  (`World.step`). That they land on the floor and are drawn is only tested.
 - **An arriving horse joins the lane that's described above,** among those with room (`Bank.admit`).
-  When the gate opens to it is only tested.
+  When the bank lets it in is only tested.
 - **A horse never joins a lane that has no stall for it** (`Lane`).
 - **A wash or a tea is charged to the herd of the horse that caused it** (`Ledger.record`). Each
   herd's share over a whole game is only tested.
-- **A rosette takes one off that shop's goal for the breed's later herds,** if they've been carved
-  and it hasn't finished them, down to none. No other goal changes (`Ledger.record`). What earns a
-  rosette, and the goal that a herd begins with, are only tested.
+- **A shop's rosette lowers its goal by one for later herds of that kind,** though never below zero
+  (`Ledger.record`). That's proved of herds that the carver has begun and the shop hasn't finished,
+  and no other goal changes. What earns a rosette, and a new herd's goal, are only tested.
 - **A horse's badge has the mark of its ordered color, and no two colors share a mark**
   (`horses.badge`, `marks.of`). That the marks differ in shape, and are drawn on the right horses, is
   only tested.
 - **A horse isn't taken from the picture until it's past the wagon's door** (`Troop`). That the
   wagon then hides all of it, in the last frame that has it, is only tested.
 
-The proofs are about calls that return. That none panics or runs for ever is only tested, and so are
-these:
+The proofs don't rule out a crash or a hang. That there's none is only tested, and so are these:
 
 - Each horse is reported as painted once and as saddled once. The pay, and the washes that a
   herd would have taken unsorted.
