@@ -1,6 +1,9 @@
 import shading { vec2 }
-import test_tabs { css, open_tab, role, wait }
-import ./viewing { look, open_workshop, plans_of, play_until, read_plans, shows_stall, tap_twin }
+import test_tabs { BrowserTab, css, open_tab, role, wait }
+import ./viewing {
+  await_result, enter_plan, look, open_workshop, plans_of, play_until, read_plans, shows_stall,
+  take_commission, tap_twin,
+}
 import ./world/target
 import ./world/world { World }
 
@@ -129,4 +132,61 @@ test "the help's key has each color beside its mark, in the order of the wheel" 
   expect drawings.map(svg => tab.name_of(css(svg)))
     == ["heart", "star", "tree", "moon", "ball", "cross"]
   expect Set.of(drawings.filter_map(svg => tab.attribute(css("{svg} polygon"), "points"))).size == 6
+}
+
+// Puts a finger on a slider, at a fraction of the way along it, and moves it through these offsets.
+fn stroke(tab: BrowserTab, slider: Str, along: F64, path: [(F64, F64)]) {
+  box = tab.bounding_box(slider)
+  (x, y) = (8.0 + (box.width - 16.0) * along, box.height / 2.0)
+  tab.finger_down(slider, x, y)
+
+  // The slider may scroll away, so the moves are measured from the dialog.
+  paper = tab.bounding_box(css("dialog"))
+  for (dx, dy) in path {
+    tab.finger_move(css("dialog"), box.x - paper.x + x + dx, box.y - paper.y + y + dy)
+  }
+}
+
+fn list_top(tab: BrowserTab) -> F64 { tab.bounding_box(label(:painter, 0)).y }
+
+test "a swipe up from a slider scrolls the plans, and the typed banks still win" {
+  set_time_limit(8m)
+  tab = open_workshop(390, 780)
+  take_commission(tab, "Village fair")
+  tab.tap("Plans")
+  enter_plan(tab, "22220/33000")
+  top = list_top(tab)
+  stroke(tab, label(:painter, 1), 0.0, [(0.0, -100.0)])
+  tab.finger_up()
+  expect list_top(tab) < top - 50.0
+  expect tab.value("Plan") == "22220/33000"
+
+  for target in ["Close", "Gallop", "Start"] { tab.tap(target) }
+  expect await_result(tab)
+    == ["Won", "9 washes (goal: 10 or fewer)", "0 tea breaks (goal: 1 or fewer)"]
+}
+
+test "a swipe from a slider builds nothing, but a drag along one or a tap on it does" {
+  set_time_limit(8m)
+  tab = open_workshop(390, 780)
+  tab.tap("Plans")
+  top = list_top(tab)
+  stroke(tab, label(:painter, 0), 1.0, [(0.0, -100.0)])
+  tab.finger_up()
+  expect list_top(tab) < top - 50.0
+  expect tab.value("Plan") == "04440/03300" and tab.texts(css(".timber strong")) == ["15"]
+
+  stroke(tab, label(:painter, 3), 1.0, [(0.0, 150.0)])
+  tab.finger_up()
+  expect list_top(tab) == top
+
+  // The lane follows the finger, and doesn't wait for it to lift.
+  stroke(tab, label(:painter, 1), 0.5, [(130.0, 0.0)])
+  expect tab.value("Plan") == "08440/03300"
+  tab.finger_up()
+  expect tab.value("Plan") == "08440/03300"
+
+  stroke(tab, label(:painter, 2), 0.0, [])
+  tab.finger_up()
+  expect tab.value("Plan") == "08040/03300"
 }
