@@ -140,10 +140,11 @@ fn stroke(tab: BrowserTab, slider: Str, along: F64, path: [(F64, F64)]) {
   (x, y) = (8.0 + (box.width - 16.0) * along, box.height / 2.0)
   tab.finger_down(slider, x, y)
 
-  // The slider may scroll away, so the moves are measured from the dialog.
+  // The slider may scroll away, so the moves are measured from the dialog. They stop at its edges.
   paper = tab.bounding_box(css("dialog"))
   for (dx, dy) in path {
-    tab.finger_move(css("dialog"), box.x - paper.x + x + dx, box.y - paper.y + y + dy)
+    across = (box.x - paper.x + x + dx).clamp(1.0, paper.width - 1.0)
+    tab.finger_move(css("dialog"), across, min(box.y - paper.y + y + dy, paper.height - 1.0))
   }
 }
 
@@ -189,4 +190,52 @@ test "a swipe from a slider builds nothing, but a drag along one or a tap on it 
   stroke(tab, label(:painter, 2), 0.0, [])
   tab.finger_up()
   expect tab.value("Plan") == "08040/03300"
+}
+
+type Percent = Int where 0 <= it <= 100
+type Wobble = Int where -14 <= it <= 14
+type Slant = Int where -110 <= it <= 110
+
+// It starts on a row's slider or its button. The finger may wobble sideways before it sets off, and
+// stray afterward. Another may land on the slider while the list is moving.
+data Swipe {
+  shop: Shop,
+  lane: LaneId,
+  is_on_button: Bool,
+  along: Percent,
+  wobble: Wobble,
+  slant: Slant,
+  stray: Slant,
+  is_upward: Bool,
+  is_joined: Bool,
+}
+
+test "a touch that scrolls the plans never changes a lane, even for a moment" (swipe: Swipe) {
+  set_time_limit(8m)
+  tab = open_tab("/")
+  tab.resize(390, 780)
+  tab.press("b")
+
+  // Any change of length would refresh the field.
+  tab.type("Plan", "half a plan")
+  slider = label(swipe.shop, swipe.lane)
+  start = if swipe.is_on_button { "Hurry {slider}" } else { slider }
+  tab.focus(start)
+  (before, length, top) = (tab.screen(), tab.value(slider), list_top(tab))
+  rise = if swipe.is_upward or tab.bounding_box(start).y > 640.0 { -120.0 } else { 120.0 }
+  path = [(F64(swipe.wobble), 0.0), (F64(swipe.slant), rise), (F64(swipe.stray), rise)]
+  stroke(tab, start, F64(swipe.along) / 100.0, path)
+
+  // A list that's at its end can't move. After a wobble, the browser may see a drag and not scroll.
+  if list_top(tab) == top and swipe.wobble != 0 { return }
+  if swipe.is_joined {
+    seen = tab.bounding_boxes(css("[type=range]")).first_where(box => box.y > 600.0)
+      else panic("the list is out of view")
+    tab.finger_down(css("dialog"), 250.0, seen.y + 12.0 - 390.0, finger: 2)
+    tab.finger_up(2)
+  }
+
+  tab.finger_up()
+  expect tab.value("Plan") == "half a plan" and tab.value(slider) == length
+  expect tab.screen() == before
 }
