@@ -39,7 +39,9 @@ In a very short window it pushes the picture down, and the bar scrolls.
 
 *Plans* opens beside the picture, or under it in an upright window. While it's open, the picture is
 undimmed and shows both banks, however you had panned or zoomed, and your view comes back afterward.
-On a phone it covers a commission's row of horses.
+On a phone it covers a commission's row of horses. A touch that scrolls its list changes no lane,
+wherever it starts. A tap on a slider sets its length as the finger lifts, and a drag along one does
+as it goes.
 
 The day isn't saved, so a reload starts a new one, on the same seed. It opens paused if you've asked
 for reduced motion.
@@ -207,6 +209,8 @@ The proofs don't rule out a crash or a hang. That there's none is only tested, a
   never waits long for one to get there.
 - The mouse, the shortcuts, and taps, drags and pinches with fingers. Those are Chromium's simulated
   touches, and it hasn't been tried on a real phone.
+- Scrolling *Plans* by finger changes no lane, even for a moment. Nor does a finger that lands on a
+  list that's still moving, though a test can only move it by the wheel, and not by a flick.
 - A tap acts on what was seen under it as it came down, and only the main button acts. The keyboard
   can do whatever a tap can to the banks.
 - What's shown. Tests open the page with a GPU, and look in the picture for the horses, their coats
@@ -230,7 +234,7 @@ It's all in site/src.
   every shape out of a quad.
 - app.stet is the page, session.stet its state and hand.stet the pointer. signs.stet, bar.stet and
   desk.stet have its text and controls, with brief.stet and commissions.stet for a commission's.
-  plan_field.stet is the field that takes a typed plan.
+  plan_field.stet is the field that takes a typed plan, and slider.stet a lane's slider.
 
 saved/, at the project's top, records the layout of the saved attempts.
 

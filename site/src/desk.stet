@@ -8,9 +8,9 @@ import ./plan_field { PlanField }
 import ./roundel { Roundel }
 import ./rules/bank { LaneId, Shop, lane_count }
 import ./rules/horse { Color }
-import ./rules/lane { max_stalls }
 import ./rules/ledger { Entry }
 import ./session
+import ./slider { Slider }
 import ./words
 
 pub table Paper | title: Str    | keys: Str {
@@ -99,14 +99,11 @@ view LanePlan(shop: Shop, lane: LaneId) {
   stalls: Int = @built.stalls
 
   <div class="lane">
-    <input
-      type="range"
-      min="0"
-      max={max_stalls}
+    <Slider
+      stalls={stalls}
       aria-label={name}
       aria-disabled={@is_fixed}
-      value={stalls}
-      on.input={_ = session.build(shop, lane, value)}
+      on.choose={_ = session.build(shop, lane, value)}
     />
     <output>"{stalls}"</output>
     // It isn't `disabled`, or it would lose the focus whenever the lane ran empty.

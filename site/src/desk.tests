@@ -1,3 +1,4 @@
+import random
 import shading { vec2 }
 import test_tabs { BrowserTab, css, open_tab, role, wait }
 import ./viewing {
@@ -192,50 +193,89 @@ test "a swipe from a slider builds nothing, but a drag along one or a tap on it 
   expect tab.value("Plan") == "08040/03300"
 }
 
-type Percent = Int where 0 <= it <= 100
-type Wobble = Int where -14 <= it <= 14
-type Slant = Int where -110 <= it <= 110
-
-// It starts on a row's slider or its button. The finger may wobble sideways before it sets off, and
-// stray afterward. Another may land on the slider while the list is moving.
-data Swipe {
-  shop: Shop,
-  lane: LaneId,
-  is_on_button: Bool,
-  along: Percent,
-  wobble: Wobble,
-  slant: Slant,
-  stray: Slant,
-  is_upward: Bool,
-  is_joined: Bool,
+// Taps whichever slider is in the middle of the list with a second finger.
+fn join_in(tab: BrowserTab) {
+  seen = tab.bounding_boxes(css("[type=range]")).first_where(box => box.y > 600.0)
+    else panic("the list is out of view")
+  tab.finger_down(css("dialog"), 250.0, seen.y + 12.0 - 390.0, finger: 2)
+  tab.finger_up(2)
 }
 
-test "a touch that scrolls the plans never changes a lane, even for a moment" (swipe: Swipe) {
+// Each swipe starts on a row's slider or its button. The finger may wobble sideways before it sets
+// off, and stray afterward, and another may land while the list is moving.
+test "a touch that scrolls the plans never changes a lane, even for a moment" {
   set_time_limit(8m)
+  var dice = random.new(each(0..3)), scrolls = 0
   tab = open_tab("/")
   tab.resize(390, 780)
   tab.press("b")
+  for _ in 0..24 {
+    // Any change of length would refresh the field.
+    tab.type("Plan", "half a plan")
+    slider = label(Shop.all[dice.below(2)], dice.below(5))
+    start = if dice.chance(0.15) { "Hurry {slider}" } else { slider }
+    tab.focus(start)
+    (before, length, top) = (tab.screen(), tab.value(slider), list_top(tab))
+    rise = if dice.chance(0.5) or tab.bounding_box(start).y > 640.0 { -120.0 } else { 120.0 }
+    wobble = if dice.chance(0.5) { dice.float() * 28.0 - 14.0 } else { 0.0 }
+    (slant, stray) = (dice.float() * 220.0 - 110.0, dice.float() * 400.0 - 200.0)
+    stroke(tab, start, dice.float(), [(wobble, 0.0), (slant, rise), (stray, rise)])
+    has_scrolled = list_top(tab) != top
+    if has_scrolled and dice.chance(0.4) { join_in(tab) }
+    tab.finger_up()
 
-  // Any change of length would refresh the field.
-  tab.type("Plan", "half a plan")
-  slider = label(swipe.shop, swipe.lane)
-  start = if swipe.is_on_button { "Hurry {slider}" } else { slider }
-  tab.focus(start)
-  (before, length, top) = (tab.screen(), tab.value(slider), list_top(tab))
-  rise = if swipe.is_upward or tab.bounding_box(start).y > 640.0 { -120.0 } else { 120.0 }
-  path = [(F64(swipe.wobble), 0.0), (F64(swipe.slant), rise), (F64(swipe.stray), rise)]
-  stroke(tab, start, F64(swipe.along) / 100.0, path)
-
-  // A list that's at its end can't move. After a wobble, the browser may see a drag and not scroll.
-  if list_top(tab) == top and swipe.wobble != 0 { return }
-  if swipe.is_joined {
-    seen = tab.bounding_boxes(css("[type=range]")).first_where(box => box.y > 600.0)
-      else panic("the list is out of view")
-    tab.finger_down(css("dialog"), 250.0, seen.y + 12.0 - 390.0, finger: 2)
-    tab.finger_up(2)
+    // A list that's at its end can't move. After a wobble, the browser may see a drag instead.
+    scrolls += Int(has_scrolled)
+    if has_scrolled or wobble == 0.0 {
+      expect tab.value("Plan") == "half a plan" and tab.value(slider) == length
+      expect tab.screen() == before
+    }
   }
 
+  expect scrolls >= 12
+}
+
+test "a second finger that lands on a slider while the list is scrolling builds nothing" {
+  set_time_limit(2m)
+  tab = open_tab("/")
+  tab.resize(390, 780)
+  tab.press("b")
+  stroke(tab, label(:painter, 1), 0.5, [(0.0, -each(20.0, 100.0))])
+  join_in(tab)
+  tab.finger_move(css("dialog"), 100.0, 100.0)
   tab.finger_up()
-  expect tab.value("Plan") == "half a plan" and tab.value(slider) == length
-  expect tab.screen() == before
+  expect tab.value("Plan") == "04440/03300"
+}
+
+// A test's list doesn't coast after a flick, so the wheel moves it.
+test "a finger that lands on a slider while the list is still moving builds nothing" {
+  set_time_limit(2m)
+  tab = open_tab("/")
+  tab.resize(390, 780)
+  tab.press("b")
+  top = list_top(tab)
+  stroke(tab, label(:painter, 1), 1.0, [])
+  tab.scroll_by(css(".banks"), 0.0, 4.0)
+  tab.finger_up()
+  expect list_top(tab) < top and tab.value("Plan") == "04440/03300"
+  expect tab.value(label(:painter, 1)) == "4"
+}
+
+test "a mouse sets a slider as it comes down and as it's dragged, and keys work after a swipe" {
+  set_time_limit(2m)
+  tab = open_tab("/")
+  tab.resize(390, 780)
+  tab.press("b")
+  slider = label(:painter, 1)
+  tab.point_at(slider, 8.0, 12.0)
+  tab.pointer_down()
+  expect tab.value("Plan") == "00440/03300"
+  tab.point_at(slider, 262.0, 12.0)
+  expect tab.value("Plan") == "08440/03300"
+  tab.pointer_up()
+
+  stroke(tab, slider, 0.0, [(0.0, -40.0)])
+  tab.finger_up()
+  tab.press_in(slider, "left")
+  expect tab.value("Plan") == "07440/03300"
 }
