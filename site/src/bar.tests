@@ -1,6 +1,6 @@
 import shading
-import test_tabs { becomes_true, css }
-import ./viewing { open_workshop, play_until, tap }
+import test_tabs { BrowserTab, becomes_true, css, wait }
+import ./viewing { enter_plan, open_workshop, play_until, tap }
 import ./world/world { World }
 
 with test_tabs
@@ -89,4 +89,47 @@ test "a goal of 0 says what there's to be none of, and all of it shows on a phon
   expect becomes_true(60s, () => tab.texts(css(".saddlers h2 small")) == ["Snow and strays"])
   expect tab.texts(css(".score.saddlers p small")) == ["rosette for no tea breaks"]
   expect not tab.overflows_horizontally(css(".score.saddlers"))
+}
+
+// The herd that the bar has for a shop, and its count.
+fn read_score(tab: BrowserTab, shop: Shop) -> Text {
+  tab.texts(css(".{shop.name} h2 small, .score.{shop.name} strong")).join(": ")
+}
+
+test "the bar opens on the herd that the saddlers have begun, and the older one is still judged" {
+  set_time_limit(8m)
+  tab = open_workshop()
+  expect World(1).workshop.ledger.entries[0].saddlers.finished == 45
+  expect read_score(tab, :painter) == "Nursery: 6 washes"
+  expect read_score(tab, :saddlers) == "Nursery: 0 tea breaks"
+  expect tab.attribute(css(".saddlers progress"), "value") == "11"
+  tab.click("Gallop")
+  expect becomes_true(
+    30s,
+    () => tab.has_text(css("body"), "Village fair saddled, with 1 tea break"),
+  )
+}
+
+test "the bar moves on when the painter begins a herd, and a straggler doesn't bring it back" {
+  set_time_limit(8m)
+  tab = open_workshop()
+  tab.click("Plans")
+  enter_plan(tab, "44444/44400")
+  tab.click("Close")
+  tab.click("Walk")
+  wait(20s)
+  expect read_score(tab, :painter) == "Nursery: 8 washes"
+  wait(7s)
+  expect read_score(tab, :painter) == "Restless circus: 0 washes"
+  expect tab.texts(css(".painter p small")) == ["rosette for 14 or fewer"]
+  wait(29s)
+  expect read_score(tab, :painter) == "Restless circus: 6 washes"
+  expect tab.texts(css(".washes")) == ["23 washes"]
+  wait(14s)
+  expect read_score(tab, :painter) == "Restless circus: 7 washes"
+  expect tab.texts(css(".washes")) == ["25 washes"]
+
+  message = "Nursery painted, with 11 washes. A rosette! That earns 3 stalls."
+  expect becomes_true(5s, () => tab.has_text(css("body"), message))
+  expect tab.texts(css(".painter h2 small")) == ["Restless circus"]
 }
