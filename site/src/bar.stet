@@ -32,12 +32,8 @@ view Opener(paper: desk.Paper) {
 // How a shop is doing with the herd that it's on. A commission's stays up after it's done.
 view Score(shop: Shop) {
   live is_day = session.scene.workshop.job is :day
-  live current = if @is_day {
-    session.scene.workshop.ledger.current(shop)
-  } else {
-    session.scene.workshop.ledger.entries.first()
-  }
-
+  live herd = session.scene.workshop.ledger.current(shop)
+  live current = session.scene.workshop.ledger.entries.get(@herd)
   live rosettes = session.scene.workshop.ledger.rosettes(shop)
 
   entry = @current else return

@@ -30,6 +30,9 @@ pub data Verdict { shop: Shop, breed: Breed, tally: Tally, pay: Int = 0 }
 // A herd's number is the position of its entry. `unsorted_gun` is the color that the last herd
 // would have left in the gun, had nothing been sorted.
 pub type Ledger { pub readonly entries: List<Entry> = [], unsorted_gun: Color = first_color }
+  claim every entry in @entries {
+    every shop: Shop { entry.tally(shop).stops >= 0 and entry.tally(shop).finished >= 0 }
+  }
 
 pub fn Ledger.new() -> Ledger { Ledger {} }
 
@@ -69,6 +72,7 @@ spec fn finished_in(event: Event, shop: Shop) -> Horse? {
 pub fn Ledger.open(edit self, breed: Breed, horses: [Horse]) {
   claim @entries.size == old @entries.size + 1 and @entries[..@entries.size - 1] == old @entries
   claim every shop: Shop { @stops(shop) == (old self).stops(shop) }
+  claim every shop: Shop { @current(shop) == (old self).current(shop) }
 
   var changes = 0
   for horse in horses {
@@ -101,6 +105,15 @@ pub fn Ledger.record(edit self, event: Event) -> Verdict? {
       (was, now) = ((old @entries)[herd].tally(shop), @entries[herd].tally(shop))
       now.stops == was.stops + Int(stopped_for(event, shop)?.herd == herd)
         and now.finished == was.finished + Int(finished_in(event, shop)?.herd == herd)
+    }
+  }
+
+  // A shop is on a herd from when it first works on one of its horses, until it begins a newer one.
+  claim every shop: Shop {
+    was = (old self).current(shop)
+    @current(shop) == match stopped_for(event, shop) else finished_in(event, shop) {
+      some(horse) => max(was, horse.herd)
+      none => was
     }
   }
 
@@ -145,9 +158,9 @@ fn Ledger.finish(edit self, shop: Shop, horse: Horse) -> Verdict? {
   Verdict { shop, breed, tally }
 }
 
-// The oldest herd that this shop hasn't finished.
-pub fn Ledger.current(self, shop: Shop) -> Entry? {
-  @entries.first_where(entry => not entry.tally(shop).is_done())
+// The number of the oldest herd that this shop hasn't finished.
+pub fn Ledger.current(self, shop: Shop) -> Int {
+  @entries.find_where(entry => not entry.tally(shop).is_done()) else 0
 }
 
 pub fn Ledger.rosettes(self, shop: Shop) -> Int {

@@ -34,10 +34,9 @@ test "a rosette makes only that shop's goal for that breed harder, and never imp
 test "each shop's current herd is the oldest that it hasn't finished" {
   var ledger = Ledger()
   _ = paint_herd(edit ledger, 0)
-  expect ledger.current(:painter) is none
   ledger.open(:royal, [])
   ledger.open(:circus, [])
-  expect ledger.current(:painter)?.breed == :royal and ledger.current(:saddlers)?.breed == :fair
+  expect ledger.current(:painter) == 1 and ledger.current(:saddlers) == 0
 }
 
 test "a stop is charged to the right shop and herd" {

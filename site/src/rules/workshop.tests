@@ -154,6 +154,37 @@ test "however it's played, no horse is finished twice, and each herd is charged 
     and verdicts == entries.sum(entry => Shop.all.count(shop => entry.tally(shop).is_done()))
 }
 
+test "however it's played, each shop is on every herd in turn, from when it first works on it" (
+  seed: u8,
+  is_roomy: Bool,
+  moves: List<Move>,
+) {
+  var workshop = Workshop(seed), newest = [0, 0]
+  for beat in 0..1500 {
+    // Herds mingle most in big banks, which take all the timber.
+    if is_roomy {
+      _ = workshop.rebuild(Plan { painter: [8; 5], saddlers: [4; 5] })
+    }
+
+    if beat % 10 == 0 and not moves.is_empty() {
+      meddle(edit workshop, moves[beat / 10 % moves.size])
+    }
+
+    for event in workshop.beat().events {
+      (shop, herd) = match event {
+        :washed(_, horse) | :painted(horse) => (Shop.painter, horse.herd)
+        :stopped_for_tea(horse) | :saddled(horse) => (Shop.saddlers, horse.herd)
+        :released(_, _, _, _) => continue
+      }
+
+      expect herd <= newest[Int(shop)] + 1
+      newest[Int(shop)] = max(newest[Int(shop)], herd)
+    }
+
+    for shop in Shop.all { expect workshop.ledger.current(shop) == newest[Int(shop)] }
+  }
+}
+
 test "a herd pays one stall to each shop, or three with a rosette" {
   var workshop = Workshop(1)
   finish_herds(edit workshop, 3)
