@@ -20,6 +20,9 @@ mostly goes with certain colors, so the second has to break those runs up again.
 - **Earn timber.** Each shop earns a stall for each herd of 48, or three and a rosette if it meets
   the herd's goal, up to 60 stalls in all. A rosette makes that herd's next goal harder. The *Ledger*
   shows what each herd cost, beside the washes that it would have taken unsorted.
+- **Follow the herds.** The bar shows the newest herd that each shop has begun, by stopping for or
+  finishing one of its horses. Stragglers are still charged to their own herd, which gets its message
+  and its row in the *Ledger* once it's finished.
 - **Choose the next herd.** The rainbow wants many lanes. The restless circus falls overdue so soon
   that it does better in a few long ones, and the royal parade is hard on the saddlers.
 - **Meddle.** Point at a horse to read its order, or tap it to make the front of its lane overdue.
@@ -181,6 +184,9 @@ These are proved only of the part of the code that's named:
 - **A horse never joins a lane that has no stall for it** (`Lane`).
 - **A wash or a tea is charged to the herd of the horse that caused it** (`Ledger.record`). Each
   herd's share over a whole game is only tested.
+- **A shop moves on to a newer herd just when it first stops for or finishes one of its horses, and
+  never goes back** (`Ledger.record`, `Ledger.open`). That the bar shows that herd, and that no herd
+  is skipped, is only tested.
 - **A shop's rosette lowers its goal by one for later herds of that kind,** though never below zero
   (`Ledger.record`). That's proved of herds that the carver has begun and the shop hasn't finished,
   and no other goal changes. What earns a rosette, and a new herd's goal, are only tested.

@@ -29,7 +29,7 @@ view Opener(paper: desk.Paper) {
   <button class="small ghost" on.click={desk.open(paper)}>{paper.title}</button>
 }
 
-// How a shop is doing with the herd that it's on. A commission's stays up after it's done.
+// How a shop is doing with the newest herd that it has begun. A commission has only the one.
 view Score(shop: Shop) {
   live is_day = session.scene.workshop.job is :day
   live herd = session.scene.workshop.ledger.current(shop)

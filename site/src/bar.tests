@@ -10,12 +10,12 @@ test "the bar has each shop's herd, its count and its goal" {
   tab = open_workshop()
   var twin = World(1)
   play_until(tab, edit twin, world => world.workshop.ledger.entries[1].painter.finished == 47)
-  nursery = twin.workshop.ledger.entries[1]
-  expect tab.texts(css(".score h2 small")) == ["Nursery", "Nursery"]
+  (nursery, circus) = (twin.workshop.ledger.entries[1], twin.workshop.ledger.entries[2])
+  expect tab.texts(css(".score h2 small")) == ["Restless circus", "Nursery"]
   expect tab.texts(css(".score strong"))
-    == ["{nursery.painter.stops} washes", words.stops(:saddlers, nursery.saddlers.stops)]
-  expect tab.texts(css(".score p small")) == ["rosette for 12 or fewer", "rosette for 1 or fewer"]
-  expect tab.attribute(css(".painter progress"), "value") == "47"
+    == [words.stops(:painter, circus.painter.stops), words.stops(:saddlers, nursery.saddlers.stops)]
+  expect tab.texts(css(".score p small")) == ["rosette for 14 or fewer", "rosette for 1 or fewer"]
+  expect tab.attribute(css(".painter progress"), "value") == "{circus.painter.finished}"
 
   play_until(tab, edit twin, world => world.workshop.ledger.entries[1].painter.is_done())
   stops = twin.workshop.ledger.entries[1].painter.stops

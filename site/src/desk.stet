@@ -181,6 +181,9 @@ view Help() {
       "A bigger bank can do worse. More lanes put more horses in front, where they can fall overdue and force a wash."
     </li>
     <li>
+      "The bar shows the newest herd that each shop has begun, by stopping for or finishing one of its horses. Stragglers are still charged to their own herd, which gets its message and its row in the Ledger once it’s finished."
+    </li>
+    <li>
       "Every herd earns timber, and a rosette earns more. It also makes that herd’s next goal harder."
     </li>
     <li>"Scroll or pinch to zoom, and drag the floor to look around."</li>

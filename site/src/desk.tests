@@ -75,6 +75,8 @@ test "keys set the speed and open the help" {
   expect tab.has_text(role(:dialog), "wash his gun at every change of color")
   expect tab.has_text(role(:dialog), "The day isn’t saved")
   expect tab.has_text(role(:dialog), "type or paste a plan such as 33200/33000 into the Plan field")
+  expect tab.has_text(role(:dialog), "The bar shows the newest herd that each shop has begun")
+  expect tab.has_text(role(:dialog), "Stragglers are still charged to their own herd")
   expect tab.has_text(role(:dialog), "To win its rosette, meet both goals.")
   expect tab.has_text(
     role(:dialog),

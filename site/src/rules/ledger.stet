@@ -9,6 +9,8 @@ import ./painter { first_color }
 // One shop's work on one herd. A stop is a wash for the painter, and a tea for the saddlers.
 pub data Tally { goal: Int, stops: Int = 0, finished: Int = 0 }
 
+fn Tally.is_begun(self) -> Bool { @stops > 0 or @finished > 0 }
+
 pub fn Tally.is_done(self) -> Bool { @finished == herd_size }
 
 pub fn Tally.has_rosette(self) -> Bool { @is_done() and @stops <= @goal }
@@ -31,7 +33,9 @@ pub data Verdict { shop: Shop, breed: Breed, tally: Tally, pay: Int = 0 }
 // would have left in the gun, had nothing been sorted.
 pub type Ledger { pub readonly entries: List<Entry> = [], unsorted_gun: Color = first_color }
   claim every entry in @entries {
-    every shop: Shop { entry.tally(shop).stops >= 0 and entry.tally(shop).finished >= 0 }
+    every shop: Shop {
+      entry.tally(shop).stops >= 0 and entry.tally(shop).finished >= 0
+    }
   }
 
 pub fn Ledger.new() -> Ledger { Ledger {} }
@@ -158,9 +162,9 @@ fn Ledger.finish(edit self, shop: Shop, horse: Horse) -> Verdict? {
   Verdict { shop, breed, tally }
 }
 
-// The number of the oldest herd that this shop hasn't finished.
+// The number of the newest herd that this shop has begun, or 0 until it begins one.
 pub fn Ledger.current(self, shop: Shop) -> Int {
-  @entries.find_where(entry => not entry.tally(shop).is_done()) else 0
+  @entries.find_last_where(entry => entry.tally(shop).is_begun()) else 0
 }
 
 pub fn Ledger.rosettes(self, shop: Shop) -> Int {

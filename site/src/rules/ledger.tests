@@ -31,12 +31,23 @@ test "a rosette makes only that shop's goal for that breed harder, and never imp
   expect ledger.entries.map(entry => entry.painter.goal) == [6, 6, 6, 6, 6, 8]
 }
 
-test "each shop's current herd is the oldest that it hasn't finished" {
+test "each shop's current herd is the newest that it has stopped for or finished a horse of" {
   var ledger = Ledger()
   _ = paint_herd(edit ledger, 0)
   ledger.open(:royal, [])
   ledger.open(:circus, [])
-  expect ledger.current(:painter) == 1 and ledger.current(:saddlers) == 0
+  for (event, herds) in [
+    (Event.released(:painter, 0, :switched, of_herd(1)), (0, 0)),
+    (:washed(:fern, of_herd(1)), (1, 0)),
+    (:painted(of_herd(2)), (2, 0)),
+    (:painted(of_herd(1)), (2, 0)),
+    (:saddled(of_herd(1)), (2, 1)),
+    (:stopped_for_tea(of_herd(2)), (2, 2)),
+    (:stopped_for_tea(of_herd(0)), (2, 2)),
+  ] {
+    _ = ledger.record(event)
+    expect (ledger.current(:painter), ledger.current(:saddlers)) == herds
+  }
 }
 
 test "a stop is charged to the right shop and herd" {
