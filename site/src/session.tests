@@ -2,8 +2,8 @@ import shading { vec2 }
 import test_tabs { BrowserTab, becomes_true, css, role, wait }
 import ./rules/helpers { planned }
 import ./viewing {
-  await_result, color_at, gallop_through, look, plans_of, play, read_ledger, open_workshop,
-  play_until, point, read_plans, set_plan, take_commission, tap,
+  await_result, color_at, enter_plan, gallop_through, look, plans_of, play, read_ledger,
+  open_workshop, play_until, point, read_plans, set_plan, take_commission, tap,
 }
 import ./world/target
 
@@ -171,4 +171,28 @@ test "the day comes back just as it stood, and plays on as it would have" {
   wait(200ms)
   play(tab, edit twin, 300)
   expect snapshot(tab) == resumed
+}
+
+// Enters a plan that takes all the timber, and taps a chalk + in the painter's last lane.
+fn overbuild(tab: BrowserTab, plan: Str) -> List<Text> {
+  tab.click("Plans")
+  enter_plan(tab, plan)
+  tab.click("Close")
+  wait(6s)
+  expect tab.texts(css(".timber strong")) == ["0"]
+  tap(tab, vec2(16.5, 10.7))
+  tab.texts(css(".toast"))
+}
+
+test "the day offers more timber until there are 60 stalls, and then says that's the most" {
+  set_time_limit(8m)
+  tab = open_workshop()
+  expect overbuild(tab, "55550/44410")
+    == ["You're out of timber. Shorten another lane, or finish a herd to earn more. ×"]
+  tab.click("Gallop")
+  wait(2m)
+  tab.click("Pause")
+  expect tab.texts(css(".timber strong")) == ["27"]
+  expect overbuild(tab, "88880/88840")
+    == ["You're out of timber, and 60 stalls is the most there can be. Shorten another lane. ×"]
 }
