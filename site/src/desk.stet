@@ -76,7 +76,7 @@ view Plans() {
   <PlanField/>
   <p>
     if session.scene.workshop.is_started() {
-      {words.refusal(:started, session.scene.workshop.job)}
+      {words.refusal(:started, session.scene.workshop)}
     } else {
       "Set each lane’s length, or hurry its front horse. A bank keeps at least one stall, and there’s timber for {session.scene.workshop.spare_timber().with_noun("more stall", "more stalls")}."
     }

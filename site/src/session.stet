@@ -99,7 +99,7 @@ pub fn nudge(serial: Int) {
   if @scene.nudge(serial) is some(refusal) { explain(refusal) }
 }
 
-pub fn explain(refusal: Refusal) { toasts.show(words.refusal(refusal, @scene.workshop.job)) }
+pub fn explain(refusal: Refusal) { toasts.show(words.refusal(refusal, @scene.workshop)) }
 
 pub fn order_next(breed: Breed) { @scene.workshop.order_next(breed) }
 

@@ -6,7 +6,7 @@ import ./rules/lane { Lane }
 import ./rules/ledger { Verdict }
 import ./rules/line { Line }
 import ./rules/painter { Painter }
-import ./rules/workshop { Job, Refusal }
+import ./rules/workshop { Job, Refusal, Workshop }
 
 pub table worker(shop: Shop) -> Str {
   :painter  => "Painter"
@@ -57,7 +57,9 @@ pub fn plan(lanes: Plan) -> Text {
   [lanes.painter, lanes.saddlers].map(bank => bank.map(stalls => "{stalls}").join("")).join("/")
 }
 
-pub table refusal(reason: Refusal, job: Job) -> Str {
+pub fn refusal(reason: Refusal, workshop: Workshop) -> Text { refusal_in(reason, workshop.job) }
+
+table refusal_in(reason: Refusal, job: Job) -> Str {
   :no_timber  | :day => "You're out of timber. Shorten another lane, or finish a herd to earn more."
   :no_timber  | _    => "You're out of timber, and a commission earns no more. Shorten another lane."
   :last_stall | _    => "A bank needs at least one stall, or no horse could get through."

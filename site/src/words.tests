@@ -1,3 +1,4 @@
+import ./rules/commission { Commission }
 import ./rules/horse { Tack }
 import ./rules/ledger { Tally }
 
@@ -68,4 +69,19 @@ expect commission_goal(:saddlers, 0) == "goal: no tea breaks"
 
 test "a plan that the page writes reads back as that plan" (lanes: Plan) {
   expect Plan.parse(plan(lanes)) == lanes
+}
+
+test "a refusal offers more timber just when finishing a herd would earn some" (
+  seed: u8,
+  commission: Commission?,
+) {
+  var workshop = commission.map(taken => Workshop.take_on(taken)) else Workshop(seed)
+  workshop.start()
+
+  // Each round lasts until a shop finishes a herd, and 32 of them reach any day's limit.
+  for _ in 0..32 {
+    (said, timber) = (refusal(:no_timber, workshop), workshop.timber)
+    while workshop.outcome() is none and workshop.beat().verdicts.is_empty() {}
+    expect said.contains("to earn more") == (workshop.timber > timber)
+  }
 }
