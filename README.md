@@ -18,8 +18,9 @@ mostly goes with certain colors, so the second has to break those runs up again.
   keeps its horses until they leave.
 - **Type a plan** into the field at the top of *Plans*, to build both banks at once (see below).
 - **Earn timber.** Each shop earns a stall for each herd of 48, or three and a rosette if it meets
-  the herd's goal, up to 60 stalls in all. A rosette makes that herd's next goal harder. The *Ledger*
-  shows what each herd cost, beside the washes that it would have taken unsorted.
+  the herd's goal, up to 60 stalls in all. From then on, a refusal to build says that's the most. A
+  rosette makes that herd's next goal harder. The *Ledger* shows what each herd cost, beside the
+  washes that it would have taken unsorted.
 - **Follow the herds.** The bar shows the newest herd that each shop has begun, by stopping for or
   finishing one of its horses. Stragglers are still charged to their own herd, which gets its message
   and its row in the *Ledger* once it's finished.
@@ -199,7 +200,7 @@ These are proved only of the part of the code that's named:
 The proofs don't rule out a crash or a hang. That there's none is only tested, and so are these:
 
 - Each horse is reported as painted once and as saddled once. The pay, and the washes that a
-  herd would have taken unsorted.
+  herd would have taken unsorted. A refusal offers more timber just when a herd would earn some.
 - Nothing done in a commission changes the day. It comes back with the same text and the same picture,
   and plays on as a fresh page's does.
 - What eleven plans cost, which shows that each commission can be won. When the drying track passes

@@ -9,6 +9,7 @@ import ./roundel { Roundel }
 import ./rules/bank { LaneId, Shop, lane_count }
 import ./rules/horse { Color }
 import ./rules/ledger { Entry }
+import ./rules/workshop { most_timber }
 import ./session
 import ./slider { Slider }
 import ./words
@@ -184,7 +185,7 @@ view Help() {
       "The bar shows the newest herd that each shop has begun, by stopping for or finishing one of its horses. Stragglers are still charged to their own herd, which gets its message and its row in the Ledger once it’s finished."
     </li>
     <li>
-      "Every herd earns timber, and a rosette earns more. It also makes that herd’s next goal harder."
+      "Every herd earns timber, up to {most_timber} stalls in all. A rosette earns more, and also makes that herd’s next goal harder."
     </li>
     <li>"Scroll or pinch to zoom, and drag the floor to look around."</li>
     <li>"The day isn’t saved, so a reload starts a new one."</li>

@@ -77,6 +77,7 @@ test "keys set the speed and open the help" {
   expect tab.has_text(role(:dialog), "type or paste a plan such as 33200/33000 into the Plan field")
   expect tab.has_text(role(:dialog), "The bar shows the newest herd that each shop has begun")
   expect tab.has_text(role(:dialog), "Stragglers are still charged to their own herd")
+  expect tab.has_text(role(:dialog), "Every herd earns timber, up to 60 stalls in all.")
   expect tab.has_text(role(:dialog), "To win its rosette, meet both goals.")
   expect tab.has_text(
     role(:dialog),

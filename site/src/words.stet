@@ -6,7 +6,7 @@ import ./rules/lane { Lane }
 import ./rules/ledger { Verdict }
 import ./rules/line { Line }
 import ./rules/painter { Painter }
-import ./rules/workshop { Job, Refusal, Workshop }
+import ./rules/workshop { Refusal, Workshop, most_timber }
 
 pub table worker(shop: Shop) -> Str {
   :painter  => "Painter"
@@ -57,13 +57,15 @@ pub fn plan(lanes: Plan) -> Text {
   [lanes.painter, lanes.saddlers].map(bank => bank.map(stalls => "{stalls}").join("")).join("/")
 }
 
-pub fn refusal(reason: Refusal, workshop: Workshop) -> Text { refusal_in(reason, workshop.job) }
-
-table refusal_in(reason: Refusal, job: Job) -> Str {
-  :no_timber  | :day => "You're out of timber. Shorten another lane, or finish a herd to earn more."
-  :no_timber  | _    => "You're out of timber, and a commission earns no more. Shorten another lane."
-  :last_stall | _    => "A bank needs at least one stall, or no horse could get through."
-  :started    | _    => "There's no building or hurrying once a commission has started. Choose Try again to change the banks."
+pub fn refusal(reason: Refusal, workshop: Workshop) -> Text {
+  match reason {
+    :no_timber if workshop.job is not :day =>
+      "You're out of timber, and a commission earns no more. Shorten another lane."
+    :no_timber if workshop.timber == most_timber => "You're out of timber, and {most_timber} stalls is the most there can be. Shorten another lane."
+    :no_timber => "You're out of timber. Shorten another lane, or finish a herd to earn more."
+    :last_stall => "A bank needs at least one stall, or no horse could get through."
+    :started => "There's no building or hurrying once a commission has started. Choose Try again to change the banks."
+  }
 }
 
 pub const plan_form =

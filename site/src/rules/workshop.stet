@@ -13,7 +13,7 @@ import ./promises
 
 // Timber is measured in stalls. There's never enough to fill both banks.
 const starting_timber = 30
-const most_timber = 60
+pub const most_timber = 60
 
 pub type Refusal = no_timber | last_stall | started
 
