@@ -282,3 +282,29 @@ test "a mouse sets a slider as it comes down and as it's dragged, and keys work 
   tab.press_in(slider, "left")
   expect tab.value("Plan") == "07440/03300"
 }
+
+// No message covers any of the plans, and the whole of the newest is in the window.
+fn expect_clear_of_messages(tab: BrowserTab, width: Int, height: Int) {
+  (paper, messages) = (tab.bounding_box(css("dialog")), tab.bounding_boxes(css(".toast")))
+  expect not messages.any(message => message.overlaps(paper))
+  newest = messages.last() else panic("there's no message")
+  expect newest.x >= 0.0 and newest.x + newest.width <= F64(width)
+  expect newest.y >= 0.0 and newest.y + newest.height <= F64(height)
+}
+
+test "two messages that come together leave the plans free to use on a phone" {
+  set_time_limit(8m)
+  (width, height) = each((320, 568), (390, 780), (844, 390))
+  tab = open_workshop(width, height)
+  for target in ["Gallop", "Plans"] { tab.tap(target) }
+  tab.type("Plan", "44440/33300")
+  wait(9.5s)
+  expect tab.count(css(".toast")) == 2
+  expect tab.texts(css(".toast"))[1].starts_with("Village fair saddled")
+  expect_clear_of_messages(tab, width, height)
+
+  tab.tap("Build")
+  expect tab.texts(css("output")).join("") == "4444033300"
+  tab.tap("Close")
+  expect tab.count(css("dialog")) == 0
+}
