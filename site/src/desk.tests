@@ -3,7 +3,7 @@ import shading { vec2 }
 import test_tabs { BrowserTab, css, open_tab, role, wait }
 import ./viewing {
   await_result, enter_plan, look, open_workshop, plans_of, play_until, read_plans, shows_stall,
-  take_commission, tap_twin,
+  set_plan, take_commission, tap, tap_twin,
 }
 import ./world/target
 import ./world/world { World }
@@ -307,4 +307,41 @@ test "two messages that come together leave the plans free to use on a phone" {
   expect tab.texts(css("output")).join("") == "4444033300"
   tab.tap("Close")
   expect tab.count(css("dialog")) == 0
+}
+
+test "however many messages come, in whatever window, none covers the plans, and each can go" {
+  set_time_limit(8m)
+  is_day = each(true, false)
+  tab = open_workshop()
+  if not is_day {
+    take_commission(tab, "Village fair")
+    tab.click("Start")
+    wait(5s)
+    tab.click("Pause")
+  }
+
+  // The day refuses a lane for want of timber, and the commission has the longest message of all.
+  for count in 1..=4 {
+    tab.resize(1520, 1000)
+    wait(200ms)
+    if is_day and count == 1 { set_plan(tab, "55550/44410") }
+    tap(tab, vec2(16.5, 10.7))
+    tab.press("b")
+    expect tab.count(css(".toast")) == min(count, 3)
+    for width in [320, 390, 568, 640, 641, 844, 1280] {
+      for height in [320, 390, 568, 600, 601, 780, 1024] {
+        tab.resize(width, height)
+        expect_clear_of_messages(tab, width, height)
+      }
+    }
+
+    tab.press("escape")
+  }
+
+  tab.press("b")
+  tab.resize(320, 320)
+  for left in reverse 0..3 {
+    tab.tap(css(".toast:last-child button"))
+    expect tab.count(css(".toast")) == left and tab.count(css("dialog")) == 1
+  }
 }
