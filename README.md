@@ -45,7 +45,8 @@ In a very short window it pushes the picture down, and the bar scrolls.
 undimmed and shows both banks, however you had panned or zoomed, and your view comes back afterward.
 On a phone it covers a commission's row of horses. A touch that scrolls its list changes no lane,
 wherever it starts. A tap on a slider sets its length as the finger lifts, and a drag along one does
-as it goes.
+as it goes. Messages may cover the picture, but never *Plans*. Where there's no room for them all,
+the older ones go off the top of the window.
 
 The day isn't saved, so a reload starts a new one, on the same seed. It opens paused if you've asked
 for reduced motion.
@@ -211,6 +212,7 @@ The proofs don't rule out a crash or a hang. That there's none is only tested, a
   sets off no shortcut. It hasn't been tried with a phone's on-screen keyboard.
 - With *Plans* open, new stalls show in a part of the picture that it doesn't cover, at 1280 by 760,
   390 by 780 and 844 by 390. That they're undimmed has only been checked by eye.
+- No message covers *Plans*, and the newest is in view, in 49 sizes of window from 320 by 320 up.
 - What some sizes of bank cost each herd, on one seed, and the score of two fixed games.
 - No horse is seen to pass through another, a horse is at the bench while it's worked on, and a beat
   never waits long for one to get there.

@@ -341,6 +341,8 @@ test "however many messages come, in whatever window, none covers the plans, and
   tab.press("b")
   tab.resize(320, 320)
   for left in reverse 0..3 {
+    // Each × takes the last one's place, where a quick second tap would be ignored as a double.
+    wait(600ms)
     tab.tap(css(".toast:last-child button"))
     expect tab.count(css(".toast")) == left and tab.count(css("dialog")) == 1
   }
