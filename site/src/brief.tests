@@ -1,5 +1,5 @@
 import test_tabs { BrowserTab, css, open_tab, wait }
-import ./viewing { open_workshop, take_commission }
+import ./viewing { await_result, enter_plan, open_workshop, read_ledger, take_commission }
 
 with test_tabs
 
@@ -108,9 +108,9 @@ test "a commission can be played by a finger on a phone" {
   tab.finger_down(css("canvas"), canvas.width / 2.0 - 3.9 * scale, 5.5 * scale)
   tab.finger_up()
   tab.tap("Start")
-  _ = viewing.await_result(tab)
+  _ = await_result(tab)
   expect not tab.overflows_horizontally(css(".bar"))
-  expect viewing.read_ledger(tab)[0].starts_with("1 | 30100/00100 |")
+  expect read_ledger(tab)[0].starts_with("1 | 30100/00100 |")
   tab.tap("Back to the day")
   expect tab.texts(css(".washes")) == ["13 washes"]
 }
@@ -120,4 +120,38 @@ test "nothing that a person does in a commission breaks the page" {
   tab = open_tab("/")
   take_commission(tab, "Royal parade")
   tab.run_random_steps(40)
+}
+
+test "a double click starts a commission, and another takes it back to planning" {
+  set_time_limit(8m)
+  tab = open_workshop()
+  take_commission(tab, "Village fair")
+  tab.click("Plans")
+  enter_plan(tab, "22220/33000")
+  tab.click("Close")
+  tab.click("Gallop")
+  tab.double_click("Start")
+  expect tab.texts(css(".brief .primary")) == ["Try again"]
+  expect await_result(tab)[0] == "Won" and read_ledger(tab) == ["1 | 22220/33000 | 9 | 0 | Won"]
+
+  tab.double_click("Try again")
+  wait(5s)
+  expect tab.is_focused("Start") and tab.count(css(".carved")) == 0
+  tab.click("Plans")
+  expect tab.value("Plan") == "22220/33000"
+}
+
+test "each press of Enter acts, and so do clicks that are a second apart" {
+  set_time_limit(2m)
+  tab = open_tab("/")
+  take_commission(tab, "Village fair")
+  tab.press_in("Start", "enter")
+  expect tab.is_focused("Try again")
+  tab.press("enter")
+  expect tab.is_focused("Start")
+  tab.click("Start")
+  expect tab.is_focused("Try again")
+  wait(1s)
+  tab.click("Try again")
+  expect tab.is_focused("Start")
 }
