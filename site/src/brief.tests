@@ -155,3 +155,36 @@ test "each press of Enter acts, and so do clicks that are a second apart" {
   tab.click("Try again")
   expect tab.is_focused("Start")
 }
+
+// Clicks the button that starts or tries again, at these fractions of its width and height. Returns
+// what the page then shows, and whether the button has the focus.
+fn click_at(tab: BrowserTab, across: F64, down: F64, is_double: Bool) -> (Text, Bool) {
+  button = css(".brief .primary")
+  box = tab.bounding_box(button)
+  tab.point_at(button, box.width * across, box.height * down)
+  if is_double { tab.double_click(button) } else { tab.click(button) }
+  (tab.screen(), tab.is_focused(button))
+}
+
+// The button changes its width with its label, and the bar its height once there's a result.
+test "a double click anywhere on the button does what one click does, though the button moves" {
+  set_time_limit(15m)
+  (width, height) = each((1280, 760), (390, 780), (320, 568))
+  tab = open_workshop(width, height)
+  take_commission(tab, "Restless circus")
+  tab.click("Gallop")
+  for (across, down, is_run_out) in [
+    (0.5, 0.5, false), (0.05, 0.5, false), (0.95, 0.5, false), (0.5, 0.1, true), (0.1, 0.8, true),
+  ] {
+    var outcomes = List<(Text, Bool)>()
+    for is_double in [false, true] {
+      wait(1s)
+      outcomes.push(click_at(tab, across, down, is_double))
+      if is_run_out { _ = await_result(tab) } else { wait(1s) }
+      outcomes.push(click_at(tab, across, down, is_double))
+    }
+
+    expect outcomes[2..] == outcomes[..2] and outcomes.all(((_, is_focused)) => is_focused)
+    expect outcomes[0].0.contains("Try again") and outcomes[1].0.contains("Start")
+  }
+}
