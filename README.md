@@ -87,7 +87,7 @@ always give the same result.
   the order that they'll be carved, and none comes until you start.
 - **Start** it, at Walk if it was paused. Building and hurrying are then refused, with the reason,
   until *Try again* returns to planning with the same banks. It earns no timber, and its goals never
-  tighten.
+  tighten. A double click on *Start* or *Try again* does just what one click does.
 - **It ends** when the last horse joins the parade. A win needs both goals, and only a win brings
   confetti or a rosette. The empty banks are then captioned with only their names. The *Ledger* lists
   this visit's finished attempts at the commission.
@@ -208,6 +208,7 @@ The proofs don't rule out a crash or a hang. That there's none is only tested, a
   its last horses on.
 - The list of commissions, the horses in the bar, the result, the ledger of attempts and the
   celebration. Records after a reload, from two tabs at once, and when they can't be read or saved.
+- A double click on *Start* or *Try again* acts once and keeps the focus, though the button moves.
 - What the *Plan* field holds, when it's refreshed, and its messages. That typing builds nothing and
   sets off no shortcut. It hasn't been tried with a phone's on-screen keyboard.
 - With *Plans* open, new stalls show in a part of the picture that it doesn't cover, at 1280 by 760,
