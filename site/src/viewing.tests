@@ -88,15 +88,17 @@ pub fn take_commission(tab: BrowserTab, title: Str) {
   tab.click("Take {title}")
 }
 
+// The name of a lane's slider.
+pub fn label(shop: Shop, lane: Int) -> Text { "{words.bank_name(shop)}, lane {lane + 1}" }
+
 // Sets the sliders to a plan such as "33200/33000". The first round may run short of timber.
 pub fn set_plan(tab: BrowserTab, plan: Str) {
   tab.click("Plans")
   for _ in 0..2 {
     for shop in Shop.all {
       for lane in 0..5 {
-        (label, length) =
-          ("{words.bank_name(shop)}, lane {lane + 1}", "{Char(plan[Int(shop) * 6 + lane])}")
-        if tab.value(label) != length { tab.type(label, length) }
+        (slider, length) = (label(shop, lane), "{Char(plan[Int(shop) * 6 + lane])}")
+        if tab.value(slider) != length { tab.type(slider, length) }
       }
     }
   }
