@@ -149,3 +149,22 @@ test "a mouse sets a slider as it comes down and as it's dragged, and keys work 
   tab.press_in(slider, "left")
   expect tab.value("Plan") == "07440/03300"
 }
+
+test "a slider shows the lane's true length once a finger's tap or drag has been refused" {
+  set_time_limit(2m)
+  tab = open_tab("/")
+  tab.resize(390, 780)
+  take_commission(tab, "Village fair")
+  tab.tap("Plans")
+  for lane in 0..2 {
+    stroke(tab, label(:painter, lane), 1.0, [])
+    tab.finger_up()
+  }
+
+  expect tab.value("Plan") == "84100/00100" and tab.value(label(:painter, 1)) == "4"
+
+  for target in ["Close", "Start", "Plans"] { tab.tap(target) }
+  stroke(tab, label(:painter, 0), 0.9, [(-180.0, 0.0)])
+  tab.finger_up()
+  expect tab.value("Plan") == "84100/00100" and tab.value(label(:painter, 0)) == "8"
+}
