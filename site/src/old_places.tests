@@ -1,5 +1,5 @@
-import test_tabs { BrowserTab, css, wait }
-import ./viewing { open_workshop, take_commission }
+import test_tabs { BoundingBox, BrowserTab, css, wait }
+import ./viewing { open_workshop, read_plans, take_commission }
 import ./world/layout
 
 with test_tabs
@@ -122,4 +122,88 @@ test "quick clicks on the picture each build, just after a paper has been closed
   }
 
   expect read_banks(tab) == "54440/03300, 10 stalls to build"
+}
+
+// What the page can be showing, each with the buttons that it adds.
+table Screen  | buttons: Str {
+  day         | ".bar button"
+  message     | ".toast button"
+  planning    | ".actions button"
+  started     | ".actions button"
+  commissions | "dialog button"
+  plans       | "dialog button"
+  ledger      | "dialog header button"
+  help        | "dialog button"
+}
+
+// This starts afresh, and leaves no tap's half second running.
+fn show(tab: BrowserTab, screen: Screen) {
+  tab.reload()
+  wait(200ms)
+  match screen {
+    :day => {}
+    :planning | :started | :message => {
+      tab.press("c")
+      tab.press_in("Take Village fair", "enter")
+      if screen != :planning { tab.press_in("Start", "enter") }
+    }
+    :commissions => tab.press("c")
+    :plans => tab.press("b")
+    :ledger => tab.press("l")
+    :help => tab.press("?")
+  }
+
+  wait(300ms)
+
+  // In any window this is a chalk + in the painter's bank, where it's too late to build.
+  if screen == :message {
+    canvas = tab.bounding_box(css("canvas"))
+    tab.finger_down(css("canvas"), canvas.width / 2.0 - canvas.height * 0.2, canvas.height * 0.47)
+    tab.finger_up()
+  }
+}
+
+// All that a tap could change: what the page says, the speed, the focus and the banks.
+fn state_of(tab: BrowserTab) -> List<Text> {
+  said = tab.texts(css(".bar, dialog, .toast, [aria-pressed=true], :focus"))
+  if tab.count(css("dialog")) == 1 { said } else { said + [read_plans(tab)] }
+}
+
+// Its middle, and just inside each of its edges.
+fn spots_in(box: BoundingBox) -> List<Spot> {
+  (x, y) = (box.x + box.width / 2.0, box.y + box.height / 2.0)
+  [
+    Spot { x, y },
+    Spot { x: box.x + 2.0, y },
+    Spot { x: box.x + box.width - 2.0, y },
+    Spot { x, y: box.y + 2.0 },
+    Spot { x, y: box.y + box.height - 2.0 },
+  ]
+}
+
+// A button that stays is pressed again, which changes nothing more, unless it sorts the ledger.
+test "more taps where a button was change nothing, whichever button it was, in whatever window" {
+  set_time_limit(15m)
+  (pointer, width, height) = each(
+    (Pointer.finger, 320, 568),
+    (Pointer.finger, 390, 780),
+    (Pointer.finger, 844, 390),
+    (Pointer.mouse, 1280, 760),
+  )
+  tab = open_workshop(width, height)
+  for screen in Screen.all {
+    show(tab, screen)
+    frame = tab.bounding_box(css(if tab.count(css("dialog")) == 1 { "dialog" } else { "html" }))
+    in_view = tab.bounding_boxes(css(screen.buttons))
+      .filter(box => box.y + box.height <= frame.y + frame.height)
+    expect not in_view.is_empty()
+    for k, box in in_view {
+      if k > 0 { show(tab, screen) }
+      tap_at(tab, pointer, spots_in(box)[0])
+      wait(200ms)
+      after_one = state_of(tab)
+      for at in spots_in(box) { tap_at(tab, pointer, at) }
+      expect (screen, k, state_of(tab)) == (screen, k, after_one)
+    }
+  }
 }
