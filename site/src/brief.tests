@@ -1,14 +1,16 @@
 import test_tabs { BrowserTab, css, open_tab, wait }
-import ./viewing { await_result, enter_plan, open_workshop, read_ledger, take_commission }
+import ./viewing {
+  await_result, click_and_wait, enter_plan, open_workshop, read_ledger, take_commission,
+}
 
 with test_tabs
 
 // Reads the bar's horses back into letters, by the paints, the key's marks and the plumes.
 fn read_order(tab: BrowserTab) -> Text {
   paints = ["229 51 63", "255 198 41", "53 177 90", "53 133 238", "157 79 208", "247 248 255"]
-  tab.click("Help")
+  click_and_wait(tab, "Help")
   key = List.filled_by(6, k => tab.attribute(css(".key li:nth-child({k + 1}) polygon"), "points"))
-  tab.click("Close")
+  click_and_wait(tab, "Close")
 
   List
     .filled_by(tab.count(css(".order li")), k => {

@@ -1,18 +1,18 @@
 import test_tabs { BrowserTab, css, open_tab, wait }
-import ./viewing { gallop_through, open_workshop, read_ledger, take_commission }
+import ./viewing { click_and_wait, gallop_through, open_workshop, read_ledger, take_commission }
 
 with test_tabs
 
 // Each row of the list, but for its button. A rosette is shown as a star.
 fn read_offers(tab: BrowserTab) -> List<Text> {
-  tab.click("Commissions")
+  click_and_wait(tab, "Commissions")
   cells = tab.texts(css("tbody td"))
   rows = List.filled_by(6, k => {
     rosettes = tab.count(css("tbody tr:nth-child({k + 1} of :has(td)) .won"))
     "{"*".repeat(rosettes)}{cells[k * 6..k * 6 + 5].join(" | ")}"
   })
 
-  tab.click("Close")
+  click_and_wait(tab, "Close")
   rows
 }
 
@@ -55,7 +55,7 @@ test "the ledger has every attempt and the list has the best, which alone surviv
   ] {
     _ = gallop_through(tab, plan)
     expect read_offers(tab)[1] == best
-    tab.click("Try again")
+    click_and_wait(tab, "Try again")
   }
 
   expect read_ledger(tab) == [

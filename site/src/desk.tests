@@ -1,8 +1,8 @@
 import shading { vec2 }
 import test_tabs { BrowserTab, css, open_tab, role, wait }
 import ./viewing {
-  label, look, open_workshop, plans_of, play_until, read_plans, shows_stall, set_plan,
-  take_commission, tap, tap_twin,
+  click_and_wait, label, look, open_workshop, plans_of, play_until, read_plans, shows_stall,
+  set_plan, take_commission, tap, tap_twin,
 }
 import ./world/target
 import ./world/world { World }
@@ -50,7 +50,7 @@ test "the ledger lists a herd once it's finished" {
   set_time_limit(8m)
   tab = open_workshop()
   var twin = World(1)
-  tab.click("Ledger")
+  click_and_wait(tab, "Ledger")
   expect tab.has_text(role(:dialog), "No herd has been finished yet.")
   tab.click("Close")
   play_until(tab, edit twin, world => world.workshop.ledger.entries[0].saddlers.is_done())

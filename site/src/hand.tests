@@ -1,6 +1,7 @@
 import test_tabs { BrowserTab, css, wait }
 import ./viewing {
-  look, on_canvas, open_workshop, plans_of, play, play_until, read_plans, shows, tap_twin,
+  click_and_wait, look, on_canvas, open_workshop, plans_of, play, play_until, read_plans, shows,
+  tap_twin,
 }
 import ./world/layout
 import ./world/target { Target }
@@ -43,9 +44,9 @@ fn pinch(tab: BrowserTab, middle: Vec2, from: F32, to: F32) {
 
 // The length of each lane, with the painter's first.
 fn lanes(tab: BrowserTab) -> Text {
-  tab.click("Plans")
+  click_and_wait(tab, "Plans")
   lengths = tab.texts(css("output")).join(" ")
-  tab.click("Close")
+  click_and_wait(tab, "Close")
   lengths
 }
 

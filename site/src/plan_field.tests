@@ -1,7 +1,8 @@
 import shading { vec2 }
 import test_tabs { BrowserTab, becomes_true, css, open_tab, wait }
 import ./viewing {
-  await_result, enter_plan, look, open_workshop, read_ledger, shows_stall, take_commission,
+  await_result, click_and_wait, enter_plan, look, open_workshop, read_ledger, shows_stall,
+  take_commission,
 }
 
 with test_tabs
@@ -20,7 +21,7 @@ fn fronts(tab: BrowserTab) -> List<Text> { tab.texts(css(".lane small")) }
 
 // Closes the plans, runs the commission, and returns its row of the ledger.
 fn run_plan(tab: BrowserTab) -> Text {
-  tab.click("Close")
+  click_and_wait(tab, "Close")
   tab.click("Gallop")
   tab.click("Start")
   _ = await_result(tab)
@@ -101,7 +102,7 @@ test "text that isn't a plan stays beside a message, until the plans are closed"
   set_time_limit(8m)
   tab = open_workshop()
   take_commission(tab, "Nursery")
-  tab.click("Plans")
+  click_and_wait(tab, "Plans")
   for text in [
     "", "4333/22200", "43330/222000", "4333022200", "43330 / 22200", "90000/10000", "4333o/22200",
   ] {
@@ -110,7 +111,7 @@ test "text that isn't a plan stays beside a message, until the plans are closed"
     expect tab.attribute("Plan", "aria-invalid") == "true"
   }
 
-  tab.click("Close")
+  click_and_wait(tab, "Close")
   tab.click("Plans")
   expect read_field(tab) == ("00100/00100", "00100/00100", "")
   enter_plan(tab, "43330/22200")
@@ -122,7 +123,7 @@ test "a plan that can't be built changes neither bank, and stays beside the reas
   set_time_limit(2m)
   tab = open_tab("/")
   take_commission(tab, "Village fair")
-  tab.click("Plans")
+  click_and_wait(tab, "Plans")
   for (plan, reason) in [
     ("33330/30000", "That plan takes 15 stalls, and there was only timber for 14."),
     ("22200/00000", "That plan leaves a bank with no stall, so no horse could get through."),

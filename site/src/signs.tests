@@ -1,6 +1,7 @@
 import test_tabs { BoundingBox, becomes_true, css, wait }
 import ./viewing {
-  gallop_through, look, open_workshop, play_until, point, shows, take_commission, tap,
+  click_and_wait, gallop_through, look, open_workshop, play_until, point, shows, take_commission,
+  tap,
 }
 import ./world/world { World }
 
@@ -44,7 +45,7 @@ test "the banks show only their names once a commission has ended, and their rea
   take_commission(tab, "Village fair")
   expect gallop_through(tab, "22220/33000")[0] == "Won" and words_of(tab, ".stencil > *") == names
 
-  tab.click("Try again")
+  click_and_wait(tab, "Try again")
   expect words_of(tab, ".stencil > *") == names
   tab.click("Start")
   for shop in ["painter", "saddlers"] {

@@ -1,5 +1,5 @@
 import random
-import test_tabs { BrowserTab, css, open_tab }
+import test_tabs { BrowserTab, css, open_tab, wait }
 import ./rules/bank { Shop }
 import ./viewing { await_result, enter_plan, label, open_workshop, take_commission }
 
@@ -163,7 +163,12 @@ test "a slider shows the lane's true length once a finger's tap or drag has been
 
   expect tab.value("Plan") == "84100/00100" and tab.value(label(:painter, 1)) == "4"
 
-  for target in ["Close", "Start", "Plans"] { tab.tap(target) }
+  for target in ["Close", "Start", "Plans"] {
+    wait(500ms)
+    tab.tap(target)
+  }
+
+  wait(500ms)
   stroke(tab, label(:painter, 0), 0.9, [(-180.0, 0.0)])
   tab.finger_up()
   expect tab.value("Plan") == "84100/00100" and tab.value(label(:painter, 0)) == "8"

@@ -83,9 +83,15 @@ pub fn read_plans(tab: BrowserTab) -> Text {
     .join(" ")
 }
 
+// Clicks a button that may go or be covered, and waits until its place takes clicks again.
+pub fn click_and_wait(tab: BrowserTab, button: Str) {
+  tab.click(button)
+  wait(500ms)
+}
+
 pub fn take_commission(tab: BrowserTab, title: Str) {
-  tab.click("Commissions")
-  tab.click("Take {title}")
+  click_and_wait(tab, "Commissions")
+  click_and_wait(tab, "Take {title}")
 }
 
 // The name of a lane's slider.
@@ -93,7 +99,7 @@ pub fn label(shop: Shop, lane: Int) -> Text { "{words.bank_name(shop)}, lane {la
 
 // Sets the sliders to a plan such as "33200/33000". The first round may run short of timber.
 pub fn set_plan(tab: BrowserTab, plan: Str) {
-  tab.click("Plans")
+  click_and_wait(tab, "Plans")
   for _ in 0..2 {
     for shop in Shop.all {
       for lane in 0..5 {
@@ -104,7 +110,7 @@ pub fn set_plan(tab: BrowserTab, plan: Str) {
   }
 
   expect tab.texts(css("output")).join("") == plan.replace("/", "")
-  tab.click("Close")
+  click_and_wait(tab, "Close")
 }
 
 // Types into the field of the plans, which are open, and presses Enter.
@@ -132,14 +138,14 @@ pub fn gallop_through(tab: BrowserTab, plan: Str) -> List<Text> {
 
 // Each row of the ledger, with its cells joined.
 pub fn read_ledger(tab: BrowserTab) -> List<Text> {
-  tab.click("Ledger")
+  click_and_wait(tab, "Ledger")
   rows = if tab.has_text(role(:dialog), "has been finished") {
     []
   } else {
     tab.texts(css("tbody td")).chunks(5).map(cells => cells.join(" | "))
   }
 
-  tab.click("Close")
+  click_and_wait(tab, "Close")
   rows
 }
 
