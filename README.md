@@ -48,6 +48,13 @@ wherever it starts. A tap on a slider sets its length as the finger lifts, and a
 as it goes. Messages may cover the picture, but never *Plans*. Where there's no room for them all,
 the older ones go off the top of the window.
 
+**A double tap on a button that goes acts once.** When a tap or a click on any button takes it away,
+moves it or covers it, then for half a second another tap or click within its old place does nothing.
+It builds nothing, hurries no horse and works no other control. A slower second tap counts as a tap
+of its own, and so does one outside that place. Quick taps on the picture each act, and so do those
+on a button that stays where it is, and all keys. A press is judged as it comes down. So a drag that
+starts in that place and time builds nothing either, though it can still pan or scroll.
+
 The day isn't saved, so a reload starts a new one, on the same seed. It opens paused if you've asked
 for reduced motion.
 
@@ -208,7 +215,9 @@ The proofs don't rule out a crash or a hang. That there's none is only tested, a
   its last horses on.
 - The list of commissions, the horses in the bar, the result, the ledger of attempts and the
   celebration. Records after a reload, from two tabs at once, and when they can't be read or saved.
-- A double click on *Start* or *Try again* acts once and keeps the focus, though the button moves.
+- A double tap or click on a button changes no bank and hurries no horse, beyond what one tap does.
+  That's tried on each button that's in view in four sizes of window. When the half second ends, and
+  what still acts meanwhile. A double click on *Start* or *Try again* keeps the focus.
 - What the *Plan* field holds, when it's refreshed, and its messages. That typing builds nothing and
   sets off no shortcut. It hasn't been tried with a phone's on-screen keyboard.
 - With *Plans* open, new stalls show in a part of the picture that it doesn't cover, at 1280 by 760,
@@ -245,6 +254,7 @@ It's all in site/src.
 - app.stet is the page, session.stet its state and hand.stet the pointer. signs.stet, bar.stet and
   desk.stet have its text and controls, with brief.stet and commissions.stet for a commission's.
   plan_field.stet is the field that takes a typed plan, and slider.stet a lane's slider.
+  old_places.stet ignores the second half of a double tap.
 
 saved/, at the project's top, records the layout of the saved attempts.
 

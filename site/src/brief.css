@@ -2,8 +2,6 @@
 h2 { margin: 0; font: 600 1.1rem var(--font-heading); color: var(--gold); }
 .progress { flex: 1 0 100%; }
 .actions { display: flex; gap: 0.4rem; }
-.old-place { position: fixed; z-index: 1; }
-.primary { position: relative; z-index: 2; }
 
 /* The horses are in one, two or three even rows. */
 .order { display: grid; grid-template-columns: repeat(48, minmax(0, 1.75rem)); justify-content: center; gap: 1px; margin: 0; padding: 0; list-style: none; }

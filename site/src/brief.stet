@@ -11,40 +11,14 @@ pub view Brief(commission: Commission) {
   live is_started = session.scene.workshop.is_started()
   live outcome = session.scene.workshop.outcome()
 
-  // The button moves as its label and the bar change, so the second half of a double click may miss
-  // it. Its old place is guarded for that long, or the click would take the focus or tap the
-  // picture.
-  var last_click: PointerEvent? = none
-
-  action guard_place(event: PointerEvent) {
-    restart if running
-
-    @last_click = event
-    await sleep(500ms)
-    @last_click = none
-  }
-
-  fn press(event: PointerEvent) {
-    if event.click_count > 1 { return }
-    if event.click_count == 1 { guard_place(event) }
-    if @is_started { session.try_again() } else { session.start() }
-  }
-
-  if @last_click is some(click) {
-    <div
-      class="old-place"
-      style.left="{click.client_x - click.x}px"
-      style.top="{click.client_y - click.y}px"
-      style.width="{click.width}px"
-      style.height="{click.height}px"
-      on.mousedown.prevent={}
-    ></div>
-  }
   <section class="brief" aria-label="Commission">
     <h2>{commission.breed.title}</h2>
     <div class="actions">
       // It's one button, so that it keeps the focus.
-      <button class="small primary" on.click={press(event)}>
+      <button
+        class="small primary"
+        on.click={if @is_started { session.try_again() } else { session.start() }}
+      >
         if @is_started { "Try again" } else { "Start" }
       </button>
       <button class="small" on.click={session.resume_day()}>"Back to the day"</button>

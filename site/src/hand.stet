@@ -1,6 +1,7 @@
 // What the player's pointer does to the world.
 import shading { Vec2, vec2 }
 import extra/gestures
+import ./old_places
 import ./session
 import ./world/target { Target }
 
@@ -28,7 +29,10 @@ pub fn press(event: PointerEvent) {
   if event.button != 0 { return }
   @pointers.press(event)
   @position = position_of(event)
-  @held = if @pointers.count() == 1 { under(position_of(event)) } else { :nothing }
+
+  // A press that takes hold of nothing can still pan or pinch.
+  can_hold = @pointers.count() == 1 and not old_places.is_press_ignored
+  @held = if can_hold { under(position_of(event)) } else { :nothing }
 }
 
 pub fn move(event: PointerEvent) {

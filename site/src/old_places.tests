@@ -1,13 +1,10 @@
 import test_tabs { BoundingBox, BrowserTab, css, wait }
-import ./viewing { open_workshop, read_plans, take_commission }
+import ./viewing { label, open_workshop, read_plans, take_commission }
 import ./world/layout
 
 with test_tabs
 
 type Pointer = finger | mouse
-
-// A point of the window.
-data Spot { x: F64, y: F64 }
 
 fn middle_of(tab: BrowserTab, target: Str) -> Spot {
   box = tab.bounding_box(target)
@@ -206,4 +203,141 @@ test "more taps where a button was change nothing, whichever button it was, in w
       expect (screen, k, state_of(tab)) == (screen, k, after_one)
     }
   }
+}
+
+// On a phone, this leaves the chalk + of the saddlers' last stall where the button was.
+fn leave_commission(tab: BrowserTab, pointer: Pointer) -> BoundingBox {
+  take_commission(tab, "Village fair")
+  place = tab.bounding_box("Back to the day")
+  tap_at(tab, pointer, middle_of(tab, "Back to the day"))
+  place
+}
+
+fn spare_timber(tab: BrowserTab) -> Text { tab.texts(css(".timber strong"))[0] }
+
+test "the half second runs from the tap on the button, however many taps it ignores" {
+  set_time_limit(8m)
+  (tab, pointer) = (open_workshop(390, 780), each(Pointer.finger, Pointer.mouse))
+  at = spots_in(leave_commission(tab, pointer))[0]
+  for (gap, timber) in [(0ms, "15"), (250ms, "15"), (240ms, "15"), (20ms, "7")] {
+    wait(gap)
+    tap_at(tab, pointer, at)
+    expect spare_timber(tab) == timber
+  }
+}
+
+test "a tap just outside a button's old place acts at once" {
+  set_time_limit(8m)
+  (tab, pointer) = (open_workshop(390, 780), each(Pointer.finger, Pointer.mouse))
+  place = leave_commission(tab, pointer)
+  tap_at(tab, pointer, Spot { ..spots_in(place)[0], x: place.x + 2.0 })
+  expect spare_timber(tab) == "15"
+  tap_at(tab, pointer, Spot { ..spots_in(place)[0], x: place.x - 2.0 })
+  expect spare_timber(tab) != "15"
+}
+
+test "a second press builds nothing though it lifts after the half second, or slides as it lifts" {
+  set_time_limit(8m)
+  (tab, pointer) = (open_workshop(390, 780), each(Pointer.finger, Pointer.mouse))
+  at = spots_in(leave_commission(tab, pointer))[0]
+  wait(400ms)
+  put_down(tab, pointer, at)
+  wait(200ms)
+  if pointer == :mouse { tab.point_at(css("html"), at.x - 30.0, at.y) }
+  lift(tab, pointer)
+  expect read_banks(tab) == "04440/03300, 15 stalls to build"
+}
+
+test "a finger that comes down in an old place can still pan the picture and scroll the plans" {
+  set_time_limit(8m)
+  tab = open_workshop(390, 780)
+  at = spots_in(leave_commission(tab, :finger))[0]
+  wait(200ms)
+  slate = tab.bounding_box(css(".washes"))
+  put_down(tab, :finger, at)
+  tab.finger_move(css("html"), at.x - 100.0, at.y)
+  lift(tab, :finger)
+  expect tab.bounding_box(css(".washes")).x < slate.x - 50.0
+
+  plans = middle_of(tab, "Plans")
+  tap_at(tab, :finger, plans)
+  top = tab.bounding_box(label(:painter, 0)).y
+  put_down(tab, :finger, plans)
+  tab.finger_move(css("dialog"), plans.x, plans.y - 390.0 - 100.0)
+  lift(tab, :finger)
+  expect tab.bounding_box(label(:painter, 0)).y < top - 50.0 and tab.value("Plan") == "04440/03300"
+}
+
+test "a slider that a second tap lands on still shows its lane's length, and takes a later tap" {
+  set_time_limit(8m)
+  (tab, pointer) = (open_workshop(390, 780), each(Pointer.finger, Pointer.mouse))
+
+  // The slider comes under the button's lower edge.
+  at = spots_in(tab.bounding_box("Plans"))[4]
+  for gap in [200ms, 310ms] {
+    tap_at(tab, pointer, at)
+    wait(gap)
+  }
+
+  expect tab.value(label(:painter, 4)) == "0" and tab.is_focused("Close")
+  tap_at(tab, pointer, at)
+  expect tab.value("Plan") == "04447/03300"
+}
+
+test "each of two old places has its own half second" {
+  set_time_limit(8m)
+  tab = open_workshop(390, 780)
+  plans = middle_of(tab, "Plans")
+  tap_at(tab, :mouse, plans)
+  wait(300ms)
+  close = middle_of(tab, "Close")
+  tap_at(tab, :mouse, close)
+  wait(100ms)
+  for at in [plans, close] { tap_at(tab, :mouse, at) }
+  expect read_banks(tab) == "04440/03300, 15 stalls to build"
+
+  wait(200ms)
+  tap_at(tab, :mouse, close)
+  expect spare_timber(tab) == "15"
+  tap_at(tab, :mouse, plans)
+  expect tab.value("Plan") == "04440/03300"
+}
+
+test "quick taps on a button that stays where it is each act" {
+  set_time_limit(8m)
+  (tab, pointer) = (open_workshop(), each(Pointer.finger, Pointer.mouse))
+  for speed in ["Trot", "Pause", "Trot", "Pause"] {
+    tap_at(tab, pointer, middle_of(tab, speed))
+    expect tab.attribute(speed, "aria-pressed") == "true"
+  }
+
+  tab.press("l")
+  for at in spots_in(tab.bounding_box("Washes")) {
+    order = tab.attribute(css("th:nth-child(4)"), "aria-sort")
+    tap_at(tab, pointer, at)
+    expect tab.attribute(css("th:nth-child(4)"), "aria-sort") != order
+  }
+
+  // Each Hurry is refused, with a message of its own.
+  show(tab, :started)
+  wait(5s)
+  for key in ["p", "b"] { tab.press(key) }
+  tap_twice(tab, pointer, "Hurry {label(:painter, 2)}")
+  expect tab.count(css(".toast")) == 2
+}
+
+test "a key works straight after an ignored tap, and leaves no old place of its own" {
+  set_time_limit(8m)
+  tab = open_workshop(390, 780)
+  take_commission(tab, "Village fair")
+  tap_twice(tab, :mouse, "Start")
+  tab.press("enter")
+  expect tab.is_focused("Start")
+
+  wait(1s)
+  at = middle_of(tab, "Back to the day")
+  tab.press_in("Back to the day", "enter")
+  wait(200ms)
+  tap_at(tab, :mouse, at)
+  expect read_banks(tab) == "04440/03308, 7 stalls to build"
 }

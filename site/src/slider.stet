@@ -3,6 +3,7 @@
 // A browser moves a slider as soon as a finger lands on it, before it knows whether the finger will
 // scroll. So that length is held back until the touch turns out to be a tap or a drag.
 import browser
+import ./old_places
 import ./rules/lane { Stalls, max_stalls }
 
 // By the time that a finger has gone this many pixels, a browser has decided whether to scroll.
@@ -23,7 +24,7 @@ pub view Slider(stalls: Int, on.choose: Stalls, ...input) {
 
   fn land(event: PointerEvent) {
     @is_dragged = false
-    if event.touch or event.pen {
+    if (event.touch or event.pen) and not old_places.is_press_ignored {
       @landing = Landing { x: event.client_x, y: event.client_y, top: top_of_slider(event) }
     }
   }
