@@ -341,3 +341,20 @@ test "a key works straight after an ignored tap, and leaves no old place of its 
   tap_at(tab, :mouse, at)
   expect read_banks(tab) == "04440/03308, 7 stalls to build"
 }
+
+// A browser gives a tap that just misses a button to that button.
+test "a double tap that just misses a button does what one such tap does" {
+  set_time_limit(8m)
+  tab = open_workshop(390, 780)
+  take_commission(tab, "Village fair")
+  place = tab.bounding_box("Back to the day")
+  at = Spot { x: place.x + place.width / 2.0, y: place.y - 3.0 }
+  tap_at(tab, :finger, at)
+  expect tab.count(css(".brief")) == 0
+  wait(200ms)
+  for drift in [0.0, 5.0] {
+    tap_at(tab, :finger, Spot { x: at.x - drift, y: at.y - drift })
+  }
+
+  expect read_banks(tab) == "04440/03300, 15 stalls to build"
+}
