@@ -53,7 +53,8 @@ moves it or covers it, then for half a second another tap or click within its ol
 It builds nothing, hurries no horse and works no other control. A slower second tap counts as a tap
 of its own, and so does one outside that place. Quick taps on the picture each act, and so do those
 on a button that stays where it is, and all keys. A press is judged as it comes down. So a drag that
-starts in that place and time builds nothing either, though it can still pan or scroll.
+starts in that place and time builds nothing either, though it can still pan or scroll. If the
+browser gave the button a tap that just missed it, the place also takes in 12 pixels round that tap.
 
 The day isn't saved, so a reload starts a new one, on the same seed. It opens paused if you've asked
 for reduced motion.

@@ -6,12 +6,17 @@ import page { Rect }
 
 const ignored_for = 500ms
 
+// About how many pixels a fingertip is across.
+const fingertip = 24.0
+
 // A point of the window.
 data Spot { x: F64, y: F64 }
 
 // A click on a button, with the button's place and what was on top there, before its handler ran.
 data Click { button: Element, place: Rect, at: Spot, on_top: Element? }
 
+// Where the latest press came down.
+var landing = Spot { x: 0.0, y: 0.0 }
 var unjudged: Click? = none
 
 // The oldest is first.
@@ -31,6 +36,7 @@ task listen {
 
 fn come_down(at: Spot) {
   judge_click()
+  @landing = at
   @is_press_ignored = @places.any(place => holds(place, at))
 }
 
@@ -59,8 +65,11 @@ action judge_click_soon() {
 
 fn judge_click() {
   last = @unjudged.take() else return
-  has_stayed = place_of(last.button) == last.place and on_top_at(last.at) == last.on_top
-  if not has_stayed { ignore_presses(last.place) }
+  if place_of(last.button) == last.place and on_top_at(last.at) == last.on_top { return }
+  ignore_presses(last.place)
+
+  // A browser gives a near miss to the button, and the next tap would miss it in the same way.
+  if not holds(last.place, @landing) { ignore_presses(under_finger(@landing)) }
 }
 
 action ignore_presses(place: Rect) {
@@ -77,6 +86,10 @@ fn spot_of(event: MouseEvent) -> Spot { Spot { x: event.client_x, y: event.clien
 fn place_of(button: Element) -> Rect {
   box = button.get_bounding_client_rect()
   Rect { x: box.x, y: box.y, width: box.width, height: box.height }
+}
+
+fn under_finger(at: Spot) -> Rect {
+  Rect { x: at.x - fingertip / 2.0, y: at.y - fingertip / 2.0, width: fingertip, height: fingertip }
 }
 
 // A button's icon counts as the button.
