@@ -358,3 +358,33 @@ test "a double tap that just misses a button does what one such tap does" {
 
   expect read_banks(tab) == "04440/03300, 15 stalls to build"
 }
+
+test "a double tap hurries no horse that's under the button, and a slower tap does" {
+  set_time_limit(8m)
+  tab = open_workshop(390, 780)
+
+  // This pans the front of the saddlers' lane 3 to where the top of Close will be.
+  tab.finger_down(css("canvas"), 50.0, 300.0)
+  tab.finger_move(css("canvas"), 335.0, 300.0)
+  tab.finger_up()
+  tab.press("b")
+  at = spots_in(tab.bounding_box("Close"))[3]
+  tap_at(tab, :finger, at)
+  for (gap, plans) in [(200ms, "0 4 4 4 0 0 3 3 0 0"), (400ms, "0 4 4 4 0 0 3 3! 0 0")] {
+    wait(gap)
+    tap_at(tab, :finger, at)
+    expect read_plans(tab) == plans
+  }
+}
+
+test "a finger that comes down in an old place and slides along a slider builds nothing" {
+  set_time_limit(8m)
+  tab = open_workshop(390, 780)
+  at = spots_in(tab.bounding_box("Plans"))[4]
+  tap_at(tab, :finger, at)
+  wait(200ms)
+  put_down(tab, :finger, at)
+  tab.finger_move(css("dialog"), at.x - 100.0, at.y - 390.0)
+  lift(tab, :finger)
+  expect tab.value("Plan") == "04440/03300" and tab.value(label(:painter, 4)) == "0"
+}
