@@ -217,8 +217,9 @@ The proofs don't rule out a crash or a hang. That there's none is only tested, a
 - The list of commissions, the horses in the bar, the result, the ledger of attempts and the
   celebration. Records after a reload, from two tabs at once, and when they can't be read or saved.
 - A double tap or click on a button changes no bank and hurries no horse, beyond what one tap does.
-  That's tried on each button that's in view in four sizes of window. When the half second ends, and
-  what still acts meanwhile. A double click on *Start* or *Try again* keeps the focus.
+  That's tried on the buttons of the bar, the papers and a message, in four sizes of window. When the
+  half second ends, and what still acts meanwhile. A double click on *Start* or *Try again* keeps the
+  focus. None of that has been tried in Safari.
 - What the *Plan* field holds, when it's refreshed, and its messages. That typing builds nothing and
   sets off no shortcut. It hasn't been tried with a phone's on-screen keyboard.
 - With *Plans* open, new stalls show in a part of the picture that it doesn't cover, at 1280 by 760,
