@@ -81,6 +81,19 @@ test "the ledger has every attempt and the list has the best, which alone surviv
   expect read_ledger(tab).is_empty()
 }
 
+test "a record that an earlier visit saved is listed, with its rosette" {
+  set_time_limit(8m)
+  tab = open_workshop(1280, 760)
+  tab.store(
+    :local,
+    "records",
+    `{"best":[["fair",{"commission":"fair","plan":{"painter":[2,2,2,2,0],"saddlers":[3,3,0,0,0]},"washes":9,"teas":0}]]}`,
+  )
+  tab.reload()
+  expect read_offers(tab)[1]
+    == "*Village fair | 14 | 10 | 1 | 9 washes and no tea breaks, by 22220/33000"
+}
+
 test "the page opens with nonsense in place of the records" {
   set_time_limit(2m)
   tab = open_tab("/")

@@ -1,8 +1,8 @@
 import shading { vec2 }
-import test_tabs { BrowserTab, css, open_tab, role, wait }
+import test_tabs { BoundingBox, BrowserTab, css, open_tab, role, wait }
 import ./viewing {
-  click_and_wait, label, look, open_workshop, plans_of, play_until, read_plans, shows_stall,
-  set_plan, take_commission, tap, tap_twin,
+  click_and_wait, gallop_through, label, look, open_workshop, plans_of, play_until, read_ledger,
+  read_plans, shows_stall, set_plan, take_commission, tap, tap_twin,
 }
 import ./world/target
 import ./world/world { World }
@@ -46,6 +46,19 @@ test "the plans leave both banks in view wherever the player had zoomed, and giv
   expect tab.bounding_box(css(".washes")) == zoomed and tab.is_focused("Plans")
 }
 
+test "the plans take the lower half of a square window, and the right half of a wider one" {
+  set_time_limit(8m)
+  tab = open_workshop(700, 700)
+  (paper, picture) = (css("dialog"), css("canvas"))
+  tab.click("Plans")
+  expect tab.bounding_box(paper) == BoundingBox { x: 0.0, y: 350.0, width: 700.0, height: 350.0 }
+  expect tab.bounding_box(picture) == BoundingBox { x: 0.0, y: 0.0, width: 700.0, height: 350.0 }
+
+  tab.resize(701, 700)
+  expect tab.bounding_box(paper) == BoundingBox { x: 350.5, y: 0.0, width: 350.5, height: 700.0 }
+  expect not tab.bounding_box(paper).overlaps(tab.bounding_box(picture))
+}
+
 test "the ledger lists a herd once it's finished" {
   set_time_limit(8m)
   tab = open_workshop()
@@ -64,6 +77,25 @@ test "the ledger lists a herd once it's finished" {
     "{fair.saddlers.stops}",
     "Painter, Saddlers",
   ]
+}
+
+test "the ledger has the latest attempt first, until a heading sorts it" {
+  set_time_limit(8m)
+  tab = open_workshop(1280, 760)
+  take_commission(tab, "Nursery")
+  expect gallop_through(tab, "44400/44000")
+    == ["Missed by 2 washes", "12 washes (goal: 10 or fewer)", "0 tea breaks (goal: 1 or fewer)"]
+  click_and_wait(tab, "Try again")
+  expect gallop_through(tab, "55000/55000")
+    == ["Missed by 8 washes", "18 washes (goal: 10 or fewer)", "0 tea breaks (goal: 1 or fewer)"]
+  expect read_ledger(tab) == [
+    "2 | 55000/55000 | 18 | 0 | Missed by 8 washes",
+    "1 | 44400/44000 | 12 | 0 | Missed by 2 washes",
+  ]
+
+  click_and_wait(tab, "Ledger")
+  tab.click("Washes")
+  expect tab.texts(css("tbody td")).chunks(5).map(cells => cells[0]) == ["1", "2"]
 }
 
 test "keys set the speed and open the help" {

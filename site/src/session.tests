@@ -2,8 +2,8 @@ import shading { vec2 }
 import test_tabs { BrowserTab, becomes_true, css, role, wait }
 import ./rules/helpers { planned }
 import ./viewing {
-  await_result, color_at, enter_plan, gallop_through, look, plans_of, play, read_ledger,
-  open_workshop, play_until, point, read_plans, set_plan, take_commission, tap,
+  await_result, click_and_wait, color_at, enter_plan, gallop_through, look, plans_of, play,
+  read_ledger, open_workshop, play_until, point, read_plans, set_plan, take_commission, tap,
 }
 import ./world/target
 
@@ -138,6 +138,50 @@ test "an untouched commission is lost, and the page says by how much" {
     take_commission(tab, title)
     expect read_ledger(tab).size == count
   }
+}
+
+test "a commission is won with all of its timber, and both counts just at their goals" {
+  set_time_limit(8m)
+  tab = open_workshop(1280, 760)
+  take_commission(tab, "Snow and strays")
+  click_and_wait(tab, "Plans")
+  enter_plan(tab, "33330/22000")
+  click_and_wait(tab, "Close")
+  expect tab.texts(css(".timber > *")) == ["0", "stalls to build"]
+  tab.click("Start")
+  expect await_result(tab)
+    == ["Won", "11 washes (goal: 11 or fewer)", "1 tea break (goal: 1 or fewer)"]
+}
+
+test "taking the same commission again drops its unfinished attempt, and its banks" {
+  set_time_limit(8m)
+  tab = open_workshop(1280, 760)
+  take_commission(tab, "Village fair")
+  click_and_wait(tab, "Plans")
+  enter_plan(tab, "22220/33000")
+  click_and_wait(tab, "Close")
+  tab.click("Start")
+  wait(10s)
+  take_commission(tab, "Village fair")
+  expect tab.is_visible("Start") and read_plans(tab) == "0 0 1 0 0 0 0 1 0 0"
+  expect tab.texts(css(".timber > *")) == ["12", "stalls to build"]
+  tab.click("Ledger")
+  expect tab.has_text(role(:dialog), "No attempt at Village fair has been finished on this visit.")
+}
+
+test "the day comes back at its own speed, and not the commission's" {
+  set_time_limit(8m)
+  tab = open_workshop(1280, 760)
+  pressed = css(".bar [aria-pressed=true]")
+  tab.press("2")
+  expect tab.texts(pressed) == ["Trot"]
+  take_commission(tab, "Rainbow")
+  tab.press("3")
+  tab.click("Start")
+  expect tab.texts(pressed) == ["Gallop"]
+  wait(3s)
+  tab.click("Back to the day")
+  expect tab.count(css(".brief")) == 0 and tab.texts(pressed) == ["Trot"]
 }
 
 // All that the page says, and the picture's colors at 190 places.
