@@ -1,6 +1,6 @@
 import shading
 import test_tabs { BrowserTab, becomes_true, css, wait }
-import ./viewing { enter_plan, open_workshop, play_until, tap }
+import ./viewing { enter_plan, open_workshop, play_until, spare_timber, tap }
 import ./world/world { World }
 
 with test_tabs
@@ -29,9 +29,9 @@ test "the bar has each shop's herd, its count and its goal" {
 test "building uses up the spare timber" {
   set_time_limit(8m)
   tab = open_workshop()
-  expect tab.texts(css(".timber strong")) == ["15"]
+  expect spare_timber(tab) == "15 stalls to build"
   tap(tab, shading.vec2(14.5, 5.5))
-  expect tab.texts(css(".timber strong")) == ["10"]
+  expect spare_timber(tab) == "10 stalls to build"
 }
 
 test "the herd that's chosen is the next to be carved" {
@@ -77,7 +77,7 @@ test "the day opens with the same figures at every visit" {
   expect tab.texts(css(".slate")) == ["13 washes", "1 tea break"]
   expect tab.texts(css(".score.painter h2 small")) == ["Nursery"]
   expect tab.texts(css(".score.painter strong")) == ["6 washes"]
-  expect tab.texts(css(".timber strong")) == ["15"]
+  expect spare_timber(tab) == "15 stalls to build"
 }
 
 test "a goal of 0 says what there's to be none of, and all of it shows on a phone" {

@@ -1,6 +1,7 @@
 import test_tabs { BrowserTab, css, open_tab, wait }
 import ./viewing {
-  await_result, click_and_wait, enter_plan, open_workshop, read_ledger, take_commission,
+  await_result, click_and_wait, enter_plan, open_workshop, read_ledger, spare_timber,
+  take_commission,
 }
 
 with test_tabs
@@ -88,11 +89,11 @@ test "a commission can be taken, planned, started, tried again and left by the k
   reach(tab, "Painter’s bank, lane 1", "right")
   tab.press("escape")
   reach(tab, "Start")
-  expect tab.texts(css(".timber > *")) == ["17", "stalls left over"] and tab.is_focused("Try again")
+  expect spare_timber(tab) == "17 stalls left over" and tab.is_focused("Try again")
   tab.press("enter")
-  expect tab.texts(css(".timber > *")) == ["17", "stalls to build"]
+  expect spare_timber(tab) == "17 stalls to build"
   reach(tab, "Back to the day")
-  expect tab.texts(css(".timber > *")) == ["15", "stalls to build"]
+  expect spare_timber(tab) == "15 stalls to build"
   tab.press("c")
   expect tab.is_visible("Take Nursery")
 }

@@ -1,5 +1,8 @@
 import test_tabs { BrowserTab, css, open_tab, wait }
-import ./viewing { click_and_wait, gallop_through, open_workshop, read_ledger, take_commission }
+import ./viewing {
+  await_result, click_and_wait, gallop_through, open_workshop, read_ledger, set_plan, spare_timber,
+  take_commission,
+}
 
 with test_tabs
 
@@ -67,7 +70,7 @@ test "the ledger has every attempt and the list has the best, which alone surviv
     "1 | 00100/00100 | 34 | 6 | Missed by 24 washes and 5 tea breaks",
   ]
   expect tab.texts(css(".score p small")) == ["goal: 10 or fewer", "goal: 1 or fewer"]
-  expect tab.texts(css(".timber strong")) == ["0"]
+  expect spare_timber(tab) == "0 stalls to build"
 
   offers = read_offers(tab)
   take_commission(tab, "Rainbow")
@@ -124,12 +127,12 @@ test "two tabs that play at once keep each other's records" {
   set_time_limit(8m)
   (first, second) = (open_workshop(), open_workshop())
   take_commission(first, "Nursery")
-  viewing.set_plan(first, "43330/22200")
+  set_plan(first, "43330/22200")
   take_commission(second, "Village fair")
   first.click("Gallop")
   first.click("Start")
   _ = gallop_through(second, "33200/33000")
-  _ = viewing.await_result(first)
+  _ = await_result(first)
   for tab in [first, second] {
     expect read_offers(tab).map(row => row.starts_with("*"))
       == [false, true, false, false, false, true]

@@ -1,8 +1,8 @@
 import shading { vec2 }
 import test_tabs { BoundingBox, BrowserTab, css, open_tab, role, wait }
 import ./viewing {
-  click_and_wait, gallop_through, label, look, open_workshop, plans_of, play_until, read_ledger,
-  read_plans, shows_stall, set_plan, take_commission, tap, tap_twin,
+  click_and_wait, gallop_through, label, lanes_of, lanes_shown, look, open_workshop, play_until,
+  read_lanes, read_ledger, set_plan, shows_stall, take_commission, tap, tap_twin,
 }
 import ./world/target
 import ./world/world { World }
@@ -17,9 +17,9 @@ test "the plans build lanes, as far as the timber goes, and leave a way through"
   tab.type("Saddlers’ bank, lane 3", "0")
   tab.type("Painter’s bank, lane 5", "8")
   tab.type("Painter’s bank, lane 2", "8")
-  expect tab.texts(css("output")) == ["8", "8", "4", "4", "8", "0", "0", "1", "0", "0"]
+  expect lanes_shown(tab) == "88448/00100"
   tab.type("Painter’s bank, lane 3", "8")
-  expect tab.texts(css("output"))[2] == "4" and tab.value("Painter’s bank, lane 3") == "4"
+  expect lanes_shown(tab) == "88448/00100" and tab.value("Painter’s bank, lane 3") == "4"
   expect tab.has_text(role(:dialog), "timber for 0 more stalls")
 }
 
@@ -136,7 +136,7 @@ test "whatever a tap can do to the banks, the keyboard can do too" {
   for tapped in targets {
     var twin = copy opening
     tap_twin(edit twin, tapped)
-    if plans_of(twin) == plans_of(opening) { continue }
+    if lanes_of(twin) == lanes_of(opening) { continue }
 
     tab.reload()
     tab.press("b")
@@ -153,7 +153,7 @@ test "whatever a tap can do to the banks, the keyboard can do too" {
     }
 
     tab.press("escape")
-    expect read_plans(tab) == plans_of(twin)
+    expect read_lanes(tab) == lanes_of(twin)
   }
 }
 
@@ -188,7 +188,7 @@ test "two messages that come together leave the plans free to use on a phone" {
   expect_clear_of_messages(tab, width, height)
 
   tab.tap("Build")
-  expect tab.texts(css("output")).join("") == "4444033300"
+  expect lanes_shown(tab) == "44440/33300"
   tab.tap("Close")
   expect tab.count(css("dialog")) == 0
 }

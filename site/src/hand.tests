@@ -1,7 +1,6 @@
 import test_tabs { BrowserTab, css, wait }
 import ./viewing {
-  click_and_wait, look, on_canvas, open_workshop, plans_of, play, play_until, read_plans, shows,
-  tap_twin,
+  lanes_of, look, on_canvas, open_workshop, play, play_until, point, read_lanes, shows, tap_twin,
 }
 import ./world/layout
 import ./world/target { Target }
@@ -15,7 +14,7 @@ const plot: Vec2 = vec2(14.5, 5.5)
 const horse: Vec2 = vec2(20.97, 8.75)
 const slate: Vec2 = vec2(31.1, 2.2)
 
-const as_opened = "0 4 4 4 0 0 3 3 0 0"
+const as_opened = "04440/03300"
 
 fn put(tab: BrowserTab, at: Vec2, finger: Int = 1) {
   (x, y) = on_canvas(tab, at)
@@ -42,14 +41,6 @@ fn pinch(tab: BrowserTab, middle: Vec2, from: F32, to: F32) {
   tab.finger_up(2)
 }
 
-// The length of each lane, with the painter's first.
-fn lanes(tab: BrowserTab) -> Text {
-  click_and_wait(tab, "Plans")
-  lengths = tab.texts(css("output")).join(" ")
-  click_and_wait(tab, "Close")
-  lengths
-}
-
 // Whether the painter's slate is now where the opening picture had this place.
 fn is_slate_at(tab: BrowserTab, at: Vec2) -> Bool {
   (box, (x, y)) = (tab.bounding_box(css(".washes")), on_canvas(tab, at))
@@ -60,14 +51,14 @@ test "a finger builds a lane, takes a stall down, and drags a knob" {
   set_time_limit(8m)
   tab = open_workshop()
   touch(tab, plot)
-  expect lanes(tab) == "5 4 4 4 0 0 3 3 0 0"
+  expect read_lanes(tab) == "54440/03300"
   touch(tab, vec2(20.8, 14))
-  expect lanes(tab) == "5 4 4 4 0 0 2 3 0 0"
+  expect read_lanes(tab) == "54440/02300"
 
   put(tab, knob)
   slide(tab, vec2(11.5, 7))
   tab.finger_up()
-  expect lanes(tab) == "5 4 7 4 0 0 2 3 0 0"
+  expect read_lanes(tab) == "54740/02300"
 }
 
 test "a finger on a horse makes it overdue" {
@@ -91,7 +82,7 @@ test "a pinch zooms about its middle, and builds nothing even if a finger starts
   // It stops at the whole workshop.
   pinch(tab, middle, 6, 1)
   expect is_slate_at(tab, slate)
-  expect lanes(tab) == as_opened
+  expect read_lanes(tab) == as_opened
 }
 
 test "a finger that's dragged from a chalk mark pans, and doesn't build" {
@@ -105,11 +96,11 @@ test "a finger that's dragged from a chalk mark pans, and doesn't build" {
   slide(tab, chalk - vec2(3, 2))
   tab.finger_up()
   expect is_slate_at(tab, chalk + (slate - chalk) * 2 - vec2(3, 2))
-  expect lanes(tab) == as_opened
+  expect read_lanes(tab) == as_opened
 
   // The mark came with the finger, and a tap finds it there.
   touch(tab, chalk - vec2(3, 2))
-  expect lanes(tab) == "0 4 4 4 5 0 3 3 0 0"
+  expect read_lanes(tab) == "04445/03300"
 }
 
 test "neither a tap with two fingers nor an interrupted one builds, and the next tap does" {
@@ -118,16 +109,16 @@ test "neither a tap with two fingers nor an interrupted one builds, and the next
   pinch(tab, plot, 2, 2)
   put(tab, plot)
   tab.cancel_touch()
-  expect lanes(tab) == as_opened
+  expect read_lanes(tab) == as_opened
   touch(tab, plot)
-  expect lanes(tab) == "5 4 4 4 0 0 3 3 0 0"
+  expect read_lanes(tab) == "54440/03300"
 }
 
 test "a right click on a chalk mark builds nothing" {
   set_time_limit(8m)
   tab = open_workshop()
   tab.right_click(css("canvas"))  // The middle of the picture is in the painter's last lane.
-  expect lanes(tab) == as_opened
+  expect read_lanes(tab) == as_opened
 }
 
 test "only the main button acts, on a chalk mark, a knob or a horse" {
@@ -142,9 +133,9 @@ test "only the main button acts, on a chalk mark, a knob or a horse" {
   tab.finger_up()
 
   tab.right_click(css("canvas"))
-  expect read_plans(tab) == as_opened
+  expect read_lanes(tab) == as_opened
   tab.click(css("canvas"))
-  expect read_plans(tab) != as_opened
+  expect read_lanes(tab) != as_opened
 }
 
 // The world as it will be after a tap's length of time, which is two frames.
@@ -168,7 +159,9 @@ test "a tap on a horse that moves off builds nothing" {
   put(tab, back)
   play(tab, edit twin, 2)
   tab.finger_up()
-  expect lanes(tab) == as_opened
+
+  // It only hurries the horse's lane.
+  expect read_lanes(tab) == "04!440/03300"
 }
 
 table kind_of(target: Target) -> Str {
@@ -196,7 +189,7 @@ fn changing_place(world: World, from: Str, to: Str) -> Vec2? {
     (first, second) = (target.find(world, at), target.find(later, at))
     kind_of(first) == from
       and kind_of(second) == to
-      and plans_of(tapped(world, first)) != plans_of(tapped(world, second))
+      and lanes_of(tapped(world, first)) != lanes_of(tapped(world, second))
   })
 }
 
@@ -214,7 +207,7 @@ test "a tap acts on what it came down on, whatever is there when it lifts" {
     play(tab, edit twin, 2)
     tab.finger_up()
     tap_twin(edit twin, pressed)
-    expect read_plans(tab) == plans_of(twin)
+    expect read_lanes(tab) == lanes_of(twin)
   }
 }
 
@@ -226,15 +219,15 @@ test "a knob that's let go after its lane has been taken down does nothing" {
   tab.type("Painter’s bank, lane 3", "0")
   tab.press("escape")
   tab.finger_up()
-  expect lanes(tab) == "0 4 0 4 0 0 3 3 0 0"
+  expect read_lanes(tab) == "04040/03300"
 }
 
 test "a mouse that's dragged from a chalk mark draws a lane out" {
   set_time_limit(8m)
   tab = open_workshop()
-  viewing.point(tab, plot)
+  point(tab, plot)
   tab.pointer_down()
-  viewing.point(tab, vec2(11.5, 7))
+  point(tab, vec2(11.5, 7))
   tab.pointer_up()
-  expect lanes(tab) == "7 4 4 4 0 0 3 3 0 0"
+  expect read_lanes(tab) == "74440/03300"
 }

@@ -1,5 +1,7 @@
 import test_tabs { BoundingBox, BrowserTab, css, wait }
-import ./viewing { label, open_workshop, read_plans, take_commission }
+import ./viewing {
+  label, lanes_shown, open_workshop, read_lanes, spare_timber, take_commission, tap,
+}
 import ./world/layout
 
 with test_tabs
@@ -44,16 +46,6 @@ fn tap_twice(tab: BrowserTab, pointer: Pointer, button: Str, gap: Duration = 200
   tap_at(tab, pointer, at)
 }
 
-// The banks and the spare timber. No paper may be open.
-fn read_banks(tab: BrowserTab) -> Text {
-  expect tab.count(css("dialog")) == 0
-  timber = tab.texts(css(".timber > *")).join(" ")
-  tab.press("b")
-  plan = tab.value("Plan")
-  tab.press("escape")
-  "{plan}, {timber}"
-}
-
 test "a double tap on Back to the day resumes the day as it stood" {
   set_time_limit(8m)
   (width, height) = each((390, 780), (360, 740), (375, 667))
@@ -61,7 +53,8 @@ test "a double tap on Back to the day resumes the day as it stood" {
   take_commission(tab, "Village fair")
   wait(1s)
   tap_twice(tab, :finger, "Back to the day")
-  expect tab.count(css(".brief")) == 0 and read_banks(tab) == "04440/03300, 15 stalls to build"
+  expect tab.count(css(".brief")) == 0
+  expect read_lanes(tab) == "04440/03300" and spare_timber(tab) == "15 stalls to build"
 }
 
 test "a double tap on Close closes the plans, and builds nothing" {
@@ -71,7 +64,7 @@ test "a double tap on Close closes the plans, and builds nothing" {
   tab.tap("Plans")
   wait(1s)
   tap_twice(tab, :finger, "Close")
-  expect read_banks(tab) == "04440/03300, 15 stalls to build"
+  expect read_lanes(tab) == "04440/03300" and spare_timber(tab) == "15 stalls to build"
 }
 
 test "a double tap on Plans opens them, and builds nothing" {
@@ -80,7 +73,7 @@ test "a double tap on Plans opens them, and builds nothing" {
   tab = open_workshop(width, height)
   tap_twice(tab, :finger, "Plans")
   expect tab.value("Plan") == "04440/03300"
-  expect tab.texts(css("output")).join("") == "0444003300"
+  expect lanes_shown(tab) == "04440/03300"
 }
 
 test "a double click on Take opens a commission with a stall in each bank" {
@@ -94,7 +87,8 @@ test "a double click on Take opens a commission with a stall in each bank" {
     tap_twice(tab, :mouse, "Take Village fair")
   }
 
-  expect tab.is_visible("Start") and read_banks(tab) == "00100/00100, 12 stalls to build"
+  expect tab.is_visible("Start")
+  expect read_lanes(tab) == "00100/00100" and spare_timber(tab) == "12 stalls to build"
 }
 
 test "a tap where Back to the day was a second ago builds" {
@@ -103,7 +97,7 @@ test "a tap where Back to the day was a second ago builds" {
   take_commission(tab, "Village fair")
   wait(1s)
   tap_twice(tab, :finger, "Back to the day", gap: 1s)
-  expect read_banks(tab) == "04440/03308, 7 stalls to build"
+  expect read_lanes(tab) == "04440/03308" and spare_timber(tab) == "7 stalls to build"
 }
 
 test "quick clicks on the picture each build, just after a paper has been closed" {
@@ -112,13 +106,13 @@ test "quick clicks on the picture each build, just after a paper has been closed
   tab.click("Help")
   wait(1s)
   tab.click("Close")
-  for (stall, timber) in [(2, "12"), (4, "10")] {
+  for (stall, timber) in [(2, 12), (4, 10)] {
     wait(100ms)
-    viewing.tap(tab, layout.place(layout.stall(:painter, stall), 0))
-    expect tab.texts(css(".timber strong")) == [timber]
+    tap(tab, layout.place(layout.stall(:painter, stall), 0))
+    expect spare_timber(tab) == "{timber} stalls to build"
   }
 
-  expect read_banks(tab) == "54440/03300, 10 stalls to build"
+  expect read_lanes(tab) == "54440/03300" and spare_timber(tab) == "10 stalls to build"
 }
 
 // What the page can be showing, each with the buttons that it adds.
@@ -163,7 +157,7 @@ fn show(tab: BrowserTab, screen: Screen) {
 // All that a tap could change: what the page says, the speed, the focus and the banks.
 fn state_of(tab: BrowserTab) -> List<Text> {
   said = tab.texts(css(".bar, dialog, .toast, [aria-pressed=true], :focus"))
-  if tab.count(css("dialog")) == 1 { said } else { said + [read_plans(tab)] }
+  if tab.count(css("dialog")) == 1 { said } else { said + [read_lanes(tab)] }
 }
 
 // Its middle, and just inside each of its edges.
@@ -213,16 +207,14 @@ fn leave_commission(tab: BrowserTab, pointer: Pointer) -> BoundingBox {
   place
 }
 
-fn spare_timber(tab: BrowserTab) -> Text { tab.texts(css(".timber strong"))[0] }
-
 test "the half second runs from the tap on the button, however many taps it ignores" {
   set_time_limit(8m)
   (tab, pointer) = (open_workshop(390, 780), each(Pointer.finger, Pointer.mouse))
   at = spots_in(leave_commission(tab, pointer))[0]
-  for (gap, timber) in [(0ms, "15"), (250ms, "15"), (240ms, "15"), (20ms, "7")] {
+  for (gap, timber) in [(0ms, 15), (250ms, 15), (240ms, 15), (20ms, 7)] {
     wait(gap)
     tap_at(tab, pointer, at)
-    expect spare_timber(tab) == timber
+    expect spare_timber(tab) == "{timber} stalls to build"
   }
 }
 
@@ -231,9 +223,9 @@ test "a tap just outside a button's old place acts at once" {
   (tab, pointer) = (open_workshop(390, 780), each(Pointer.finger, Pointer.mouse))
   place = leave_commission(tab, pointer)
   tap_at(tab, pointer, Spot { ..spots_in(place)[0], x: place.x + 2.0 })
-  expect spare_timber(tab) == "15"
+  expect spare_timber(tab) == "15 stalls to build"
   tap_at(tab, pointer, Spot { ..spots_in(place)[0], x: place.x - 2.0 })
-  expect spare_timber(tab) != "15"
+  expect spare_timber(tab) != "15 stalls to build"
 }
 
 test "a second press builds nothing though it lifts after the half second, or slides as it lifts" {
@@ -245,7 +237,7 @@ test "a second press builds nothing though it lifts after the half second, or sl
   wait(200ms)
   if pointer == :mouse { tab.point_at(css("html"), at.x - 30.0, at.y) }
   lift(tab, pointer)
-  expect read_banks(tab) == "04440/03300, 15 stalls to build"
+  expect read_lanes(tab) == "04440/03300" and spare_timber(tab) == "15 stalls to build"
 }
 
 test "a finger that comes down in an old place can still pan the picture and scroll the plans" {
@@ -294,11 +286,11 @@ test "each of two old places has its own half second" {
   tap_at(tab, :mouse, close)
   wait(100ms)
   for at in [plans, close] { tap_at(tab, :mouse, at) }
-  expect read_banks(tab) == "04440/03300, 15 stalls to build"
+  expect read_lanes(tab) == "04440/03300" and spare_timber(tab) == "15 stalls to build"
 
   wait(200ms)
   tap_at(tab, :mouse, close)
-  expect spare_timber(tab) == "15"
+  expect spare_timber(tab) == "15 stalls to build"
   tap_at(tab, :mouse, plans)
   expect tab.value("Plan") == "04440/03300"
 }
@@ -339,7 +331,7 @@ test "a key works straight after an ignored tap, and leaves no old place of its 
   tab.press_in("Back to the day", "enter")
   wait(200ms)
   tap_at(tab, :mouse, at)
-  expect read_banks(tab) == "04440/03308, 7 stalls to build"
+  expect read_lanes(tab) == "04440/03308" and spare_timber(tab) == "7 stalls to build"
 }
 
 // A browser gives a tap that just misses a button to that button.
@@ -356,7 +348,7 @@ test "a double tap that just misses a button does what one such tap does" {
     tap_at(tab, :finger, Spot { x: at.x - drift, y: at.y - drift })
   }
 
-  expect read_banks(tab) == "04440/03300, 15 stalls to build"
+  expect read_lanes(tab) == "04440/03300" and spare_timber(tab) == "15 stalls to build"
 }
 
 test "a double tap hurries no horse that's under the button, and a slower tap does" {
@@ -370,10 +362,10 @@ test "a double tap hurries no horse that's under the button, and a slower tap do
   tab.press("b")
   at = spots_in(tab.bounding_box("Close"))[3]
   tap_at(tab, :finger, at)
-  for (gap, plans) in [(200ms, "0 4 4 4 0 0 3 3 0 0"), (400ms, "0 4 4 4 0 0 3 3! 0 0")] {
+  for (gap, lanes) in [(200ms, "04440/03300"), (400ms, "04440/033!00")] {
     wait(gap)
     tap_at(tab, :finger, at)
-    expect read_plans(tab) == plans
+    expect read_lanes(tab) == lanes
   }
 }
 

@@ -1,21 +1,18 @@
 import shading { vec2 }
 import test_tabs { BrowserTab, becomes_true, css, open_tab, wait }
 import ./viewing {
-  await_result, click_and_wait, enter_plan, look, open_workshop, read_ledger, shows_stall,
-  take_commission,
+  await_result, click_and_wait, enter_plan, lanes_shown, look, open_workshop, read_ledger,
+  shows_stall, spare_timber, take_commission,
 }
 
 with test_tabs
 
 const form = "A plan is five digits from 0 to 8, a slash, and five more, as in 33200/33000."
 
-// What the field holds, what the sliders read, and any message.
+// What the field holds, the lanes below it, and any message.
 fn read_field(tab: BrowserTab) -> (Text, Text, Text) {
-  lengths = tab.texts(css("output")).chunks(5).map(bank => bank.join("")).join("/")
-  (tab.value("Plan"), lengths, tab.texts(css(".plan [role=alert]")).join("|"))
+  (tab.value("Plan"), lanes_shown(tab), tab.texts(css(".plan [role=alert]")).join("|"))
 }
-
-fn spare_timber(tab: BrowserTab) -> Text { tab.texts(css(".timber > *")).join(" ") }
 
 fn fronts(tab: BrowserTab) -> List<Text> { tab.texts(css(".lane small")) }
 
@@ -155,11 +152,11 @@ test "the message goes when a plan is built or a lane's length changes, and not 
   enter_plan(tab, "4")
   tab.click("Hurry Painter’s bank, lane 4")
   tab.press_in("Saddlers’ bank, lane 3", "left")
-  expect read_field(tab) == ("4", "04440/00100", form)
+  expect read_field(tab) == ("4", "0444!0/00100", form)
   tab.press_in("Saddlers’ bank, lane 3", "right")
-  expect read_field(tab) == ("04440/00200", "04440/00200", "")
+  expect read_field(tab) == ("04440/00200", "0444!0/00200", "")
   tab.press_in("Saddlers’ bank, lane 3", "left")
-  expect read_field(tab) == ("04440/00100", "04440/00100", "")
+  expect read_field(tab) == ("04440/00100", "0444!0/00100", "")
 }
 
 test "half a plan stays in the field while the day runs and earns timber" {

@@ -2,8 +2,8 @@ import shading { vec2 }
 import test_tabs { BrowserTab, becomes_true, css, role, wait }
 import ./rules/helpers { planned }
 import ./viewing {
-  await_result, click_and_wait, color_at, enter_plan, gallop_through, look, plans_of, play,
-  read_ledger, open_workshop, play_until, point, read_plans, set_plan, take_commission, tap,
+  await_result, click_and_wait, color_at, enter_plan, gallop_through, lanes_of, look, open_workshop,
+  play, play_until, point, read_lanes, read_ledger, set_plan, spare_timber, take_commission, tap,
 }
 import ./world/target
 
@@ -31,8 +31,8 @@ test "a commission opens empty, with a stall in each bank, and no horse comes be
   wait(10s)
   expect tab.texts(css(".slate")) == ["0 washes", "0 tea breaks"]
   expect tab.texts(css(".score p small")) == ["goal: 10 or fewer", "goal: 1 or fewer"]
-  expect tab.texts(css(".timber > *")) == ["12", "stalls to build"]
-  expect read_plans(tab) == "0 0 1 0 0 0 0 1 0 0"
+  expect spare_timber(tab) == "12 stalls to build"
+  expect read_lanes(tab) == "00100/00100"
   tab.click("Plans")
   expect tab.texts(css(".lane small")).all(front => front == "Empty")
 }
@@ -52,8 +52,8 @@ test "a commission is built within its timber, and once started refuses every ch
   tab.click("Pause")
   twin.workshop.start()
   play_until(tab, edit twin, world => target.find(world, horse) is :horse(_))
-  plans = read_plans(tab)
-  expect plans == "3 3 2 0 0 3 3 0 0 0"
+  lanes = read_lanes(tab)
+  expect lanes == "33200/33000"
   for meddling in 0..5 {
     wait(6s)
     expect tab.count(css(".toast")) == 0
@@ -78,7 +78,7 @@ test "a commission is built within its timber, and once started refuses every ch
     }
 
     expect tab.count(css(".toast")) == 1 and tab.has_text(css(".toast"), fixed)
-    expect read_plans(tab) == plans
+    expect read_lanes(tab) == lanes
   }
 
   tab.click("Walk")
@@ -101,7 +101,7 @@ test "trying again keeps the banks, and clears the horses, the splashes and the 
   tab.click("Try again")
   expect floor_and_route(tab) == clean
   expect tab.texts(css(".slate")) == ["0 washes", "0 tea breaks"]
-  expect read_plans(tab) == "3 3 2 0 0 3 3 0 0 0" and read_ledger(tab).is_empty()
+  expect read_lanes(tab) == "33200/33000" and read_ledger(tab).is_empty()
 
   tab.click("Start")
   tab.click("Gallop")
@@ -116,7 +116,7 @@ test "a press that came down in a commission does nothing to the day" {
   tab.pointer_down()
   tab.press_in("Back to the day", "enter")
   tab.pointer_up()
-  expect read_plans(tab) == "0 4 4 4 0 0 3 3 0 0"
+  expect read_lanes(tab) == "04440/03300"
 }
 
 test "an untouched commission is lost, and the page says by how much" {
@@ -147,7 +147,7 @@ test "a commission is won with all of its timber, and both counts just at their 
   click_and_wait(tab, "Plans")
   enter_plan(tab, "33330/22000")
   click_and_wait(tab, "Close")
-  expect tab.texts(css(".timber > *")) == ["0", "stalls to build"]
+  expect spare_timber(tab) == "0 stalls to build"
   tab.click("Start")
   expect await_result(tab)
     == ["Won", "11 washes (goal: 11 or fewer)", "1 tea break (goal: 1 or fewer)"]
@@ -163,8 +163,8 @@ test "taking the same commission again drops its unfinished attempt, and its ban
   tab.click("Start")
   wait(10s)
   take_commission(tab, "Village fair")
-  expect tab.is_visible("Start") and read_plans(tab) == "0 0 1 0 0 0 0 1 0 0"
-  expect tab.texts(css(".timber > *")) == ["12", "stalls to build"]
+  expect tab.is_visible("Start") and read_lanes(tab) == "00100/00100"
+  expect spare_timber(tab) == "12 stalls to build"
   tab.click("Ledger")
   expect tab.has_text(role(:dialog), "No attempt at Village fair has been finished on this visit.")
 }
@@ -188,7 +188,7 @@ test "the day comes back at its own speed, and not the commission's" {
 fn snapshot(tab: BrowserTab) -> (Text, Text, List<test_tabs.TestColor>) {
   look(tab)
   places = List.filled_by(190, k => vec2(1.3 + F32(k % 19) * 1.95, 0.6 + F32(k / 19) * 2.25))
-  (tab.screen(), read_plans(tab), places.map(at => color_at(tab, at)))
+  (tab.screen(), read_lanes(tab), places.map(at => color_at(tab, at)))
 }
 
 test "the day comes back just as it stood, and plays on as it would have" {
@@ -210,7 +210,7 @@ test "the day comes back just as it stood, and plays on as it would have" {
   var twin = World(1)
   play(tab, edit twin, 300)
   resumed = snapshot(tab)
-  expect resumed != before and resumed.1 == plans_of(twin)
+  expect resumed != before and resumed.1 == lanes_of(twin)
   tab.reload()
   wait(200ms)
   play(tab, edit twin, 300)
@@ -223,7 +223,7 @@ fn overbuild(tab: BrowserTab, plan: Str) -> List<Text> {
   enter_plan(tab, plan)
   tab.click("Close")
   wait(6s)
-  expect tab.texts(css(".timber strong")) == ["0"]
+  expect spare_timber(tab) == "0 stalls to build"
   tap(tab, vec2(16.5, 10.7))
   tab.texts(css(".toast"))
 }
@@ -236,7 +236,7 @@ test "the day offers more timber until there are 60 stalls, and then says that's
   tab.click("Gallop")
   wait(2m)
   tab.click("Pause")
-  expect tab.texts(css(".timber strong")) == ["27"]
+  expect spare_timber(tab) == "27 stalls to build"
   expect overbuild(tab, "88880/88840")
     == ["You're out of timber, and 60 stalls is the most there can be. Shorten another lane. ×"]
 }

@@ -1,7 +1,7 @@
 import random
 import test_tabs { BrowserTab, css, open_tab, wait }
 import ./rules/bank { Shop }
-import ./viewing { await_result, enter_plan, label, open_workshop, take_commission }
+import ./viewing { await_result, enter_plan, label, open_workshop, spare_timber, take_commission }
 
 with test_tabs
 
@@ -46,7 +46,7 @@ test "a swipe from a slider builds nothing, but a drag along one or a tap on it 
   stroke(tab, label(:painter, 0), 1.0, [(0.0, -100.0)])
   tab.finger_up()
   expect list_top(tab) < top - 50.0
-  expect tab.value("Plan") == "04440/03300" and tab.texts(css(".timber strong")) == ["15"]
+  expect tab.value("Plan") == "04440/03300" and spare_timber(tab) == "15 stalls to build"
 
   stroke(tab, label(:painter, 3), 1.0, [(0.0, 150.0)])
   tab.finger_up()

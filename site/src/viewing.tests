@@ -73,15 +73,37 @@ pub fn tap(tab: BrowserTab, at: Vec2) {
   tab.pointer_up()
 }
 
-// What the plans say of each lane, with the painter's first: its length, and a ! if it's overdue.
-pub fn read_plans(tab: BrowserTab) -> Text {
-  tab.press("b")
+// The lanes that the plans show, which have to be open. They're written as a plan is, with a !
+// after each lane whose front horse is overdue, as in "04440/033!00".
+pub fn lanes_shown(tab: BrowserTab) -> Text {
   (lengths, rows) = (tab.texts(css("output")), tab.texts(css(".lane")))
-  tab.press("escape")
-  List
-    .filled_by(10, k => "{lengths[k]}{if rows[k].contains("overdue") { "!" } else { "" }}")
-    .join(" ")
+  write_lanes(List.filled_by(lengths.size, k => (lengths[k], rows[k].contains("overdue"))))
 }
+
+// Opens the plans to read their lanes, and closes them. No paper may be open. This uses the keys,
+// so it takes no time, moves no pointer and leaves no button's old place.
+pub fn read_lanes(tab: BrowserTab) -> Text {
+  expect tab.count(css("dialog")) == 0
+  tab.press("b")
+  lanes = lanes_shown(tab)
+  expect tab.value("Plan") == lanes.replace("!", "")
+  tab.press("escape")
+  lanes
+}
+
+// The lanes that the plans should show for this world.
+pub fn lanes_of(world: World) -> Text {
+  lanes = Shop.all.flat_map(shop => world.workshop.line.bank(shop).lanes.map(lane => lane))
+  write_lanes(lanes.map(lane => ("{lane.stalls}", lane.is_overdue())))
+}
+
+fn write_lanes(lanes: [(Text, Bool)]) -> Text {
+  marked = lanes.map(((length, is_overdue)) => "{length}{if is_overdue { "!" } else { "" }}")
+  marked.chunks(5).map(bank => bank.join("")).join("/")
+}
+
+// What the bar says of the timber, such as "15 stalls to build".
+pub fn spare_timber(tab: BrowserTab) -> Text { tab.texts(css(".timber > *")).join(" ") }
 
 // Clicks a button that may go or be covered, and waits until its place takes clicks again.
 pub fn click_and_wait(tab: BrowserTab, button: Str) {
@@ -109,7 +131,7 @@ pub fn set_plan(tab: BrowserTab, plan: Str) {
     }
   }
 
-  expect tab.texts(css("output")).join("") == plan.replace("/", "")
+  expect lanes_shown(tab) == plan
   click_and_wait(tab, "Close")
 }
 
@@ -147,12 +169,6 @@ pub fn read_ledger(tab: BrowserTab) -> List<Text> {
 
   click_and_wait(tab, "Close")
   rows
-}
-
-// What `read_plans` should give for this world.
-pub fn plans_of(world: World) -> Text {
-  lanes = Shop.all.flat_map(shop => world.workshop.line.bank(shop).lanes.map(lane => lane))
-  lanes.map(lane => "{lane.stalls}{if lane.is_overdue() { "!" } else { "" }}").join(" ")
 }
 
 fn length_of(world: World, shop: Shop, lane: Int) -> Int {
