@@ -3,7 +3,7 @@ import test_tabs { BrowserTab, css, open_tab, wait }
 import ./art/horses
 import ./rules/horse { Color }
 import ./viewing {
-  color_at, gallop_through, look, open_workshop, play, play_until, point, shows, spot_on,
+  color_at, gallop_through, look, open_workshop, play, play_until, point, set_plan, shows, spot_on,
   take_commission, tap,
 }
 import ./world/world { World }
@@ -298,7 +298,8 @@ test "a win is celebrated with a great rosette, and meeting one goal isn't" {
   (plan, is_win) = each(("33200/33000", true), ("44400/11000", false))
   tab = open_workshop()
   take_commission(tab, "Village fair")
-  _ = gallop_through(tab, plan)
+  set_plan(tab, plan)
+  _ = gallop_through(tab)
   wait(300ms)
   tab.click("Pause")
   look(tab)

@@ -1,6 +1,6 @@
 import test_tabs { BrowserTab, css, open_tab, wait }
 import ./viewing {
-  await_result, click_and_wait, enter_plan, open_workshop, read_ledger, spare_timber,
+  await_result, click_and_wait, enter_plan, is_in_window, open_workshop, read_ledger, spare_timber,
   take_commission,
 }
 
@@ -55,8 +55,7 @@ test "all of the horses and both buttons are in view, and leave the picture half
     css(".timber"),
   ] {
     box = tab.bounding_box(part)
-    expect box.width >= 20.0 and box.x >= 0.0 and box.x + box.width <= F64(width)
-    expect box.y + box.height <= F64(height)
+    expect box.width >= 20.0 and is_in_window(box, width, height)
   }
 }
 

@@ -56,7 +56,8 @@ test "the ledger has every attempt and the list has the best, which alone surviv
     ("22220/33000", "*Village fair | 14 | 10 | 1 | 9 washes and no tea breaks, by 22220/33000"),
     ("33300/21110", "*Village fair | 14 | 10 | 1 | 9 washes and no tea breaks, by 22220/33000"),
   ] {
-    _ = gallop_through(tab, plan)
+    set_plan(tab, plan)
+    _ = gallop_through(tab)
     expect read_offers(tab)[1] == best
     click_and_wait(tab, "Try again")
   }
@@ -114,7 +115,8 @@ test "a commission can be won if the records can't be read, or can't be saved" {
   tab.reload()
   wait(200ms)
   take_commission(tab, "Village fair")
-  expect gallop_through(tab, "33200/33000")[0] == "Won" and read_ledger(tab).size == 1
+  set_plan(tab, "33200/33000")
+  expect gallop_through(tab)[0] == "Won" and read_ledger(tab).size == 1
   tab.click("Try again")
   expect tab.is_visible("Start")
   tab.click("Commissions")
@@ -131,7 +133,8 @@ test "two tabs that play at once keep each other's records" {
   take_commission(second, "Village fair")
   first.click("Gallop")
   first.click("Start")
-  _ = gallop_through(second, "33200/33000")
+  set_plan(second, "33200/33000")
+  _ = gallop_through(second)
   _ = await_result(first)
   for tab in [first, second] {
     expect read_offers(tab).map(row => row.starts_with("*"))

@@ -1,8 +1,8 @@
 import shading { vec2 }
 import test_tabs { BoundingBox, BrowserTab, css, open_tab, role, wait }
 import ./viewing {
-  click_and_wait, gallop_through, label, lanes_of, lanes_shown, look, open_workshop, play_until,
-  read_lanes, read_ledger, set_plan, shows_stall, take_commission, tap, tap_twin,
+  click_and_wait, gallop_through, is_in_window, label, lanes_of, lanes_shown, look, open_workshop,
+  play_until, read_lanes, read_ledger, set_plan, shows_stall, take_commission, tap, tap_twin,
 }
 import ./world/target
 import ./world/world { World }
@@ -83,10 +83,12 @@ test "the ledger has the latest attempt first, until a heading sorts it" {
   set_time_limit(8m)
   tab = open_workshop(1280, 760)
   take_commission(tab, "Nursery")
-  expect gallop_through(tab, "44400/44000")
+  set_plan(tab, "44400/44000")
+  expect gallop_through(tab)
     == ["Missed by 2 washes", "12 washes (goal: 10 or fewer)", "0 tea breaks (goal: 1 or fewer)"]
   click_and_wait(tab, "Try again")
-  expect gallop_through(tab, "55000/55000")
+  set_plan(tab, "55000/55000")
+  expect gallop_through(tab)
     == ["Missed by 8 washes", "18 washes (goal: 10 or fewer)", "0 tea breaks (goal: 1 or fewer)"]
   expect read_ledger(tab) == [
     "2 | 55000/55000 | 18 | 0 | Missed by 8 washes",
@@ -172,8 +174,7 @@ fn expect_clear_of_messages(tab: BrowserTab, width: Int, height: Int) {
   (paper, messages) = (tab.bounding_box(css("dialog")), tab.bounding_boxes(css(".toast")))
   expect not messages.any(message => message.overlaps(paper))
   newest = messages.last() else panic("there's no message")
-  expect newest.x >= 0.0 and newest.x + newest.width <= F64(width)
-  expect newest.y >= 0.0 and newest.y + newest.height <= F64(height)
+  expect is_in_window(newest, width, height)
 }
 
 test "two messages that come together leave the plans free to use on a phone" {

@@ -1,8 +1,8 @@
 import shading { vec2 }
 import test_tabs { BrowserTab, becomes_true, css, open_tab, wait }
 import ./viewing {
-  await_result, click_and_wait, enter_plan, lanes_shown, look, open_workshop, read_ledger,
-  shows_stall, spare_timber, take_commission,
+  click_and_wait, enter_plan, gallop_through, is_in_window, lanes_shown, look, open_workshop,
+  read_ledger, shows_stall, spare_timber, take_commission,
 }
 
 with test_tabs
@@ -19,9 +19,7 @@ fn fronts(tab: BrowserTab) -> List<Text> { tab.texts(css(".lane small")) }
 // Closes the plans, runs the commission, and returns its row of the ledger.
 fn run_plan(tab: BrowserTab) -> Text {
   click_and_wait(tab, "Close")
-  tab.click("Gallop")
-  tab.click("Start")
-  _ = await_result(tab)
+  _ = gallop_through(tab)
   read_ledger(tab)[0]
 }
 
@@ -190,19 +188,11 @@ test "the keyboard alone can reach the field and Build, and Escape discards what
   expect read_field(tab) == ("55500/00330", "55500/00330", "")
 }
 
-fn is_in_view(tab: BrowserTab, target: Str, width: Int, height: Int) -> Bool {
-  box = tab.bounding_box(target)
-  box.x >= 0.0
-    and box.y >= 0.0
-    and box.x + box.width <= F64(width)
-    and box.y + box.height <= F64(height)
-}
-
 test "a plan is built by a finger on a phone, in view of both banks, and the day keeps its own" {
   set_time_limit(8m)
   tab = open_workshop(390, 780)
   for target in ["Commissions", "Take Rainbow", "Plans"] { tab.tap(target) }
-  expect is_in_view(tab, "Plan", 390, 780) and is_in_view(tab, "Build", 390, 780)
+  for target in ["Plan", "Build"] { expect is_in_window(tab.bounding_box(target), 390, 780) }
 
   // These are in the first lane of each bank.
   stalls = [vec2(20.55, 5.25), vec2(19.1, 5.25), vec2(17.02, 12.3), vec2(18.47, 12.3)]
@@ -226,6 +216,6 @@ test "a small phone has room for the field, its message and a slider" {
   tab.click("Plans")
   enter_plan(tab, "4")
   for target in ["Plan", "Build", css(".plan [role=alert]"), "Painter’s bank, lane 1"] {
-    expect is_in_view(tab, target, width, height)
+    expect is_in_window(tab.bounding_box(target), width, height)
   }
 }

@@ -123,7 +123,8 @@ test "an untouched commission is lost, and the page says by how much" {
   set_time_limit(8m)
   tab = open_workshop()
   take_commission(tab, "Village fair")
-  expect gallop_through(tab, "00100/00100") == [
+  set_plan(tab, "00100/00100")
+  expect gallop_through(tab) == [
     "Missed by 24 washes and 5 tea breaks",
     "34 washes (goal: 10 or fewer)",
     "6 tea breaks (goal: 1 or fewer)",
@@ -196,7 +197,8 @@ test "the day comes back just as it stood, and plays on as it would have" {
   tab = open_workshop()
   before = snapshot(tab)
   take_commission(tab, "Village fair")
-  expect gallop_through(tab, "33200/33000") == won
+  set_plan(tab, "33200/33000")
+  expect gallop_through(tab) == won
   take_commission(tab, "Rainbow")
   tab.click("Start")
   wait(10s)

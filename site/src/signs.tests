@@ -1,7 +1,7 @@
 import test_tabs { BoundingBox, becomes_true, css, wait }
 import ./viewing {
-  click_and_wait, gallop_through, look, open_workshop, play_until, point, shows, take_commission,
-  tap,
+  click_and_wait, gallop_through, is_in_window, is_inside, look, on_canvas, open_workshop,
+  play_until, point, set_plan, shows, take_commission, tap,
 }
 import ./world/world { World }
 
@@ -43,7 +43,8 @@ test "the banks show only their names once a commission has ended, and their rea
   tab = open_workshop()
   names = "Painter’s bank|Saddlers’ bank"
   take_commission(tab, "Village fair")
-  expect gallop_through(tab, "22220/33000")[0] == "Won" and words_of(tab, ".stencil > *") == names
+  set_plan(tab, "22220/33000")
+  expect gallop_through(tab)[0] == "Won" and words_of(tab, ".stencil > *") == names
 
   click_and_wait(tab, "Try again")
   expect words_of(tab, ".stencil > *") == names
@@ -76,16 +77,9 @@ test "pointing at a horse shows its order, and a tap makes it overdue" {
 test "a sign stays at its place in the picture" {
   set_time_limit(8m)
   tab = open_workshop()
-  (slate, (x, y)) = (tab.bounding_box(css(".washes")), viewing.on_canvas(tab, vec2(31.1, 2.2)))
+  (slate, (x, y)) = (tab.bounding_box(css(".washes")), on_canvas(tab, vec2(31.1, 2.2)))
   expect (slate.x + slate.width / 2.0 - x).abs() < 2.0
     and (slate.y + slate.height / 2.0 - y).abs() < 2.0
-}
-
-fn is_inside(inner: BoundingBox, outer: BoundingBox) -> Bool {
-  outer.x <= inner.x
-    and outer.y <= inner.y
-    and inner.x + inner.width <= outer.x + outer.width
-    and inner.y + inner.height <= outer.y + outer.height
 }
 
 test "an upright phone opens with the whole title and the whole hint" {
@@ -108,13 +102,7 @@ test "any window opens with the board in view, large enough to read and clear of
       (stage, canvas) = (tab.bounding_box(css(".stage")), tab.bounding_box(css("canvas")))
       (board, hint) = (tab.bounding_box(css("hgroup")), tab.bounding_box(css("h1 + p")))
       bar = tab.bounding_box(css(".bar"))
-      expect is_inside(stage, BoundingBox {
-        x: 0.0,
-        y: 0.0,
-        width: F64(width),
-        height: F64(height),
-      })
-
+      expect is_in_window(stage, width, height)
       expect is_inside(board, stage) and not tab.overflows_horizontally(css("hgroup"))
 
       // This is the room that the hint takes in type of 12 pixels, on however many lines.
