@@ -1,4 +1,4 @@
-// The papers that list the commissions, and the attempts at one.
+// The paper that lists the commissions, with the best attempt at each.
 import fields
 import icons { Icon }
 import extra/data_table
@@ -61,36 +61,4 @@ pub view Offers(on.taken) {
       }
     }
   </data_table.Table>
-}
-
-data Report { number: Int, plan: Text, washes: Int, teas: Int, result: Text }
-Report is fields.Fields
-
-const report_columns = [
-  data_table.column("number", "No.", width: 76, numeric: true),
-  data_table.column("plan", "Lanes (painter/saddlers)", width: 220),
-  data_table.column("washes", "Washes", width: 110, numeric: true),
-  data_table.column("teas", "Tea breaks", width: 130, numeric: true),
-  data_table.column("result", "Result", width: 304),
-]
-
-// This visit's finished attempts, with the latest first.
-pub view Attempts(commission: Commission) {
-  live made = session.attempts.filter(attempt => attempt.commission == commission)
-  live rows = List
-    .filled_by(@made.size, k => Report {
-      number: k + 1,
-      plan: words.plan(@made[k].plan),
-      washes: @made[k].washes,
-      teas: @made[k].teas,
-      result: words.result(@made[k]),
-    })
-    .reversed()
-  live table = data_table.table(@rows, report => "{report.number}", report_columns, is_paged: false)
-
-  <data_table.Table
-    table={@table}
-    label="Attempts at {commission.breed.title}"
-    empty="No attempt at {commission.breed.title} has been finished on this visit."
-  />
 }

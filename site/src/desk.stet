@@ -1,14 +1,12 @@
 // The papers on the foreman's desk, each of which opens in a dialog.
-import fields
-import extra/data_table
 import widgets/dialog
 import widgets/shortcuts
 import ./commissions
+import ./ledger_paper { LedgerPaper }
 import ./plan_field { PlanField }
 import ./roundel { Roundel }
 import ./rules/bank { LaneId, Shop, lane_count }
 import ./rules/horse { Color }
-import ./rules/ledger { Entry }
 import ./rules/workshop { most_timber }
 import ./session
 import ./slider { Slider }
@@ -62,11 +60,7 @@ pub view Desk() {
     match paper {
       :commissions => <commissions.Offers on.taken={@opened = none}/>
       :plans => <Plans/>
-      :ledger => if session.scene.workshop.commission() is some(commission) {
-        <commissions.Attempts commission={commission}/>
-      } else {
-        <Accounts/>
-      }
+      :ledger => <LedgerPaper/>
       :help => <Help/>
     }
   </dialog.Dialog>
@@ -118,44 +112,6 @@ view LanePlan(shop: Shop, lane: LaneId) {
     </button>
     <small>{words.front_of(@built)}</small>
   </div>
-}
-
-data Account { number: Int, herd: Text, unsorted: Int, washes: Int, teas: Int, rosettes: Text }
-Account is fields.Fields
-
-const columns = [
-  data_table.column("number", "No.", width: 76, numeric: true),
-  data_table.column("herd", "Herd", width: 184),
-  data_table.column("unsorted", "Washes if unsorted", width: 184, numeric: true),
-  data_table.column("washes", "Washes", width: 110, numeric: true),
-  data_table.column("teas", "Tea breaks", width: 130, numeric: true),
-  data_table.column("rosettes", "Rosettes", width: 156),
-]
-
-// The herds that both shops have finished, with the latest first.
-fn accounts(entries: [Entry]) -> List<Account> {
-  var found = List<Account>()
-  for k, entry in reverse entries {
-    if not entry.saddlers.is_done() { continue }
-    winners = Shop.all.filter(shop => entry.tally(shop).has_rosette())
-    found.push(Account {
-      number: k + 1,
-      herd: entry.breed.title,
-      unsorted: entry.unsorted_washes,
-      washes: entry.painter.stops,
-      teas: entry.saddlers.stops,
-      rosettes: winners.map(shop => words.worker(shop)).join(", "),
-    })
-  }
-
-  found
-}
-
-view Accounts() {
-  live rows = accounts(session.scene.workshop.ledger.entries)
-  live table = data_table.table(@rows, account => "{account.number}", columns, is_paged: false)
-
-  <data_table.Table table={@table} label="Finished herds" empty="No herd has been finished yet."/>
 }
 
 view Help() {

@@ -1,8 +1,8 @@
 import shading { vec2 }
 import test_tabs { BoundingBox, BrowserTab, css, open_tab, role, wait }
 import ./viewing {
-  click_and_wait, gallop_through, is_in_window, label, lanes_of, lanes_shown, look, open_workshop,
-  play_until, read_lanes, read_ledger, set_plan, shows_stall, take_commission, tap, tap_twin,
+  is_in_window, label, lanes_of, lanes_shown, look, open_workshop, read_lanes, set_plan,
+  shows_stall, take_commission, tap, tap_twin,
 }
 import ./world/target
 import ./world/world { World }
@@ -57,47 +57,6 @@ test "the plans take the lower half of a square window, and the right half of a 
   tab.resize(701, 700)
   expect tab.bounding_box(paper) == BoundingBox { x: 350.5, y: 0.0, width: 350.5, height: 700.0 }
   expect not tab.bounding_box(paper).overlaps(tab.bounding_box(picture))
-}
-
-test "the ledger lists a herd once it's finished" {
-  set_time_limit(8m)
-  tab = open_workshop()
-  var twin = World(1)
-  click_and_wait(tab, "Ledger")
-  expect tab.has_text(role(:dialog), "No herd has been finished yet.")
-  tab.click("Close")
-  play_until(tab, edit twin, world => world.workshop.ledger.entries[0].saddlers.is_done())
-  tab.click("Ledger")
-  fair = twin.workshop.ledger.entries[0]
-  expect tab.texts(css("tbody td")) == [
-    "1",
-    "Village fair",
-    "{fair.unsorted_washes}",
-    "{fair.painter.stops}",
-    "{fair.saddlers.stops}",
-    "Painter, Saddlers",
-  ]
-}
-
-test "the ledger has the latest attempt first, until a heading sorts it" {
-  set_time_limit(8m)
-  tab = open_workshop(1280, 760)
-  take_commission(tab, "Nursery")
-  set_plan(tab, "44400/44000")
-  expect gallop_through(tab)
-    == ["Missed by 2 washes", "12 washes (goal: 10 or fewer)", "0 tea breaks (goal: 1 or fewer)"]
-  click_and_wait(tab, "Try again")
-  set_plan(tab, "55000/55000")
-  expect gallop_through(tab)
-    == ["Missed by 8 washes", "18 washes (goal: 10 or fewer)", "0 tea breaks (goal: 1 or fewer)"]
-  expect read_ledger(tab) == [
-    "2 | 55000/55000 | 18 | 0 | Missed by 8 washes",
-    "1 | 44400/44000 | 12 | 0 | Missed by 2 washes",
-  ]
-
-  click_and_wait(tab, "Ledger")
-  tab.click("Washes")
-  expect tab.texts(css("tbody td")).chunks(5).map(cells => cells[0]) == ["1", "2"]
 }
 
 test "keys set the speed and open the help" {
