@@ -9,6 +9,7 @@ import ./art/picture
 import ./bar { Bar }
 import ./desk
 import ./hand
+import ./keys
 import ./rules/workshop { Workshop }
 import ./session
 import ./signs { Signs }
@@ -52,7 +53,7 @@ task play {
 }
 
 view Page() {
-  <main class="dark" on.keydown={desk.press_key(event)}>
+  <main class="dark" on.keydown={keys.press(event)}>
     <div class="stage">
       if @has_gpu == true { <Signs/> }
       <canvas

@@ -10,13 +10,8 @@
 
 header { display: flex; align-items: center; justify-content: space-between; }
 h2 { margin: 0; font: 700 1.5rem var(--font-heading); }
-h3 { font: 700 1.15rem var(--font-heading); }
-ul { display: grid; gap: 0.4rem; }
 /* Only the lanes scroll, so the timber, or the reason for a refusal, stays in view. */
 .banks { display: flex; flex-wrap: wrap; gap: 1rem 2rem; min-height: 4rem; margin-inline: -1rem; padding-inline: 1rem; overflow-y: auto; }
 fieldset { display: grid; flex: 1 1 16rem; gap: 0.25rem; }
 .lane { display: grid; grid-template-columns: minmax(0, 1fr) auto auto; align-items: center; gap: 0 0.75rem; }
 .lane small { grid-column: 1 / -1; }
-.key { display: grid; grid-template-columns: repeat(auto-fit, minmax(7.25rem, 1fr)); gap: 0.5rem; margin-block: 0 1rem; padding: 0; list-style: none; }
-.key li { display: flex; align-items: center; gap: 0.5rem; margin: 0; }
-.key :global(svg) { width: 2.5rem; height: 2.5rem; }
