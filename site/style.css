@@ -7,7 +7,6 @@
   --ink: #2e1c18;
   --cream: #fff3d9;
   --gold: #ffc93c;
-  --plans-width: min(22rem, 50vw);
 }
 
 html, body { height: 100%; margin: 0; overflow: hidden; }
@@ -33,27 +32,4 @@ main:has(.brief) .toasts { --toasts-inset: 0.5rem auto auto 1rem; }
 
 @media (max-width: 640px) {
   .toasts { --toasts-inset: 0.5rem 1rem auto auto; }
-}
-
-/* The picture makes way for the plans, and in a small window takes the bar's place meanwhile. The
-   bar's controls show that they can't be used. */
-main:has(.plans) .bar :is(button, select) { opacity: 0.4; }
-
-/* The toasts keep to the picture. In a small window they pile upward from its foot, so it's the
-   oldest that goes out of sight. The list's own limit on its height would cut off the newest. */
-main:has(.plans) .toasts { max-height: none !important; }
-
-@media (orientation: landscape) {
-  main:has(.plans) { padding-right: var(--plans-width); }
-  main:has(.plans) .toasts { --toasts-inset: 0.5rem auto auto 1rem; max-width: calc(100vw - var(--plans-width) - 2rem); }
-}
-
-@media (orientation: landscape) and (max-height: 600px) {
-  main:has(.plans) { grid-template-rows: 100dvh 0; }
-  main:has(.plans) .toasts { --toasts-inset: auto auto 0.5rem 1rem; }
-}
-
-@media (orientation: portrait) {
-  main:has(.plans) { grid-template-rows: 50dvh 50dvh; }
-  main:has(.plans) .toasts { --toasts-inset: auto 1rem calc(50dvh + 0.5rem) auto; }
 }

@@ -321,6 +321,8 @@ test "night falls, and the lanterns are lit" {
   expect shows(tab, window, 0x161c48) and shows(tab, lantern, 0xffe050)
 }
 
+test "nothing that a person does breaks the page" { open_tab("/").run_random_steps(40) }
+
 test "a browser with no GPU is told so" {
   expect open_tab("/").is_visible("This page needs WebGPU.")
 }

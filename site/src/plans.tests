@@ -59,8 +59,6 @@ test "the plans take the lower half of a square window, and the right half of a 
   expect not tab.bounding_box(paper).overlaps(tab.bounding_box(picture))
 }
 
-test "nothing that a person does breaks the page" { open_tab("/").run_random_steps(40) }
-
 test "the keyboard can read a front horse's order, and hurry it" {
   tab = open_tab("/")
   horse = World(1).workshop.line.painter_bank.lanes[3].horses[0]
