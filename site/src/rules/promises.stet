@@ -206,10 +206,15 @@ pub spec fn counts_teas(was: Line, now: Line, events: [Event]) -> Bool {
 
 // ## The line never jams
 
+// Each horse joins the parade within this many beats of the last. It's one more than the points
+// that `longest_wait` gives a full line: 40 in the painter's bank, 6 in the booth, 84 on the drying
+// track, 320 in the saddlers' bank and 15 at their bench.
+pub const most_beats_apart = 466
+
 // The most beats that can pass before another horse joins the parade. Each horse scores a point for
 // each move that it has made, every beat moves one, and the line has room for only so many points.
 pub spec fn longest_wait(now: Line) -> Int {
-  claim 1 <= result <= 466
+  claim 1 <= result <= most_beats_apart
 
   in_booth = match now.painter.stage {
     :waiting => if now.painter.horse is none { 0 } else { 2 }
@@ -223,7 +228,7 @@ pub spec fn longest_wait(now: Line) -> Int {
     :saddling => 15
   }
 
-  466 - (
+  most_beats_apart - (
     now.painter_bank.held() + in_booth + 7 * now.drying.size + 8 * now.saddlers_bank.held()
       + at_bench
   )

@@ -246,9 +246,12 @@ pub proof fn same_banks_same_workshop(first: Workshop, second: Workshop) {
 
 // The most beats that a started commission can still take. The first only carves a horse.
 spec fn Workshop.beats_left(self) -> Int {
-  (herd_size - 1 - @line.paraded()) * 466 + promises.longest_wait(@line) + Int(@line.received == 0)
+  (herd_size - 1 - @line.paraded()) * promises.most_beats_apart
+    + promises.longest_wait(@line)
+    + Int(@line.received == 0)
 }
 
+// Runs the workshop for one beat. Nothing happens while a commission is being planned.
 pub fn Workshop.beat(edit self) -> News {
   claim every shop: Shop {
     promises.keeps_lane_order(old @line, @line, result.events, shop)
@@ -279,46 +282,34 @@ pub fn Workshop.beat(edit self) -> News {
   claim if @job is not :day { result.verdicts.is_empty() }
 
   if @job is :planning(_) { return News { events: [], verdicts: [] } }
+
+  // Move the line.
   events = @line.beat()
-  prove every horse: Horse { @line.copies_of(horse) <= (old @line).copies_of(horse) }
-  prove @line.stalls() == (old @line).stalls()
-  prove if old @line.received == 0 {
-    @line.paraded() == 0
-      and promises.longest_wait(@line) == 466
-      and promises.longest_wait(old @line) == 466
-      and @line.queue.is_empty()
-  }
 
-  prove if @job is :started(_) and old @line.received > 0 and (old @line).paraded() < herd_size {
-    promises.has_work(old @line)
-  }
-
+  // Carve a horse if there's room for one. A commission's line closes behind its last.
   if @line.wants_horse() and not @line.is_closed {
     if @uncarved.is_empty() {
       @uncarved = begin_herd(edit @next_breed, edit @ledger, edit @dice)
-    }
-
-    prove if @job is :started(taken) {
-      @uncarved[0] == taken.horses()[@line.received] and taken.has(@uncarved[0])
     }
 
     @line.receive(@uncarved.remove(0))
     if @job is :started(_) and @uncarved.is_empty() { @line.close() }
   }
 
-  prove if @job is :started(_) { @line.is_closed == @uncarved.is_empty() }
-  prove if @job is :started(taken) {
-    every horse: Horse {
-      if @line.copies_of(horse) > 0 { taken.has(horse) }
-    }
-  }
-
-  // A commission is only judged as a whole, and pays nothing.
+  // Settle the accounts. A commission is only judged as a whole, and pays nothing.
   verdicts = settle(edit @ledger, edit @timber, events, @job is :day)
+
+  // The line counts the stops in each shop's own work, and the ledger those in all the events.
+  // These show that they're the same stops, so the ledger has caught up with the line.
   proof promises.stops_are_work(events, :painter)
   proof promises.stops_are_work(events, :saddlers)
   News { events, verdicts }
 }
+
+// ## The parts of a beat
+//
+// These take just the fields that they change. A method needs all of the workshop's claims to hold,
+// and they don't while the ledger is a beat behind the line.
 
 // Enters the events in the ledger, and pays for each herd that they finish.
 fn settle(
@@ -353,6 +344,7 @@ fn pay_for(verdict: Verdict) -> Int {
   if verdict.tally.has_rosette() { 3 } else { 1 }
 }
 
+// Enters a herd of this breed in the ledger, moves on to the next breed, and returns its horses.
 fn begin_herd(edit breed: Breed, edit accounts: Ledger, edit dice: random.Rng) -> List<Horse> {
   horses = breed.carve(accounts.entries.size, edit dice)
   accounts.open(breed, horses)
