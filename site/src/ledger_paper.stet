@@ -75,7 +75,7 @@ view Attempts(commission: Commission) {
   live rows = List
     .filled_by(@made.size, k => Report {
       number: k + 1,
-      plan: words.plan(@made[k].plan),
+      plan: @made[k].plan.text(),
       washes: @made[k].washes,
       teas: @made[k].teas,
       result: words.result(@made[k]),

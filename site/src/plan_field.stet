@@ -1,10 +1,10 @@
 // The field at the top of the plans, which shows the banks and takes a whole plan for them.
-import ./rules/attempt { Plan }
+import ./rules/plan { Plan }
 import ./session
 import ./words
 
 pub view PlanField() {
-  live standing = words.plan(session.scene.workshop.plan())
+  live standing = session.scene.workshop.plan().text()
   var text = @standing
   var message: Text? = none
 

@@ -6,11 +6,12 @@ import widgets/toasts
 import ./camera { Camera }
 import ./desk
 import ./hand
-import ./rules/attempt { Attempt, Plan }
+import ./rules/attempt { Attempt }
 import ./rules/bank { LaneId, Shop }
 import ./rules/commission { Commission }
 import ./rules/herd { Breed }
 import ./rules/lane { Stalls }
+import ./rules/plan { Plan }
 import ./rules/records { Records }
 import ./rules/workshop { Refusal, Workshop }
 import ./words

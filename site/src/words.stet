@@ -1,11 +1,12 @@
 // The page's words for things.
-import ./rules/attempt { Attempt, Plan }
+import ./rules/attempt { Attempt }
 import ./rules/bank { Reason, Shop }
 import ./rules/horse { Horse }
 import ./rules/lane { Lane }
 import ./rules/ledger { Verdict }
 import ./rules/line { Line }
 import ./rules/painter { Painter }
+import ./rules/plan { Plan }
 import ./rules/workshop { Refusal, Workshop, most_timber }
 
 pub table worker(shop: Shop) -> Str {
@@ -50,11 +51,7 @@ pub fn result(attempt: Attempt) -> Text {
 
 pub fn best(attempt: Attempt) -> Text {
   costs = Shop.all.map(shop => stops_or_none(shop, attempt.stops(shop)))
-  "{costs.join(" and ")}, by {plan(attempt.plan)}"
-}
-
-pub fn plan(lanes: Plan) -> Text {
-  [lanes.painter, lanes.saddlers].map(bank => bank.map(stalls => "{stalls}").join("")).join("/")
+  "{costs.join(" and ")}, by {attempt.plan.text()}"
 }
 
 pub fn refusal(reason: Refusal, workshop: Workshop) -> Text {
@@ -72,9 +69,9 @@ pub const plan_form =
   "A plan is five digits from 0 to 8, a slash, and five more, as in 33200/33000."
 
 // Why a whole plan wasn't built. The day may earn more timber while this is still showing.
-pub fn unbuilt(lanes: Plan, reason: Refusal, timber: Int) -> Text {
+pub fn unbuilt(plan: Plan, reason: Refusal, timber: Int) -> Text {
   match reason {
-    :no_timber => "That plan takes {lanes.stalls()} stalls, and there was only timber for {timber}."
+    :no_timber => "That plan takes {plan.stalls()} stalls, and there was only timber for {timber}."
     :last_stall => "That plan leaves a bank with no stall, so no horse could get through."
     :started => "That plan wasn’t built, since the commission has started."
   }

@@ -67,10 +67,6 @@ test result_of {
 
 expect commission_goal(:saddlers, 0) == "goal: no tea breaks"
 
-test "a plan that the page writes reads back as that plan" (lanes: Plan) {
-  expect Plan.parse(plan(lanes)) == lanes
-}
-
 test "a refusal offers more timber just when finishing a herd would earn some" (
   seed: u8,
   commission: Commission?,

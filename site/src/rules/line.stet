@@ -1,11 +1,11 @@
 // The whole production line, which moves a beat at a time:
 //
 //     queue → painter's bank → painter → drying track → saddlers' bank → saddlers → parade
-import ./attempt { Plan }
 import ./bank { Bank, LaneId, Reason, Shop }
 import ./horse { Color, Horse }
 import ./lane { Stalls }
 import ./painter { Painter }
+import ./plan { Plan }
 import ./promises { has_new_horse, is_fair, is_in_order, moves_on, release_in, work_in }
 import ./saddlers { Saddlers }
 

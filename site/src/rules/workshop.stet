@@ -1,7 +1,7 @@
 // The game: a line that's fed one herd after another, or else a commission's horses, and the timber
 // to build its banks with.
 import random
-import ./attempt { Attempt, Plan }
+import ./attempt { Attempt }
 import ./bank { LaneId, Shop }
 import ./commission { Commission }
 import ./herd { Breed, herd_size }
@@ -9,6 +9,7 @@ import ./horse { Horse }
 import ./lane { Stalls }
 import ./ledger { Ledger, Verdict }
 import ./line { Event, Line }
+import ./plan { Plan }
 import ./promises
 
 // Timber is measured in stalls. There's never enough to fill both banks.

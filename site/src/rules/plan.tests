@@ -12,3 +12,7 @@ test "no other text is a plan" {
     expect Plan.parse(text) is none
   }
 }
+
+test "a plan that's written out reads back as that plan" (plan: Plan) {
+  expect Plan.parse(plan.text()) == plan
+}
