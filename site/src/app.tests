@@ -321,6 +321,27 @@ test "night falls, and the lanterns are lit" {
   expect shows(tab, window, 0x161c48) and shows(tab, lantern, 0xffe050)
 }
 
+test "the picture shows when it has the keyboard's focus, and says which keys move it" {
+  tab = open_tab("/")
+  hint = "The arrow keys look around, and + and − zoom."
+  expect not tab.is_visible(hint)
+  tab.press("tab")
+  expect tab.is_focused(css("canvas")) and tab.is_visible(hint)
+  tab.press("tab")
+  expect not tab.is_visible(hint)
+}
+
+test "Tab reaches everything that has a tooltip" {
+  tab = open_tab("/")
+  var reached = 0
+  for _ in 0..tab.count(css("button, select, [tabindex]")) {
+    tab.press("tab")
+    reached += tab.count(css("[data-tip]:focus"))
+  }
+
+  expect reached == tab.count(css("[data-tip]")) and reached > 0
+}
+
 test "nothing that a person does breaks the page" { open_tab("/").run_random_steps(40) }
 
 test "a browser with no GPU is told so" {

@@ -50,27 +50,6 @@ test "the bar fits a phone, and leaves most of it to the picture" {
   expect tab.bounding_box(css("canvas")).height > 560.0
 }
 
-test "the picture shows when it has the keyboard's focus, and says which keys move it" {
-  tab = test_tabs.open_tab("/")
-  hint = "The arrow keys look around, and + and − zoom."
-  expect not tab.is_visible(hint)
-  tab.press("tab")
-  expect tab.is_focused(css("canvas")) and tab.is_visible(hint)
-  tab.press("tab")
-  expect not tab.is_visible(hint)
-}
-
-test "Tab reaches everything that has a tooltip" {
-  tab = test_tabs.open_tab("/")
-  var reached = 0
-  for _ in 0..tab.count(css("button, select, [tabindex]")) {
-    tab.press("tab")
-    reached += tab.count(css("[data-tip]:focus"))
-  }
-
-  expect reached == tab.count(css("[data-tip]")) and reached > 0
-}
-
 test "the day opens with the same figures at every visit" {
   set_time_limit(8m)
   tab = open_workshop()

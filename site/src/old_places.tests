@@ -1,6 +1,7 @@
-import test_tabs { BoundingBox, BrowserTab, css, wait }
+import test_tabs { BoundingBox, BrowserTab, css, open_tab, wait }
 import ./viewing {
-  label, lanes_shown, open_workshop, read_lanes, spare_timber, take_commission, tap,
+  await_result, enter_plan, label, lanes_shown, open_workshop, read_lanes, read_ledger,
+  spare_timber, take_commission, tap,
 }
 import ./world/layout
 
@@ -379,4 +380,75 @@ test "a finger that comes down in an old place and slides along a slider builds 
   tab.finger_move(css("dialog"), at.x - 100.0, at.y - 390.0)
   lift(tab, :finger)
   expect tab.value("Plan") == "04440/03300" and tab.value(label(:painter, 4)) == "0"
+}
+
+// ## Start and Try again
+//
+// These are one button, which changes its label and keeps the focus.
+
+test "a double click starts a commission, and another takes it back to planning" {
+  set_time_limit(8m)
+  tab = open_workshop()
+  take_commission(tab, "Village fair")
+  tab.click("Plans")
+  enter_plan(tab, "22220/33000")
+  tab.click("Close")
+  tab.click("Gallop")
+  tab.double_click("Start")
+  expect tab.texts(css(".brief .primary")) == ["Try again"]
+  expect await_result(tab)[0] == "Won" and read_ledger(tab) == ["1 | 22220/33000 | 9 | 0 | Won"]
+
+  tab.double_click("Try again")
+  wait(5s)
+  expect tab.is_focused("Start") and tab.count(css(".carved")) == 0
+  tab.click("Plans")
+  expect tab.value("Plan") == "22220/33000"
+}
+
+test "each press of Enter acts, and so do clicks that are a second apart" {
+  set_time_limit(2m)
+  tab = open_tab("/")
+  take_commission(tab, "Village fair")
+  tab.press_in("Start", "enter")
+  expect tab.is_focused("Try again")
+  tab.press("enter")
+  expect tab.is_focused("Start")
+  tab.click("Start")
+  expect tab.is_focused("Try again")
+  wait(1s)
+  tab.click("Try again")
+  expect tab.is_focused("Start")
+}
+
+// Clicks the button that starts or tries again, at these fractions of its width and height. Returns
+// what the page then shows, and whether the button has the focus.
+fn click_at(tab: BrowserTab, across: F64, down: F64, is_double: Bool) -> (Text, Bool) {
+  button = css(".brief .primary")
+  box = tab.bounding_box(button)
+  tab.point_at(button, box.width * across, box.height * down)
+  if is_double { tab.double_click(button) } else { tab.click(button) }
+  (tab.screen(), tab.is_focused(button))
+}
+
+// The button changes its width with its label, and the bar its height once there's a result.
+test "a double click anywhere on the button does what one click does, though the button moves" {
+  set_time_limit(15m)
+  (width, height) = each((1280, 760), (390, 780), (320, 568))
+  tab = open_workshop(width, height)
+  take_commission(tab, "Restless circus")
+  tab.click("Gallop")
+  for (across, down, is_run_out) in [
+    (0.5, 0.5, false), (0.05, 0.5, false), (0.95, 0.5, false), (0.5, 0.1, true), (0.1, 0.8, true),
+  ] {
+    var outcomes = List<(Text, Bool)>()
+    for is_double in [false, true] {
+      wait(1s)
+      outcomes.push(click_at(tab, across, down, is_double))
+      if is_run_out { _ = await_result(tab) } else { wait(1s) }
+      outcomes.push(click_at(tab, across, down, is_double))
+    }
+
+    expect outcomes[2..] == outcomes[..2] and outcomes.all(((_, is_focused)) => is_focused)
+    expect outcomes[0].0.contains("Try again") and outcomes[1].0.contains("Start")
+  }
 }

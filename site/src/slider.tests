@@ -1,7 +1,10 @@
 import random
-import test_tabs { BrowserTab, css, open_tab, wait }
+import test_tabs { BrowserTab, css, open_tab }
 import ./rules/bank { Shop }
-import ./viewing { await_result, enter_plan, label, open_workshop, spare_timber, take_commission }
+import ./viewing {
+  await_result, enter_plan, label, open_workshop, spare_timber, take_commission,
+  wait_out_double_tap,
+}
 
 with test_tabs
 
@@ -163,12 +166,13 @@ test "a slider shows the lane's true length once a finger's tap or drag has been
 
   expect tab.value("Plan") == "84100/00100" and tab.value(label(:painter, 1)) == "4"
 
+  // Each of these taps, and the drag after them, may land where a button has just been.
   for target in ["Close", "Start", "Plans"] {
-    wait(500ms)
+    wait_out_double_tap()
     tab.tap(target)
   }
 
-  wait(500ms)
+  wait_out_double_tap()
   stroke(tab, label(:painter, 0), 0.9, [(-180.0, 0.0)])
   tab.finger_up()
   expect tab.value("Plan") == "84100/00100" and tab.value(label(:painter, 0)) == "8"

@@ -22,10 +22,14 @@ pub fn open_workshop(width: Int = 1520, height: Int = 1000) -> BrowserTab {
 
 // ## Working the controls
 
+// Once a button has gone, moved or been covered, presses in its old place are ignored for half a
+// second, as the second half of a double tap. This waits until they count again.
+pub fn wait_out_double_tap() { wait(500ms) }
+
 // Clicks a button that may go or be covered, and waits until its place takes clicks again.
 pub fn click_and_wait(tab: BrowserTab, button: Str) {
   tab.click(button)
-  wait(500ms)
+  wait_out_double_tap()
 }
 
 pub fn take_commission(tab: BrowserTab, title: Str) {
