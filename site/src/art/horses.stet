@@ -10,8 +10,8 @@ import ../world/troop { Puppet }
 import ./badges { Badge }
 import ./marks
 import ./palette { alarm, cream, gold, ink, leather, oak, pine, velvet, walnut }
-import ./room { luck }
 import ./shapes { Shape, blend, from_limb, from_oval }
+import ./variety { luck }
 
 // The rockers are part of a circle round this point, and the horse rolls on that circle.
 const pivot: Vec2 = vec2(0, 1.15)

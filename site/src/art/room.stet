@@ -1,8 +1,9 @@
 // The backdrop: a papered wall, a plank floor and the garden. Each goes on as far as the window
 // does.
-import shading { Rgb, Vec2, abs, floor, fract, noise, random, sin, smoothstep, srgb, step, vec2 }
+import shading { Rgb, Vec2, abs, floor, fract, noise, sin, smoothstep, srgb, step, vec2 }
 import ../world/layout { floor_bottom, wall_bottom }
 import ./palette { cream, walnut }
+import ./variety { luck }
 
 const paper: Rgb = srgb(0x27585c)
 const dark_plank: Rgb = srgb(0x6e5244)
@@ -21,11 +22,6 @@ pub fn backdrop(point: Vec2) -> Rgb {
   } else {
     lawn(point)
   }
-}
-
-// A number from 0 to 1 that's fixed for each cell of a grid.
-pub fn luck(column: F32, row: F32) -> F32 {
-  random(column.to_int_clamped(-9999, 9999) * 1009 + row.to_int_clamped(-499, 499))
 }
 
 // This is 1 on each whole number, and falls to 0 within `width` of it.

@@ -4,8 +4,8 @@ import graphics { RenderPass }
 import shading { Quad, Rgb, Rgba, Vec2, direction, exp, noise, smoothstep, vec2, white }
 import ../world/spills { Splash }
 import ./palette
-import ./room { luck }
 import ./shapes { Shape, blend, from_limb, stroke }
+import ./variety { luck }
 
 // The floor is seen at a slant, so what lies on it is squashed.
 const slant: Vec2 = vec2(1, 0.62)

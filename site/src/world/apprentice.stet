@@ -1,7 +1,7 @@
 // The apprentice, who mops the floor. He can keep up with a good bank, but not with a poor one.
 import shading { Vec2, vec2 }
+import ./easing { ease }
 import ./spills { Spills }
-import ./troop { ease }
 import ./walker { Walker }
 
 const corner: Vec2 = vec2(33.6, 12.9)

@@ -1,6 +1,6 @@
 // A flag goes up for each horse that's painted, so the runs of color can be read along the wall.
 import ../rules/horse { Color }
-import ./troop { ease }
+import ./easing { ease }
 
 pub const most_flags = 90
 

@@ -1,6 +1,7 @@
 // How far each worker is into what they're doing, from 0 to 1, so that they move smoothly.
 import ../rules/line { Line }
-import ./troop { Troop, ease }
+import ./easing { ease }
+import ./troop { Troop }
 
 pub type Crew {
   pub readonly carving: F32 = 0,

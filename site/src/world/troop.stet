@@ -1,8 +1,9 @@
 // The horses as they're seen. The rules move a horse in an instant, and its puppet trots after it.
-import shading { Vec2, abs, exp, mix, saturate, sin, vec2 }
+import shading { Vec2, abs, saturate, sin, vec2 }
 import ../rules/bank { LaneId, Shop }
 import ../rules/horse { Horse }
 import ../rules/line { Line }
+import ./easing { ease }
 import ./layout
 
 // Where the rules have put a horse. Outside a bank it has no lane.
@@ -119,9 +120,6 @@ fn Puppet.step(edit self, seconds: F32) {
   if @horse.is_saddled { @saddled = saturate(@saddled + 2.5 * seconds) }
   if layout.is_in_wagon(@along) { @stowed = saturate(@stowed + seconds) }
 }
-
-// Moves toward a goal without ever passing it, however long the step.
-pub fn ease(from: F32, to: F32, amount: F32) -> F32 { mix(to, from, exp(-amount)) }
 
 // The point on the floor under its rockers.
 pub fn Puppet.place(self) -> Vec2 { layout.place(@along, @lane) }

@@ -1,6 +1,6 @@
 // Someone who walks about the floor in straight lines.
 import shading { Vec2, abs }
-import ./troop { ease }
+import ./easing { ease }
 
 // `stride` goes from 0 for standing to 1 for walking.
 pub data Walker { at: Vec2, facing: F32 = 1, stride: F32 = 0 }
