@@ -141,6 +141,18 @@ test "an untouched commission is lost, and the page says by how much" {
   }
 }
 
+test "the README's first game is won, with 9 washes and no tea breaks" {
+  set_time_limit(8m)
+  tab = open_workshop(1280, 760)
+  take_commission(tab, "Village fair")
+  click_and_wait(tab, "Plans")
+  enter_plan(tab, "22220/33000")
+  click_and_wait(tab, "Close")
+  tab.click("Start")
+  expect await_result(tab)
+    == ["Won", "9 washes (goal: 10 or fewer)", "0 tea breaks (goal: 1 or fewer)"]
+}
+
 test "a commission is won with all of its timber, and both counts just at their goals" {
   set_time_limit(8m)
   tab = open_workshop(1280, 760)
