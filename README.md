@@ -15,7 +15,7 @@ that you have. You can play through an endless *day*, or take a *commission*, wh
 You need the Stet toolchain, and a browser that has WebGPU.
 
     stet run      # serves the game at http://127.0.0.1:8080
-    stet test     # runs the tests, which take about 20 minutes, most of them in Chromium
+    stet test     # runs the tests, which take 20 to 30 minutes, most of them in Chromium
     stet prove    # proves the claims
 
 ## A first game

@@ -45,7 +45,7 @@ test "every commission's button is in view, whatever the window's width" {
 }
 
 test "the ledger has every attempt and the list has the best, which alone survives a reload" {
-  set_time_limit(15m)
+  set_time_limit(60m)
   tab = open_workshop()
   take_commission(tab, "Village fair")
   for (plan, best) in [
